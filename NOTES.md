@@ -1,0 +1,15 @@
+# Notes
+
+## Open questions
+- **Must the six reserved bits be zero?** The spec doesn't say, so they may be anything, and the checksum alone decides.
+- **How long may a false start hold up the good frames that it covers?** Until the bytes that it claims have arrived, it looks just like a real frame with another frame in its payload. The relay waits half a second. So a real frame that holds a whole good frame, and then stalls for that long, is lost, and the inner one is forwarded.
+- **Does "always receives the rest" cover a rover that never reads again?** A connection that takes nothing for ten minutes is reset, and so is one that can't finish its frame during a shutdown.
+- **Who may be the base station?** Whoever can reach the base port. Base stations send a bare stream, so there's no sign-in.
+
+## Rules that must always hold
+1. My rover only ever gets whole frames with a good checksum, exactly as the base station sent them.
+2. Corrupt bytes cost me only the frames that they damaged, even if a false start byte claims the good frames behind it.
+3. I get frames in the order that they were sent, and none of them twice.
+4. If my rover falls behind, it loses only its oldest waiting frames, and it still gets the rest of the one that it has begun.
+5. Someone else's slow rover never delays mine, or costs me a frame.
+6. While my base station is sending, no other station's frames get mixed into the stream.
