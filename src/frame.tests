@@ -1,0 +1,36 @@
+import ./samples { framed, station_position }
+
+fn is_read_whole(bytes: [u8]) -> Bool { read(bytes) is :whole(found) and found.bytes == bytes }
+
+// The check value for this polynomial in the catalog of CRCs.
+expect checksum("123456789") == 0xcd_e703
+
+expect is_read_whole(station_position())
+expect framed(station_position()[3..22]) == station_position()
+
+test "a payload may have any size from 0 to 1023" {
+  for size in 0..=1023 {
+    expect is_read_whole(framed(List.filled_by(size, i => u8.wrap(i * 7))))
+  }
+}
+
+test "the reserved bits may be anything" {
+  expect is_read_whole(framed("payload", reserved: each(0..64)))
+}
+
+test "what follows a frame isn't part of it" (following: List<u8>) {
+  expect read(station_position() + following) is :whole(found) and found.bytes == station_position()
+}
+
+test "the beginning of a frame is unfinished" {
+  bytes = station_position()
+  expect read(bytes[..each(0..bytes.size)]) is :unfinished
+}
+
+test "a frame with any bit flipped is noise" {
+  var bytes = station_position()
+  at = each(0..bytes.size)
+  bytes[at] ^= u8(1) << each(0..8)
+  bytes.grow_by(max_size, 0)
+  expect read(bytes) is :noise
+}

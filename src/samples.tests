@@ -1,0 +1,49 @@
+// Frames for tests, and a slow, plain reader. These are written from the spec, and share no code
+// with the relay.
+import codec
+
+// The example of message 1005 in the RTCM standard.
+pub fn station_position() -> List<u8> {
+  codec.from_hex("d300133ed7d30202980edeef34b4bd62ac0941986f33360b98") else panic("bad hex")
+}
+
+pub fn checksum_of(bytes: [u8]) -> List<u8> {
+  var register: u32 = 0
+  for byte in bytes {
+    register ^= u32(byte) << 16
+    for _ in 0..8 {
+      register = register << 1
+      if register >= 0x100_0000 { register ^= 0x186_4cfb }
+    }
+  }
+
+  copy register.be_bytes()[1..]
+}
+
+// A header that claims a payload of this size.
+pub fn header(payload_size: Int, reserved: Int = 0) -> List<u8> {
+  [0xd3, u8(reserved * 4 + payload_size / 256), u8(payload_size % 256)]
+}
+
+pub fn framed(payload: [u8], reserved: Int = 0) -> List<u8> {
+  body = concat([header(payload.size, reserved), payload])
+  concat([body, checksum_of(body)])
+}
+
+// The good frames in a stream that has ended.
+pub fn good_frames(stream: [u8]) -> List<List<u8>> {
+  var frames = List<List<u8>>(), at = 0
+  while stream.be16(at + 1) is some(length) {
+    end = at + 3 + Int(length) % 1024
+    if stream[at] == 0xd3
+        and stream.slice(end, end + 3) is some(stated)
+        and stated == checksum_of(stream[at..end]) {
+      frames.push(stream[at..end + 3])
+      at = end + 3
+    } else {
+      at += 1
+    }
+  }
+
+  frames
+}
