@@ -30,6 +30,14 @@ pub fn framed(payload: [u8], reserved: Int = 0) -> List<u8> {
   concat([body, checksum_of(body)])
 }
 
+// A frame of this size in all, whose payload begins with a number.
+pub fn numbered(number: Int, size: Int) -> List<u8> {
+  var payload = List<u8>()
+  payload.put_be32(u32(number))
+  payload.grow_to(size - 6, 0)
+  framed(payload)
+}
+
 // The good frames in a stream that has ended.
 pub fn good_frames(stream: [u8]) -> List<List<u8>> {
   var frames = List<List<u8>>(), at = 0
