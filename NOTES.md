@@ -13,3 +13,11 @@
 4. If my rover falls behind, it loses only its oldest waiting frames, and it still gets the rest of the one that it has begun.
 5. Someone else's slow rover never delays mine, or costs me a frame.
 6. While my base station is sending, no other station's frames get mixed into the stream.
+
+## Other rules
+- A rover starts with the next frame to be forwarded, and gets none from before it connected.
+- A rover stays connected while there's no base station. But one that has closed its sending side is disconnected after a minute with nothing to send it.
+- What a rover sends is discarded. Nothing is ever sent to the base station.
+- A base station that sends nothing for a minute is disconnected.
+- The base station is read at up to about 3 MB a second, so that rovers can keep up with a burst.
+- On either port, a connection that begins as HTTP, TLS or STUN is closed.

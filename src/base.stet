@@ -1,8 +1,18 @@
 // Handles the base station's connection.
-import server/listener
+import tasks
+import server/listener { Connection, EndReason }
+import ./backlog
+import ./frame
+import ./hub { Hub }
 import ./scanner { Scanner }
 
-const read_size = 2048
+// The frames that one read completes fit in one batch, and so in the smallest backlog.
+const read_size = backlog.max_batch_size - frame.max_size
+
+// Without a pause after each read, a burst could push frames out of the backlog before even a fast
+// rover had its turn. Yielding isn't enough, since a rover takes several turns to wake. This still
+// allows about a thousand times a real base station's rate.
+const read_pause = 1ms
 
 pub const options: listener.Options = listener.Options {
   max_connections: 16,
@@ -10,7 +20,7 @@ pub const options: listener.Options = listener.Options {
   shutdown_timeout: 4s,
 }
 
-pub fn handle_connection(edit connection: listener.Connection) {
+pub fn handle_connection(edit connection: Connection) fails EndReason {
   var scanner = Scanner(), frame_count = 0
   loop {
     connection.mark_idle()
@@ -19,6 +29,9 @@ pub fn handle_connection(edit connection: listener.Connection) {
       fail reason
     }
 
-    frame_count += scanner.feed(piece).size
+    frames = scanner.feed(piece)
+    frame_count += frames.size
+    Hub.publish(frames)
+    _ = tasks.sleep(read_pause)
   }
 }

@@ -1,17 +1,170 @@
 // These tests run the real main on a simulated network and clock.
-import server/scenarios { checkpoint, close, wait, write_bytes }
-import ./samples { framed }
+import tasks
+import server/scenarios { checkpoint, close, connect_to, send_sigterm, wait, write_bytes }
+import ./samples { framed, good_frames, numbered, station_position }
 
 with scenarios
 
-fn with_relay(scenario: fn()) {
-  scenarios.run(main, settings: ["--base", "127.0.0.1:8090"], scenario)
+const addresses: List<Text> = ["--base", "127.0.0.1:7000", "--rovers", "127.0.0.1:8090"]
+
+// Starts the relay, with a base station whose connection is named "base".
+fn with_relay(queue_bytes: Int = 32_768, scenario: fn()) {
+  words = addresses + ["--queue-bytes", "{queue_bytes}"]
+  scenarios.run(main, settings: words.map(word => word[..]), () => {
+    connect_to("base", 7000)
+    scenario()
+  })
+}
+
+// Sends bytes on the named connection, and lets a moment pass.
+fn send(connection: Str, bytes: [u8]) {
+  expect write_bytes(connection, bytes, 10ms).bytes().is_empty()
+}
+
+fn join(rover: Str) { send(rover, []) }
+
+fn receive(rover: Str) -> List<u8> { write_bytes(rover, [], 10ms).bytes() }
+
+fn is_closed(connection: Str) -> Bool { write_bytes(connection, [], 10ms).is_closed() }
+
+// Far more than a simulated connection holds, in frames of many sizes.
+fn long_stream() -> List<List<u8>> {
+  List.filled_by(400, number => numbered(number, 10 + number * 389 % 1020))
+}
+
+test "every rover gets the good frames, and nothing else" {
+  with_relay(() => {
+    join("ann")
+    join("bob")
+    var damaged = framed("damaged")
+    damaged[5] ^= 1
+    send("base", concat(["noise", station_position(), damaged, framed("")]))
+    expect receive("ann") == station_position() + framed("")
+    expect receive("bob") == station_position() + framed("")
+  })
+}
+
+test "a rover that joins gets no old frames, and starts with a whole one" {
+  with_relay(() => {
+    send("base", framed("old") + station_position()[..10])
+    join("ann")
+    send("base", station_position()[10..])
+    expect receive("ann") == station_position()
+  })
+}
+
+test "rovers outlast the base station, whose half frame is dropped" {
+  with_relay(() => {
+    join("ann")
+    send("base", station_position()[..10])
+    close("base")
+    wait(15m)
+    send("base", station_position()[10..] + framed("next"))
+    expect receive("ann") == framed("next")
+  })
+}
+
+test "a base station that's silent for a minute is disconnected" {
+  with_relay(() => {
+    send("base", station_position())
+    wait(59s)
+    expect not is_closed("base")
+    wait(2s)
+    expect is_closed("base")
+  })
+}
+
+test "what a rover sends goes nowhere" {
+  with_relay(() => {
+    join("ann")
+    for _ in 0..5 {
+      send("bob", framed("forged") + "$GPGGA,120000\r\n".repeat(3000).bytes)
+      wait(2s)
+    }
+
+    send("base", framed("real"))
+    expect receive("ann") == framed("real")
+    expect receive("bob") == framed("real")
+    expect receive("base").is_empty()
+  })
+}
+
+test "a stalled rover loses its oldest frames whole, and the others lose none" {
+  queue_bytes = each(4096, 32_768)
+  with_relay(queue_bytes, () => {
+    join("stalled")
+    join("fast")
+    frames = long_stream()
+    for burst in frames.chunks(50) {
+      send("base", burst.join([]))
+      expect receive("fast") == burst.join([])
+    }
+
+    close("base")
+    wait(5m)
+    bytes = receive("stalled")
+    got = good_frames(bytes)
+    expect got.join([]) == bytes
+
+    // It gets what was already on its way, and then as many of the newest as its queue holds.
+    var gap = 0
+    while got[gap] == frames[gap] { gap += 1 }
+    kept = got.size - gap
+    expect got[gap..] == frames.last_items(kept)
+    expect frames.last_items(kept).join([]).size <= queue_bytes
+    expect frames.last_items(kept + 1).join([]).size > queue_bytes
+
+    send("base", framed("caught up"))
+    expect receive("stalled") == framed("caught up")
+  })
+}
+
+test "rovers that read, join and leave at once don't disturb each other" {
+  with_relay(() => {
+    for rover in ["ann", "bob", "leaver"] { join(rover) }
+    frames = [framed("one"), framed("two"), framed("three")]
+    received = simulate(only: [], () => tasks.map_index(5, actor => match actor {
+      0 => {
+        for piece in frames.join([]).chunks(11) { send("base", piece) }
+        List<u8>()
+      }
+      1 => {
+        close("leaver")
+        List<u8>()
+      }
+      else => receive(["ann", "bob", "joiner"][actor - 2])
+    }))
+
+    wait(1s)
+    expect received[2] + receive("ann") == frames.join([])
+    expect received[3] + receive("bob") == frames.join([])
+    late = received[4] + receive("joiner")
+    expect late == frames.last_items(good_frames(late).size).join([])
+  })
+}
+
+test "a shutdown doesn't wait for idle connections" {
+  with_relay(() => {
+    join("ann")
+    send("base", [])
+    since = checkpoint()
+    send_sigterm()
+    expect since.exit_codes() == [0]
+    expect checkpoint().at - since.at < 1500
+    expect is_closed("ann")
+  })
+}
+
+test "a queue too small for a batch is refused" {
+  scenarios.run(main, autostart: false, () => {
+    expect scenarios.run_command("{addresses.join(" ")} --queue-bytes 4095").exit_code == 2
+  })
 }
 
 test "the base station's totals are logged when it leaves" {
   with_relay(() => {
     since = checkpoint()
-    _ = write_bytes("base", concat([framed("one"), "noise", framed("two")]), 100ms)
+    send("base", concat([framed("one"), "noise", framed("two")]))
     close("base")
     wait(1s)
     expect since.was_logged("2 frames, 5 corrupt bytes")

@@ -1,0 +1,51 @@
+// Handles one rover's connection. Only this task writes to it, and it finishes each write before
+// it takes more frames, so a frame that's begun is never cut short or mixed with another.
+import server/listener { Connection, EndReason }
+import ./hub { Hub }
+
+// A shutdown doesn't interrupt a wait for frames, so a waiting rover looks for one this often.
+const shutdown_check_interval = 1s
+
+// A rover that has closed its sending side may still be listening, or may have gone. Only a write
+// can tell, so its place is given up if there's nothing to write for this long.
+const half_closed_timeout = 60s
+
+pub const options: listener.Options = listener.Options {
+  files_per_connection: 0,
+  memory_per_connection: 96 << 10,  // The listener buffers up to 64 KB of what a rover sends.
+  evict_when_full: :never,          // It's normal for a rover to send nothing.
+  write_timeout: 10m,               // A slow rover is meant to lose frames, and not its connection.
+  shutdown_timeout: 4s,
+}
+
+pub fn handle_connection(edit connection: Connection) fails EndReason {
+  var wanted = Hub.end(), is_half_closed = false, last_active = Clock.monotonic()
+  loop {
+    if listener.is_draining() { fail :draining }
+    event = connection.wait_for(hub.frames_added, shutdown_check_interval, () => Hub.end() > wanted)
+
+    // Many rovers report their position, which the relay has no use for.
+    connection.skip(connection.buffered_size())
+
+    match event {
+      :condition_met => {
+        batch = Hub.batch_from(wanted)
+        connection.send(batch.bytes)
+        connection.flush()
+        wanted = batch.end
+        last_active = Clock.monotonic()
+      }
+      :peer_closed => {
+        is_half_closed = true
+        last_active = Clock.monotonic()
+      }
+      :timed_out => {
+        if is_half_closed and Clock.monotonic() - last_active >= half_closed_timeout {
+          fail :closed
+        }
+      }
+    }
+
+    connection.mark_idle()
+  }
+}
