@@ -2,7 +2,7 @@
 import tasks
 import server/listener { Connection, EndReason }
 import ./backlog
-import ./frame
+import ./frame { Frame }
 import ./hub { Hub }
 import ./scanner { Scanner }
 
@@ -14,24 +14,61 @@ const read_size = backlog.max_batch_size - frame.max_size
 // allows about a thousand times a real base station's rate.
 const read_pause = 1ms
 
+// How long good frames wait behind an unfinished one before it's taken for a false start.
+// Corrections usually come once a second, so these still go out before the next ones are due.
+const hold_time = 500ms
+
+const never_woken = tasks.Notify.new()
+
 pub const options: listener.Options = listener.Options {
   max_connections: 16,
   files_per_connection: 0,
   shutdown_timeout: 4s,
 }
 
+type Station { scanner: Scanner = Scanner(), forwarded: Size = 0 }
+
 pub fn handle_connection(edit connection: Connection) fails EndReason {
-  var scanner = Scanner(), frame_count = 0
+  var station = Station {}
+  station.relay(edit connection) catch reason {
+    station.forward(station.scanner.finish())
+    Log.line(
+      "base left ({reason}): {station.forwarded} frames, {station.scanner.skipped} corrupt bytes"
+    )
+    fail reason
+  }
+}
+
+fn Station.relay(edit self, edit connection: Connection) fails EndReason {
+  var release_at: MonotonicTime? = none
   loop {
     connection.mark_idle()
-    piece = connection.read_some(read_size) catch reason {
-      Log.line("base left ({reason}): {frame_count} frames, {scanner.skipped} corrupt bytes")
-      fail reason
+    is_overdue = release_at is some(deadline) and not has_input_before(edit connection, deadline)
+    frames = if is_overdue {
+      @scanner.release()
+    } else {
+      @scanner.feed(connection.read_some(read_size))
     }
 
-    frames = scanner.feed(piece)
-    frame_count += frames.size
-    Hub.publish(frames)
+    // Only a frame going out restarts the time, or a trickle of input could put it off for long.
+    if not @scanner.is_holding_frames() {
+      release_at = none
+    } else if release_at is none or not frames.is_empty() {
+      release_at = Clock.monotonic() + hold_time
+    }
+
+    @forward(frames)
     _ = tasks.sleep(read_pause)
   }
+}
+
+fn has_input_before(edit connection: Connection, deadline: MonotonicTime) -> Bool fails EndReason {
+  time_left = deadline - Clock.monotonic()
+  time_left > 0s and connection.wait_for_input_or(never_woken, time_left, () => false) is :input
+}
+
+fn Station.forward(edit self, take frames: List<Frame>) {
+  if frames.is_empty() { return }
+  @forwarded += frames.size
+  Hub.publish(frames)
 }

@@ -1,7 +1,7 @@
 // These tests run the real main on a simulated network and clock.
 import tasks
 import server/scenarios { checkpoint, close, connect_to, send_sigterm, wait, write_bytes }
-import ./samples { framed, good_frames, numbered, station_position }
+import ./samples { framed, good_frames, header, numbered, station_position }
 
 with scenarios
 
@@ -41,6 +41,63 @@ test "every rover gets the good frames, and nothing else" {
     send("base", concat(["noise", station_position(), damaged, framed("")]))
     expect receive("ann") == station_position() + framed("")
     expect receive("bob") == station_position() + framed("")
+  })
+}
+
+test "frames behind a false start go out as soon as it's disproved" {
+  with_relay(() => {
+    join("ann")
+    send("base", concat([header(12), framed("one"), framed("two")]))
+    expect receive("ann") == framed("one") + framed("two")
+  })
+}
+
+test "frames behind a false start wait half a second, even if more input trickles in" {
+  trickle = each("", "x")
+  with_relay(() => {
+    join("ann")
+    send("base", concat([header(1023), framed("one"), header(1023), framed("two")]))
+    for _ in 0..4 {
+      wait(90ms)
+      send("base", trickle)
+    }
+
+    expect receive("ann").is_empty()
+    wait(100ms)
+    expect receive("ann") == framed("one") + framed("two")
+  })
+}
+
+test "frames behind a false start go out when the base station leaves" {
+  with_relay(() => {
+    join("ann")
+    send("base", header(1023) + framed("last"))
+    close("base")
+    expect receive("ann") == framed("last")
+  })
+}
+
+test "a frame that stalls partway isn't taken for a false start" {
+  with_relay(() => {
+    join("ann")
+    send("base", station_position()[..12])
+    wait(30s)
+    send("base", station_position()[12..])
+    expect receive("ann") == station_position()
+  })
+}
+
+test "frames that hold other frames stay whole, though every read ends inside one" {
+  with_relay(() => {
+    join("ann")
+    outer = framed(framed("inner") + "rest".bytes)
+    send("base", outer[..16])
+    for _ in 0..5 {
+      wait(300ms)
+      send("base", outer[16..] + outer[..16])
+    }
+
+    expect receive("ann") == List.filled(5, outer).join([])
   })
 }
 

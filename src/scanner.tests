@@ -26,6 +26,17 @@ test "a frame inside a good frame's payload is just payload" {
   expect scan_in_pieces(outer, each(1..30)) == [outer]
 }
 
+test "frames behind several false starts are released together, and a slow frame is kept" {
+  var scanner = Scanner()
+  slow = framed("slow")
+  stream = concat([header(1000), framed("one"), header(900), framed("two"), slow[..5]])
+  expect scanner.feed(stream).is_empty() and scanner.is_holding_frames()
+  expect bytes_in(scanner.release()) == [framed("one"), framed("two")]
+  expect not scanner.is_holding_frames() and scanner.release().is_empty()
+  expect bytes_in(scanner.feed(slow[5..])) == [slow]
+  expect scanner.skipped == 6
+}
+
 type Payload = List<u8> where it.size <= 300
 type Length = Int where 0 <= it <= 1023
 type PieceSize = Int where 1 <= it <= 2048
@@ -59,4 +70,12 @@ test "a damaged stream gives what a plain reader finds" (parts: List<Part>, size
   // The padding is long enough to settle every false start.
   stream = parts.flat_map(part => part.bytes()) + List.filled(1029, u8(0))
   expect scan_in_pieces(stream, size) == good_frames(stream)
+}
+
+test "once a stream ends, each byte is in a good frame or was counted" (parts: List<Part>) {
+  stream = parts.flat_map(part => part.bytes())
+  var scanner = Scanner()
+  found = bytes_in(scanner.feed(stream)) + bytes_in(scanner.finish())
+  expect found == good_frames(stream)
+  expect found.join([]).size + scanner.skipped == stream.size
 }
