@@ -21,3 +21,5 @@
 - A base station that sends nothing for a minute is disconnected.
 - The base station is read at up to about 3 MB a second, so that rovers can keep up with a burst.
 - On either port, a connection that begins as HTTP, TLS or STUN is closed.
+- A connection becomes the base station with its first good frame. Any other that sends a good frame is then disconnected, unless the first has left or has sent no good frame for ten seconds, in which case it takes over.
+- The base port takes 16 connections at a time. The rovers' port takes as many as fit in the machine's memory and files.

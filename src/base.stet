@@ -5,6 +5,7 @@ import ./backlog
 import ./frame { Frame }
 import ./hub { Hub }
 import ./scanner { Scanner }
+import ./seat { StationId }
 
 // The frames that one read completes fit in one batch, and so in the smallest backlog.
 const read_size = backlog.max_batch_size - frame.max_size
@@ -21,24 +22,29 @@ const hold_time = 500ms
 const never_woken = tasks.Notify.new()
 
 pub const options: listener.Options = listener.Options {
+  // Only one is relayed. The rest are room for its replacement, and for strays.
   max_connections: 16,
   files_per_connection: 0,
   shutdown_timeout: 4s,
 }
 
-type Station { scanner: Scanner = Scanner(), forwarded: Size = 0 }
+unique type Station { id: StationId, scanner: Scanner = Scanner(), forwarded: Size = 0 }
+  cleanup Hub.remove_station(id)
 
 pub fn handle_connection(edit connection: Connection) fails EndReason {
-  var station = Station {}
+  var station = Station { id: Hub.new_station() }
   station.relay(edit connection) catch reason {
-    station.forward(station.scanner.finish())
+    _ = station.forward(station.scanner.finish())
     Log.line(
       "base left ({reason}): {station.forwarded} frames, {station.scanner.skipped} corrupt bytes"
     )
     fail reason
   }
+
+  Log.line("base refused: another base station is sending")
 }
 
+// Forwards frames until the connection ends. It returns only if another station has the seat.
 fn Station.relay(edit self, edit connection: Connection) fails EndReason {
   var release_at: MonotonicTime? = none
   loop {
@@ -57,7 +63,7 @@ fn Station.relay(edit self, edit connection: Connection) fails EndReason {
       release_at = Clock.monotonic() + hold_time
     }
 
-    @forward(frames)
+    if not @forward(frames) { return }
     _ = tasks.sleep(read_pause)
   }
 }
@@ -67,8 +73,9 @@ fn has_input_before(edit connection: Connection, deadline: MonotonicTime) -> Boo
   time_left > 0s and connection.wait_for_input_or(never_woken, time_left, () => false) is :input
 }
 
-fn Station.forward(edit self, take frames: List<Frame>) {
-  if frames.is_empty() { return }
-  @forwarded += frames.size
-  Hub.publish(frames)
+fn Station.forward(edit self, take frames: List<Frame>) -> Bool {
+  count = frames.size
+  is_accepted = Hub.publish(@id, frames, Clock.monotonic())
+  if is_accepted { @forwarded += count }
+  is_accepted
 }

@@ -2,19 +2,36 @@
 import tasks
 import ./backlog { Backlog, Batch, Capacity }
 import ./frame { Frame }
+import ./seat { Seat, StationId }
 
 pub const frames_added = tasks.Notify.new()
 
-pub shared port Hub = State { publish, end, batch_from }
+pub shared port Hub = State { new_station, publish, remove_station, end, batch_from }
 
-pub type State { backlog: Backlog }
+pub type State { backlog: Backlog, seat: Seat = Seat(), station_count: Size = 0 }
 
 pub fn State.new(capacity: Capacity) -> State { State { backlog: Backlog(capacity) } }
 
-pub fn State.publish(edit self, take frames: List<Frame>) {
+pub fn State.new_station(edit self) -> StationId {
+  @station_count += 1
+  StationId(@station_count)
+}
+
+// Hands frames to the rovers. Returns false, and forwards nothing, if another station has the seat.
+pub fn State.publish(
+  edit self,
+  station: StationId,
+  take frames: List<Frame>,
+  now: MonotonicTime,
+) -> Bool {
+  if frames.is_empty() { return true }
+  if not @seat.request(station, now) { return false }
   for found in take frames { @backlog.add(found) }
   frames_added.wake_all()
+  true
 }
+
+pub fn State.remove_station(edit self, station: StationId) { @seat.leave(station) }
 
 pub fn State.end(self) -> Size { @backlog.end() }
 

@@ -7,11 +7,11 @@ with scenarios
 
 const addresses: List<Text> = ["--base", "127.0.0.1:7000", "--rovers", "127.0.0.1:8090"]
 
-// Starts the relay, with a base station whose connection is named "base".
+// Starts the relay, where the connections named "base" and "other base" go to the base port.
 fn with_relay(queue_bytes: Int = 32_768, scenario: fn()) {
   words = addresses + ["--queue-bytes", "{queue_bytes}"]
   scenarios.run(main, settings: words.map(word => word[..]), () => {
-    connect_to("base", 7000)
+    for station in ["base", "other base"] { connect_to(station, 7000) }
     scenario()
   })
 }
@@ -128,6 +128,63 @@ test "a base station that's silent for a minute is disconnected" {
     expect not is_closed("base")
     wait(2s)
     expect is_closed("base")
+  })
+}
+
+test "a second base station is refused while the first is sending" {
+  with_relay(() => {
+    join("ann")
+    for _ in 0..3 {
+      send("base", framed("first"))
+      wait(9s)
+      expect write_bytes("other base", framed("second"), 10ms).is_closed()
+      close("other base")
+    }
+
+    expect receive("ann") == List.filled(3, framed("first")).join([])
+  })
+}
+
+test "a base station with no good frame for ten seconds can be replaced" {
+  with_relay(() => {
+    join("ann")
+    send("base", framed("first"))
+    wait(9s)
+    send("base", "noise")
+    wait(1s)
+    send("other base", framed("second"))
+    expect write_bytes("base", framed("first again"), 10ms).is_closed()
+
+    // The first one's leaving didn't free the seat.
+    close("base")
+    expect write_bytes("base", framed("first again"), 10ms).is_closed()
+    expect receive("ann") == framed("first") + framed("second")
+  })
+}
+
+test "a base station that has left can be replaced at once, and noise holds no seat" {
+  with_relay(() => {
+    join("ann")
+    send("other base", "noise")
+    send("base", framed("first"))
+    close("base")
+    wait(10ms)
+    send("other base", framed("second"))
+    expect receive("ann") == framed("first") + framed("second")
+  })
+}
+
+test "of two base stations that start at once, only one is relayed" {
+  with_relay(() => {
+    join("ann")
+    stations = ["base", "other base"]
+    simulate(only: [], () => tasks.each_index(2, at => {
+      for _ in 0..2 { send(stations[at], framed(stations[at])) }
+    }))
+
+    wait(1s)
+    got = receive("ann")
+    expect stations.any(station => got == framed(station) + framed(station))
   })
 }
 

@@ -1,0 +1,28 @@
+// Which connection is the base station. It takes a good frame to get the seat, so a port scan or a
+// stream of noise can't keep the real station out.
+
+// A station whose link has dropped may leave a connection that looks open. This is how long it has
+// to go without a good frame before another may replace it.
+const takeover_time = 10s
+
+pub type StationId = distinct Int
+
+data Holder { station: StationId, last_frame: MonotonicTime }
+
+pub type Seat { holder: Holder? = none }
+
+pub fn Seat.new() -> Seat { Seat {} }
+
+// Call this when a station has good frames. It returns whether they may be forwarded.
+pub fn Seat.request(edit self, station: StationId, now: MonotonicTime) -> Bool {
+  if @holder is some(holder) and holder.station != station {
+    if now - holder.last_frame < takeover_time { return false }
+  }
+
+  @holder = Holder { station, last_frame: now }
+  true
+}
+
+pub fn Seat.leave(edit self, station: StationId) {
+  if @holder is some(holder) and holder.station == station { @holder = none }
+}
