@@ -4,6 +4,7 @@ import server/listener { Connection, EndReason }
 import ./backlog
 import ./frame { Frame }
 import ./hub { Hub }
+import ./pacer { Pacer }
 import ./scanner { Scanner }
 import ./seat { StationId }
 
@@ -32,21 +33,22 @@ unique type Station { id: StationId, scanner: Scanner = Scanner(), forwarded: Si
   cleanup Hub.remove_station(id)
 
 pub fn handle_connection(edit connection: Connection) fails EndReason {
-  var station = Station { id: Hub.new_station() }
+  var station = Station { id: Hub.new_connection_number() }
+  Log.line("base {station.id} connected from {connection.address()?.text() else "unknown"}")
   station.relay(edit connection) catch reason {
     _ = station.forward(station.scanner.finish())
-    Log.line(
-      "base left ({reason}): {station.forwarded} frames, {station.scanner.skipped} corrupt bytes"
-    )
+    Log.line("base {station.id} left: {station.totals()} reason={reason.text()}")
     fail reason
   }
 
-  Log.line("base refused: another base station is sending")
+  Log.line("base {station.id} refused, since another is sending: {station.totals()}")
 }
+
+fn Station.totals(self) -> LogLine { "frames={@forwarded} corrupt_bytes={@scanner.skipped}" }
 
 // Forwards frames until the connection ends. It returns only if another station has the seat.
 fn Station.relay(edit self, edit connection: Connection) fails EndReason {
-  var release_at: MonotonicTime? = none
+  var release_at: MonotonicTime? = none, pacer = Pacer()
   loop {
     connection.mark_idle()
     is_overdue = release_at is some(deadline) and not has_input_before(edit connection, deadline)
@@ -64,6 +66,10 @@ fn Station.relay(edit self, edit connection: Connection) fails EndReason {
     }
 
     if not @forward(frames) { return }
+    if pacer.take_report(@scanner.skipped, Clock.monotonic()) is some(count) {
+      Log.line("base {@id} sent corrupt bytes: skipped={count}")
+    }
+
     _ = tasks.sleep(read_pause)
   }
 }

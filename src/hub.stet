@@ -6,15 +6,15 @@ import ./seat { Seat, StationId }
 
 pub const frames_added = tasks.Notify.new()
 
-pub shared port Hub = State { new_station, publish, remove_station, end, batch_from }
+pub shared port Hub = State { new_connection_number, publish, remove_station, end, batch_from }
 
-pub type State { backlog: Backlog, seat: Seat = Seat(), station_count: Size = 0 }
+pub type State { backlog: Backlog, seat: Seat = Seat(), connection_count: Size = 0 }
 
 pub fn State.new(capacity: Capacity) -> State { State { backlog: Backlog(capacity) } }
 
-pub fn State.new_station(edit self) -> StationId {
-  @station_count += 1
-  StationId(@station_count)
+pub fn State.new_connection_number(edit self) -> Size {
+  @connection_count += 1
+  @connection_count
 }
 
 // Hands frames to the rovers. Returns false, and forwards nothing, if another station has the seat.

@@ -206,6 +206,7 @@ test "what a rover sends goes nowhere" {
 test "a stalled rover loses its oldest frames whole, and the others lose none" {
   queue_bytes = each(4096, 32_768)
   with_relay(queue_bytes, () => {
+    since = checkpoint()
     join("stalled")
     join("fast")
     frames = long_stream()
@@ -227,6 +228,7 @@ test "a stalled rover loses its oldest frames whole, and the others lose none" {
     expect got[gap..] == frames.last_items(kept)
     expect frames.last_items(kept).join([]).size <= queue_bytes
     expect frames.last_items(kept + 1).join([]).size > queue_bytes
+    expect since.was_logged("fell behind: lost={frames.size - got.size}")
 
     send("base", framed("caught up"))
     expect receive("stalled") == framed("caught up")
@@ -275,12 +277,53 @@ test "a queue too small for a batch is refused" {
   })
 }
 
-test "the base station's totals are logged when it leaves" {
+test "corrupt bytes are logged, and so are the base station's totals when it leaves" {
   with_relay(() => {
     since = checkpoint()
-    send("base", concat([framed("one"), "noise", framed("two")]))
+    send("base", concat([framed("one"), "noise", framed("two"), framed("cut")[..4]]))
+    expect since.was_logged("sent corrupt bytes: skipped=5")
     close("base")
     wait(1s)
-    expect since.was_logged("2 frames, 5 corrupt bytes")
+    expect since.was_logged("left: frames=2 corrupt_bytes=9")
+  })
+}
+
+test "a rover that takes nothing for ten minutes is disconnected, and its losses are logged" {
+  with_relay(queue_bytes: 4096, () => {
+    join("stalled")
+    since = checkpoint()
+
+    // 64 of these fill the connection, one is being written, and four wait.
+    for number in 0..100 { send("base", numbered(number, 1024)) }
+    wait(9m)
+    expect not since.was_logged("lost=31")
+    wait(2m)
+    expect since.was_logged("left: sent=64 lost=31")
+  })
+}
+
+test "a rover that has gone is noticed, even with no frames to send it" {
+  with_relay(() => {
+    wait(2m)
+    join("ann")
+    since = checkpoint()
+    close("ann")
+    wait(62s)
+    expect since.was_logged("left: sent=0 lost=0")
+  })
+}
+
+test "a shutdown lets a slow rover finish the frames that it has begun" {
+  with_relay(() => {
+    join("slow")
+    for burst in long_stream().chunks(50) { send("base", burst.join([])) }
+    (_, reply) = tasks.all(send_sigterm, () => {
+      wait(1s)
+      write_bytes("slow", [], 1s)
+    })
+
+    expect reply.is_closed()
+    expect reply.bytes().size > 64 << 10
+    expect good_frames(reply.bytes()).join([]) == reply.bytes()
   })
 }

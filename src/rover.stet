@@ -1,7 +1,9 @@
 // Handles one rover's connection. Only this task writes to it, and it finishes each write before
 // it takes more frames, so a frame that's begun is never cut short or mixed with another.
 import server/listener { Connection, EndReason }
+import ./backlog { Batch }
 import ./hub { Hub }
+import ./pacer { Pacer }
 
 // A shutdown doesn't interrupt a wait for frames, so a waiting rover looks for one this often.
 const shutdown_check_interval = 1s
@@ -18,10 +20,30 @@ pub const options: listener.Options = listener.Options {
   shutdown_timeout: 4s,
 }
 
+type Rover {
+  id: Size,
+  wanted: Size,  // The number of the next frame for this rover.
+  sent: Size = 0,
+  lost: Size = 0,
+  pacer: Pacer = Pacer(),
+}
+
 pub fn handle_connection(edit connection: Connection) fails EndReason {
-  var wanted = Hub.end(), is_half_closed = false, last_active = Clock.monotonic()
+  var rover = Rover { id: Hub.new_connection_number(), wanted: Hub.end() }
+  Log.line("rover {rover.id} connected from {connection.address()?.text() else "unknown"}")
+  rover.serve(edit connection) catch reason {
+    // This counts what the rover lost during its last write.
+    _ = rover.take_batch()
+    Log.line("rover {rover.id} left: sent={rover.sent} lost={rover.lost} reason={reason.text()}")
+    fail reason
+  }
+}
+
+fn Rover.serve(edit self, edit connection: Connection) fails EndReason {
+  var is_half_closed = false, last_active = Clock.monotonic()
   loop {
     if listener.is_draining() { fail :draining }
+    wanted = @wanted
     event = connection.wait_for(hub.frames_added, shutdown_check_interval, () => Hub.end() > wanted)
 
     // Many rovers report their position, which the relay has no use for.
@@ -29,10 +51,7 @@ pub fn handle_connection(edit connection: Connection) fails EndReason {
 
     match event {
       :condition_met => {
-        batch = Hub.batch_from(wanted)
-        connection.send(batch.bytes)
-        connection.flush()
-        wanted = batch.end
+        @send_batch(edit connection)
         last_active = Clock.monotonic()
       }
       :peer_closed => {
@@ -47,5 +66,22 @@ pub fn handle_connection(edit connection: Connection) fails EndReason {
     }
 
     connection.mark_idle()
+    if @pacer.take_report(@lost, Clock.monotonic()) is some(count) {
+      Log.line("rover {@id} fell behind: lost={count}")
+    }
   }
+}
+
+fn Rover.take_batch(edit self) -> Batch {
+  batch = Hub.batch_from(@wanted)
+  @lost += batch.start - @wanted
+  @wanted = batch.end
+  batch
+}
+
+fn Rover.send_batch(edit self, edit connection: Connection) fails EndReason {
+  batch = @take_batch()
+  connection.send(batch.bytes)
+  connection.flush()
+  @sent += batch.end - batch.start
 }

@@ -5,7 +5,8 @@
 // to go without a good frame before another may replace it.
 const takeover_time = 10s
 
-pub type StationId = distinct Int
+// A station is known by the number of its connection.
+pub type StationId = Size
 
 data Holder { station: StationId, last_frame: MonotonicTime }
 
