@@ -1,5 +1,6 @@
 // Handles one rover's connection. Only this task writes to it, and it finishes each write before
 // it takes more frames, so a frame that's begun is never cut short or mixed with another.
+import sockets { Sockets }
 import server/listener { Connection, EndReason }
 import ./backlog { Batch }
 import ./hub { Hub }
@@ -11,6 +12,10 @@ const shutdown_check_interval = 1s
 // A rover that has closed its sending side may still be listening, or may have gone. Only a write
 // can tell, so its place is given up if there's nothing to write for this long.
 const half_closed_timeout = 60s
+
+// Frames that the system has accepted can't be dropped. Left to itself it accepts minutes' worth,
+// and a slow rover would get those stale ones in place of the newest.
+const max_unsent_bytes = 4096
 
 pub const options: listener.Options = listener.Options {
   files_per_connection: 0,
@@ -31,6 +36,10 @@ type Rover {
 pub fn handle_connection(edit connection: Connection) fails EndReason {
   var rover = Rover { id: Hub.new_connection_number(), wanted: Hub.end() }
   Log.line("rover {rover.id} connected from {connection.address()?.text() else "unknown"}")
+  if Sockets.set_option(connection.socket, :unsent_limit, :number(max_unsent_bytes)) is :failed(_) {
+    Log.line("rover {rover.id} may get stale frames, since its send buffer can't be limited")
+  }
+
   rover.serve(edit connection) catch reason {
     // This counts what the rover lost during its last write.
     _ = rover.take_batch()
