@@ -12,8 +12,7 @@ import ./seat { StationId }
 const read_size = backlog.max_batch_size - frame.max_size
 
 // Without a pause after each read, a burst could push frames out of the backlog before even a fast
-// rover had its turn. Yielding isn't enough, since a rover takes several turns to wake. This still
-// allows about a thousand times a real base station's rate.
+// rover had its turn. This still allows about a thousand times a real base station's rate.
 const read_pause = 1ms
 
 // How long good frames wait behind an unfinished one before it's taken for a false start.

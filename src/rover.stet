@@ -1,13 +1,14 @@
 // Handles one rover's connection. Only this task writes to it, and it finishes each write before
 // it takes more frames, so a frame that's begun is never cut short or mixed with another.
 import sockets { Sockets }
+import tasks
 import server/listener { Connection, EndReason }
 import ./backlog { Batch }
 import ./hub { Hub }
 import ./pacer { Pacer }
 
-// A shutdown doesn't interrupt a wait for frames, so a waiting rover looks for one this often.
-const shutdown_check_interval = 1s
+// While there are no frames, this is how often to look for input, a disconnection or a shutdown.
+const check_interval = 1s
 
 // A rover that has closed its sending side may still be listening, or may have gone. Only a write
 // can tell, so its place is given up if there's nothing to write for this long.
@@ -51,9 +52,12 @@ pub fn handle_connection(edit connection: Connection) fails EndReason {
 fn Rover.serve(edit self, edit connection: Connection) fails EndReason {
   var is_half_closed = false, last_active = Clock.monotonic()
   loop {
-    if listener.is_draining() { fail :draining }
+    // Rovers that wait in `connection.wait_for` wake slowly enough for the base station to outrun a
+    // crowd of them. So the wait is on the hub itself, and `wait_for` only looks.
     wanted = @wanted
-    event = connection.wait_for(hub.frames_added, shutdown_check_interval, () => Hub.end() > wanted)
+    _ = hub.frames_added.wait_until(check_interval, () => Hub.end() > wanted)
+    if listener.is_draining() or tasks.is_canceled() { fail :draining }
+    event = connection.wait_for(hub.frames_added, 0s, () => Hub.end() > wanted)
 
     // Many rovers report their position, which the relay has no use for.
     connection.skip(connection.buffered_size())

@@ -66,7 +66,7 @@ fn check_stalled_rover(ports: Ports) {
 
 fn check_crowd(ports: Ports) {
   var rovers = List<net.Conn>(), stalled = List<net.Conn>()
-  for _ in 0..200 {
+  for _ in 0..400 {
     rovers.push(connect(ports.rovers))
     stalled.push(connect(ports.rovers))
   }
@@ -75,9 +75,10 @@ fn check_crowd(ports: Ports) {
   Net.shutdown(rovers[0])
   wait_for_joins()
 
-  // Each burst fits in a queue, so a rover that reads it loses nothing, however busy the machine.
+  // A burst is twice the size of a queue, but fits in a rover's receive buffer. So a rover could
+  // only lose frames if the relay read on before giving it a turn.
   base = connect(ports.base)
-  for burst in stream_of(600).chunks(30 * frame_size) {
+  for burst in stream_of(600).chunks(60 * frame_size) {
     base.add(burst)
     for rover in rovers {
       if read_through(rover, burst.last_items(frame_size)) != burst { panic("a rover lost frames") }
