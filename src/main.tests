@@ -203,6 +203,17 @@ test "what a rover sends goes nowhere" {
   })
 }
 
+test "a web page can't post frames to the base port, and a request means nothing from a rover" {
+  with_relay(() => {
+    request = "POST / HTTP/1.1\r\nHost: relay\r\n\r\n"
+    send("ann", request)
+    expect write_bytes("other base", concat([request, framed("forged")]), 10ms).is_closed()
+    wait(2s)
+    send("base", framed("real"))
+    expect receive("ann") == framed("real")
+  })
+}
+
 test "a stalled rover loses its oldest frames whole, and the others lose none" {
   queue_bytes = each(4096, 32_768)
   with_relay(queue_bytes, () => {
