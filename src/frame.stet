@@ -11,13 +11,40 @@ pub const max_size = min_size + max_payload_size
 
 const crc24q = crc.HighCrc.of(0x86_4cfb, 24)
 
+// The size that the header at the start of `bytes` gives its frame.
+pub spec fn stated_size(bytes: [u8]) -> Int {
+  if bytes.size < 3 { 6 } else { 6 + (Int(bytes[1]) * 256 + Int(bytes[2])) % 1024 }
+}
+
+// Whether these bytes are exactly one good frame.
+pub spec fn is_frame(bytes: [u8]) -> Bool {
+  end = bytes.size - 3
+  bytes.size == stated_size(bytes)
+    and bytes[0] == 0xd3
+    and Int(bytes[end]) * 65_536 + Int(bytes[end + 1]) * 256 + Int(bytes[end + 2])
+      == checksum(bytes[..end])
+}
+
+pub spec fn starts_with_frame(bytes: [u8]) -> Bool {
+  stated_size(bytes) <= bytes.size and is_frame(bytes[..stated_size(bytes)])
+}
+
+pub spec fn is_unfinished(bytes: [u8]) -> Bool {
+  bytes.size == 0 or (bytes[0] == 0xd3 and bytes.size < stated_size(bytes))
+}
+
 // A whole frame with a good checksum. Only `read` makes one.
 pub type Frame { pub readonly bytes: List<u8> } where min_size <= bytes.size <= max_size
+  claim is_frame(@bytes)
 
 // What some bytes begin with. `unfinished` means that it takes more bytes to tell.
 pub type Start = whole(Frame) | noise | unfinished
 
 pub fn read(bytes: [u8]) -> Start {
+  claim (result is :whole(_)) == starts_with_frame(bytes)
+  claim if result is :whole(found) { found.bytes == bytes[..stated_size(bytes)] }
+  claim (result is :unfinished) == is_unfinished(bytes)
+
   first = bytes.first() else return :unfinished
   if first != start_byte { return :noise }
   if bytes.size < header_size { return :unfinished }

@@ -1,15 +1,34 @@
 // Finds the good frames in a stream that arrives in pieces and may be corrupt.
-import ./frame { Frame }
+import ./frame { Frame, is_frame, is_unfinished, starts_with_frame, stated_size }
+
+// The good frames in a whole stream: take a frame wherever one starts, and otherwise move on a
+// byte.
+pub spec fn frames_in(stream: [u8]) -> [[u8]] {
+  if stream.size == 0 { return [] }
+  if not starts_with_frame(stream) { return frames_in(stream[1..]) }
+  [stream[..stated_size(stream)]] + frames_in(stream[stated_size(stream)..])
+}
+
+spec fn bytes_of(frames: [Frame]) -> [[u8]] { frames.map(found => found.bytes[..]) }
 
 pub type Scanner {
   pending: List<u8> = [],          // The beginning of what may be a frame.
   pub readonly skipped: Size = 0,  // How many bytes turned out not to be in a good frame.
 }
+  claim is_unfinished(@pending)
 
 pub fn Scanner.new() -> Scanner { Scanner {} }
 
 // Takes the next piece of the stream, and returns the frames that it completes.
 pub fn Scanner.feed(edit self, piece: [u8]) -> List<Frame> {
+  claim frames_in(old @pending + piece) == bytes_of(result) + frames_in(@pending)
+  claim if starts_with_frame(old @pending + piece) { not result.is_empty() }
+
+  // Whatever comes next, it makes no difference where the stream was cut into pieces.
+  claim every future: List<u8> {
+    frames_in(old @pending + piece + future) == bytes_of(result) + frames_in(@pending + future)
+  }
+
   @pending.extend(piece)
   var frames = List<Frame>(), at = 0
   loop {
@@ -33,16 +52,28 @@ pub fn Scanner.feed(edit self, piece: [u8]) -> List<Frame> {
 
 // Whether a good frame is waiting behind an unfinished one. That one may be a false start, or a
 // real frame with another in its payload, and only the rest of its bytes can tell.
-pub fn Scanner.is_holding_frames(self) -> Bool { first_frame_start(@pending) is not none }
+pub fn Scanner.is_holding_frames(self) -> Bool {
+  claim result == (frames_in(@pending).size > 0)
+
+  first_frame_start(@pending) is not none
+}
 
 // Returns the good frames that are waiting, by taking whatever covers them for a false start. An
 // unfinished frame that covers none is kept, since it may just be slow to arrive.
 pub fn Scanner.release(edit self) -> List<Frame> {
+  claim bytes_of(result) == frames_in(old @pending)
+  claim frames_in(@pending).size == 0
+  claim if result.is_empty() { @pending == old @pending }
+
   var frames = List<Frame>()
   while first_frame_start(@pending) is some(start) {
-    @pending.remove_range(0, start)
+    invariant bytes_of(frames) + frames_in(@pending) == frames_in(old @pending)
+    invariant if frames.is_empty() { @pending == old @pending }
+
+    rest = @pending.split_off(start)
+    @pending.clear()
     @skipped += start
-    frames.append(@feed([]))
+    frames.append(@feed(rest))
   }
 
   frames
@@ -50,6 +81,8 @@ pub fn Scanner.release(edit self) -> List<Frame> {
 
 // Ends the stream, and returns its last good frames.
 pub fn Scanner.finish(edit self) -> List<Frame> {
+  claim bytes_of(result) == frames_in(old @pending)
+
   frames = @release()
   @skipped += @pending.size
   @pending.clear()
@@ -57,9 +90,47 @@ pub fn Scanner.finish(edit self) -> List<Frame> {
 }
 
 fn first_frame_start(bytes: [u8]) -> Size? {
+  claim if result is some(at) {
+    at < bytes.size
+      and starts_with_frame(bytes[at..])
+      and frames_in(bytes[at..]) == frames_in(bytes)
+  } else {
+    frames_in(bytes).size == 0
+  }
+
   for at in 0..bytes.size {
     if frame.read(bytes[at..]) is :whole(_) { return at }
   }
 
   none
+}
+
+// No good frame is ever passed over, unless it starts inside another good frame.
+pub proof fn every_good_frame_is_found(stream: [u8], at: Size) {
+  require at <= stream.size and starts_with_frame(stream[at..])
+  require every earlier in 0..at {
+    if starts_with_frame(stream[earlier..]) { earlier + stated_size(stream[earlier..]) <= at }
+  }
+
+  claim frames_in(stream).has(stream[at..at + stated_size(stream[at..])])
+
+  if at > 0 {
+    step = if starts_with_frame(stream) { stated_size(stream) } else { 1 }
+    prove stream[0..] == stream
+    prove every earlier in 0..=at - step { stream[step..][earlier..] == stream[earlier + step..] }
+    every_good_frame_is_found(stream[step..], at - step)
+  }
+}
+
+// A stream that isn't damaged comes through unchanged, whatever its payloads hold.
+pub proof fn clean_stream_is_unchanged(frames: [[u8]]) {
+  require every bytes in frames { is_frame(bytes) }
+  claim frames_in(frames.flat_map(bytes => bytes)) == frames
+
+  if frames.first() is some(first) {
+    rest = frames[1..].flat_map(bytes => bytes)
+    prove frames.flat_map(bytes => bytes) == first + rest
+    prove stated_size(first + rest) == first.size and (first + rest)[..first.size] == first
+    clean_stream_is_unchanged(frames[1..])
+  }
 }
