@@ -1,6 +1,8 @@
 // The newest frames, which all the rovers share. Frames are numbered as they arrive, and a rover's
 // queue is just the number of the next one that it wants. Nothing here knows about any rover, so a
 // slow one can't hold up the base station or cost another rover a frame.
+must only panic explicitly
+
 import ./frame { Frame }
 
 // The most that a rover takes at a time. It keeps what it has taken, however far behind it falls.
@@ -12,24 +14,34 @@ pub type Capacity = Int where max_batch_size <= it <= 1 << 26
 pub type Backlog {
   capacity: Capacity,
   frames: Deque<Frame> = Deque(),
-  size: Size = 0,     // The bytes in `frames`.
-  dropped: Size = 0,  // How many frames have been dropped, and so the number of the oldest left.
+  size: Size = 0,              // The bytes in `frames`.
+  pub readonly end: Size = 0,  // The number that the next frame will get.
+
+  // Every frame that was ever added.
+  pub readonly history: ProofOnly<List<Frame>> = proof_only([]),
 }
+  // It holds the newest frames, and as many of them as fit.
+  claim @frames.size <= @end == @history.size
+  claim @frames.stand_in() == @history[@end - @frames.size..]
+  claim @size == @frames.stand_in().sum(kept => kept.bytes.size) and @size <= @capacity
+  claim if @frames.size < @end {
+    @size + @history[@end - @frames.size - 1].bytes.size > @capacity
+  }
 
 pub fn Backlog.new(capacity: Capacity) -> Backlog { Backlog { capacity } }
 
-// The number that the next frame to arrive will get.
-pub fn Backlog.end(self) -> Size { @dropped + @frames.size }
-
 // Adds a frame, and drops as few of the oldest as it takes to make room.
 pub fn Backlog.add(edit self, take newest: Frame) {
+  claim @history == old @history + [newest]
+
   while @size + newest.bytes.size > @capacity {
     oldest = @frames.pop_front() else panic("an empty backlog has room for any frame")
     @size -= oldest.bytes.size
-    @dropped += 1
   }
 
   @size += newest.bytes.size
+  @history = proof_only(@history + [newest])
+  @end += 1
   @frames.push_back(newest)
 }
 
@@ -38,9 +50,19 @@ pub data Batch { start: Size, end: Size, bytes: List<u8> }
 
 // Returns the oldest frames that are left, from number `wanted` on.
 pub fn Backlog.batch_from(self, wanted: Size) -> Batch {
-  start = max(wanted, @dropped)
+  claim result.start == max(wanted, @end - @frames.size)
+  claim if wanted <= @history.size {
+    result.start <= result.end <= @history.size
+      and result.bytes == @history[result.start..result.end].flat_map(found => found.bytes)
+  }
+
+  claim if wanted < @history.size { result.start < result.end }
+  claim result.bytes.size <= max_batch_size
+
+  oldest = @end - @frames.size
+  start = max(wanted, oldest)
   var end = start, bytes = List<u8>()
-  while @frames.get(end - @dropped) is some(next) {
+  while @frames.get(end - oldest) is some(next) {
     if bytes.size + next.bytes.size > max_batch_size { break }
     bytes.extend(next.bytes)
     end += 1

@@ -1,4 +1,7 @@
-// The state that all the connections share.
+// The state that all the connections share. A panic in one of these methods would end the whole
+// relay, so their guards are proved, and so are those of the backlog and the seat.
+must only panic explicitly
+
 import tasks
 import ./backlog { Backlog, Batch, Capacity }
 import ./frame { Frame }
@@ -24,6 +27,8 @@ pub fn State.publish(
   take frames: List<Frame>,
   now: MonotonicTime,
 ) -> Bool {
+  claim @backlog.history == old @backlog.history + if result { frames } else { [] }
+
   if frames.is_empty() { return true }
   if not @seat.request(station, now) { return false }
   for found in take frames { @backlog.add(found) }
@@ -33,6 +38,6 @@ pub fn State.publish(
 
 pub fn State.remove_station(edit self, station: StationId) { @seat.leave(station) }
 
-pub fn State.end(self) -> Size { @backlog.end() }
+pub fn State.end(self) -> Size { @backlog.end }
 
 pub fn State.batch_from(self, wanted: Size) -> Batch { @backlog.batch_from(wanted) }

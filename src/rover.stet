@@ -35,6 +35,11 @@ type Rover {
 }
 
 pub fn handle_connection(edit connection: Connection) fails EndReason {
+  // A rover is only ever sent a whole batch from the hub.
+  claim before Connection.send(_, bytes) {
+    last Hub.batch_from returned batch and bytes == batch.bytes
+  }
+
   var rover = Rover { id: Hub.new_connection_number(), wanted: Hub.end() }
   Log.line("rover {rover.id} connected from {connection.address()?.text() else "unknown"}")
   if Sockets.set_option(connection.socket, :unsent_limit, :number(max_unsent_bytes)) is :failed(_) {

@@ -1,5 +1,6 @@
 // Which connection is the base station. It takes a good frame to get the seat, so a port scan or a
 // stream of noise can't keep the real station out.
+must only panic explicitly
 
 // A station whose link has dropped may leave a connection that looks open. This is how long it has
 // to go without a good frame before another may replace it.
@@ -16,6 +17,12 @@ pub fn Seat.new() -> Seat { Seat {} }
 
 // Call this when a station has good frames. It returns whether they may be forwarded.
 pub fn Seat.request(edit self, station: StationId, now: MonotonicTime) -> Bool {
+  claim result
+    == (old @holder is not some(holder)
+      or holder.station == station
+      or now - holder.last_frame >= 10s)
+  claim @holder == if result { Holder { station, last_frame: now } } else { old @holder }
+
   if @holder is some(holder) and holder.station != station {
     if now - holder.last_frame < takeover_time { return false }
   }
@@ -25,5 +32,7 @@ pub fn Seat.request(edit self, station: StationId, now: MonotonicTime) -> Bool {
 }
 
 pub fn Seat.leave(edit self, station: StationId) {
+  claim @holder == if old @holder?.station == station { none } else { old @holder }
+
   if @holder is some(holder) and holder.station == station { @holder = none }
 }
