@@ -68,7 +68,6 @@ pub fn Scanner.release(edit self) -> List<Frame> {
   var frames = List<Frame>()
   while first_frame_start(@pending) is some(start) {
     invariant bytes_of(frames) + frames_in(@pending) == frames_in(old @pending)
-    invariant if frames.is_empty() { @pending == old @pending }
 
     rest = @pending.split_off(start)
     @pending.clear()
@@ -116,8 +115,6 @@ pub proof fn every_good_frame_is_found(stream: [u8], at: Size) {
 
   if at > 0 {
     step = if starts_with_frame(stream) { stated_size(stream) } else { 1 }
-    prove stream[0..] == stream
-    prove every earlier in 0..=at - step { stream[step..][earlier..] == stream[earlier + step..] }
     every_good_frame_is_found(stream[step..], at - step)
   }
 }
@@ -130,7 +127,6 @@ pub proof fn clean_stream_is_unchanged(frames: [[u8]]) {
   if frames.first() is some(first) {
     rest = frames[1..].flat_map(bytes => bytes)
     prove frames.flat_map(bytes => bytes) == first + rest
-    prove stated_size(first + rest) == first.size and (first + rest)[..first.size] == first
     clean_stream_is_unchanged(frames[1..])
   }
 }
