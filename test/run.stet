@@ -4,6 +4,7 @@ import crc
 import exec
 import net
 import settings
+import streams
 import tasks
 
 const crc24q = crc.HighCrc.of(0x86_4cfb, 24)
@@ -24,8 +25,14 @@ fn stream_of(count: Int) -> List<u8> { List.filled_by(count, numbered).join([]) 
 
 fn connect(port: net.Port) -> net.Conn { net.connect("127.0.0.1", port) }
 
-// The relay doesn't greet a rover, so there's no telling just when it has joined.
-fn wait_for_joins() { _ = tasks.sleep(1s) }
+// The relay doesn't greet a rover, so only its log tells when one has joined.
+fn wait_for_joins(log: net.Conn, edit lines: streams.LineReader, count: Int) {
+  var joined = 0
+  while joined < count {
+    if not tasks.limit_waits(30s, () => log.next_line(edit lines)) { panic("the relay ended") }
+    if lines.line().starts_with("rover") and lines.line().contains("connected from") { joined += 1 }
+  }
+}
 
 fn read_through(rover: net.Conn, last_frame: [u8]) -> List<u8> {
   var bytes = List<u8>()
@@ -44,9 +51,9 @@ fn send_as_base(ports: Ports, stream: [u8]) {
   if tasks.limit_waits(60s, () => base.next()) is not none { panic("the base was sent something") }
 }
 
-fn check_stalled_rover(ports: Ports) {
+fn check_stalled_rover(ports: Ports, log: net.Conn, edit lines: streams.LineReader) {
   stalled = connect(ports.rovers)
-  wait_for_joins()
+  wait_for_joins(log, edit lines, 1)
   count = 5000
   send_as_base(ports, stream_of(count))
 
@@ -64,7 +71,7 @@ fn check_stalled_rover(ports: Ports) {
   }
 }
 
-fn check_crowd(ports: Ports) {
+fn check_crowd(ports: Ports, log: net.Conn, edit lines: streams.LineReader) {
   var rovers = List<net.Conn>(), stalled = List<net.Conn>()
   for _ in 0..400 {
     rovers.push(connect(ports.rovers))
@@ -73,7 +80,7 @@ fn check_crowd(ports: Ports) {
 
   // A rover may close its sending side, and go on listening.
   Net.shutdown(rovers[0])
-  wait_for_joins()
+  wait_for_joins(log, edit lines, rovers.size + stalled.size)
 
   // A burst is twice the size of a queue, but fits in a rover's receive buffer. So a rover could
   // only lose frames if the relay read on before giving it a turn.
@@ -91,9 +98,9 @@ fn check_crowd(ports: Ports) {
 }
 
 // Every one of these bytes is a false start, whose checksum has to be worked out.
-fn check_worst_noise(ports: Ports) {
+fn check_worst_noise(ports: Ports, log: net.Conn, edit lines: streams.LineReader) {
   rover = connect(ports.rovers)
-  wait_for_joins()
+  wait_for_joins(log, edit lines, 1)
   send_as_base(ports, List.filled(1 << 20, u8(0xd3)) + numbered(7))
   if read_through(rover, numbered(7)) != numbered(7) { panic("noise was forwarded") }
 }
@@ -104,17 +111,19 @@ fn main() {
   rovers = net.Port.of(base.number() + 1) else panic("PORT is too high")
   command =
     exec.any_program(program, ["--base", "127.0.0.1:{base}", "--rovers", "127.0.0.1:{rovers}"])
-  :started(relay) =
-    exec.start(command, exec.Start { output: :pipe }) else panic("the relay didn't start")
+  :started(relay) = exec.start(command, exec.Start { output: :pipe, error: :pipe })
+    else panic("the relay didn't start")
   output = Exec.stream(relay, :output) else panic("the relay has no output")
   var printed = List<u8>()
   while printed.count(byte => byte == '\n') < 2 {
     printed.extend(output.next() else panic("the relay didn't start"))
   }
 
+  log = Exec.stream(relay, :error) else panic("the relay has no log")
+  var lines = streams.LineReader.new(4096)
   ports = Ports { base, rovers }
-  check_stalled_rover(ports)
-  check_crowd(ports)
-  check_worst_noise(ports)
+  check_stalled_rover(ports, log, edit lines)
+  check_crowd(ports, log, edit lines)
+  check_worst_noise(ports, log, edit lines)
   if exec.stop(relay, :term, 10s) is not :exited(0) { panic("the relay didn't stop cleanly") }
 }
