@@ -27,12 +27,12 @@ NOTES.md has the remaining rules, such as when a second base station may take ov
 
 ## What's proved
 - Only a whole frame with a matching checksum can enter the queue. The checksum routine itself is only tested.
-- The scanner finds exactly the good frames, in order, however the stream is cut into pieces. It passes over a good frame only if that starts inside another good one. When it's told to give up on a false start, it returns every good frame that was waiting.
+- Until it's told to give up on an unfinished frame, the scanner finds exactly the good frames, in order, however the stream is cut into pieces. It passes over a good frame only if that starts inside another good one. When it does give up, it returns the good frames that were waiting.
 - The queue holds the newest frames, as many as fit its limit. A batch for a rover is whole, consecutive frames, from the oldest that's left at or after the one that it asked for. A rover's handler sends only such batches.
-- A station is refused exactly when another holds the seat and had a good frame in the last ten seconds. A refused station's frames aren't queued.
+- A station is denied the base station's seat exactly when another holds it and has used it in the last ten seconds.
 
 ## What's only tested
-The code around those parts: when the scanner gives up on a false start, that each rover asks for the right frame next, that a write is finished and holds up no other rover, the counts of losses, timeouts and shutdown. src/main.tests runs the real program on a simulated network, and test/run.stet runs it on real sockets with 800 rovers, half of them stalled.
+The code around those parts: when the scanner gives up on a false start, that frames are queued only from the station with the seat, that each rover asks for the right frame next, that a write is finished and holds up no other rover, the counts of losses, timeouts and shutdown. src/main.tests runs the real program on a simulated network, and test/run.stet runs it on real sockets with 800 rovers, half of them stalled.
 
 Measured by hand over loopback, one second's corrections (1,200 bytes) reached 10,000 rovers in 0.13 s, and the relay used 110 MB.
 
