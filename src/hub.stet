@@ -5,17 +5,47 @@ must only panic explicitly
 import tasks
 import ./backlog { Backlog, Batch, Capacity }
 import ./frame { Frame }
-import ./seat { Seat, StationId }
+import ./seat { Holder, Seat, StationId }
 
 pub const frames_added = tasks.Notify.new()
 
 pub shared port Hub = State { new_connection_number, publish, remove_station, end, batch_from }
 
-pub type State { backlog: Backlog, seat: Seat = Seat(), connection_count: Size = 0 }
+// Who sent a frame, and when.
+data Origin { station: StationId, time: MonotonicTime }
+
+pub type State {
+  backlog: Backlog,
+  seat: Seat = Seat(),
+  connection_count: Size = 0,
+
+  // The origin of each frame in the backlog's history, and the stations that have left.
+  origins: ProofOnly<List<Origin>> = proof_only([]),
+  departed: ProofOnly<List<StationId>> = proof_only([]),
+}
+  claim @origins.size == @backlog.history.size
+
+  // Stations are never mixed. The stream only passes from one to another if the first has left, or
+  // after a gap of ten seconds.
+  claim every at in 1..@origins.size {
+    earlier = @origins[at - 1]
+    @origins[at].station == earlier.station
+      or @departed.has(earlier.station)
+      or @origins[at].time - earlier.time >= 10s
+  }
+
+  // Whoever sent the newest frame has the seat until it leaves.
+  claim if @origins.last() is some(newest) and not @departed.has(newest.station) {
+    @seat.holder == Holder { station: newest.station, last_frame: newest.time }
+  }
 
 pub fn State.new(capacity: Capacity) -> State { State { backlog: Backlog(capacity) } }
 
 pub fn State.new_connection_number(edit self) -> Size {
+  // No two connections get the same number, so no station can pass for another.
+  claim result == old @connection_count + 1
+  claim identical(self, State { ..old self, connection_count: result })
+
   @connection_count += 1
   @connection_count
 }
@@ -27,16 +57,32 @@ pub fn State.publish(
   take frames: List<Frame>,
   now: MonotonicTime,
 ) -> Bool {
+  claim result == (frames.is_empty() or (old @seat).is_open_to(station, now))
   claim @backlog.history == old @backlog.history + if result { frames } else { [] }
+  claim @departed == old @departed and @connection_count == old @connection_count
+  claim if result and not frames.is_empty() {
+    @seat.holder == Holder { station, last_frame: now }
+      and @origins == old @origins + frames.map(_ => Origin { station, time: now })
+  } else {
+    identical(self, old self)
+  }
 
   if frames.is_empty() { return true }
   if not @seat.request(station, now) { return false }
+  @origins = proof_only(@origins + frames.map(_ => Origin { station, time: now }))
   for found in take frames { @backlog.add(found) }
   frames_added.wake_all()
   true
 }
 
-pub fn State.remove_station(edit self, station: StationId) { @seat.leave(station) }
+pub fn State.remove_station(edit self, station: StationId) {
+  claim @seat.holder == if old @seat.holder?.station == station { none } else { old @seat.holder }
+  claim @departed == old @departed + [station]
+  claim identical(self, State { ..old self, seat: @seat, departed: @departed })
+
+  @seat.leave(station)
+  @departed = proof_only(@departed + [station])
+}
 
 pub fn State.end(self) -> Size { @backlog.end }
 

@@ -145,6 +145,24 @@ test "a second base station is refused while the first is sending" {
   })
 }
 
+test "a refused station gets no frame through, however many it sends and however they're found" {
+  frames = List.filled(each(1, 2, 50), framed("second")).join([])
+  is_behind_false_start = each(false, true)
+  leaves_at_once = each(false, true)
+  with_relay(() => {
+    join("ann")
+    send("base", framed("first"))
+    since = checkpoint()
+    send("other base", if is_behind_false_start { header(1023) + frames } else { frames })
+    if leaves_at_once { close("other base") }
+    wait(1s)
+    expect since.was_logged(": frames=0 corrupt_bytes=")
+
+    send("base", framed("first again"))
+    expect receive("ann") == framed("first") + framed("first again")
+  })
+}
+
 test "a base station with no good frame for ten seconds can be replaced" {
   with_relay(() => {
     join("ann")

@@ -9,18 +9,20 @@ const takeover_time = 10s
 // A station is known by the number of its connection.
 pub type StationId = Size
 
-data Holder { station: StationId, last_frame: MonotonicTime }
+pub data Holder { station: StationId, last_frame: MonotonicTime }
 
-pub type Seat { holder: Holder? = none }
+pub type Seat { pub readonly holder: Holder? = none }
 
 pub fn Seat.new() -> Seat { Seat {} }
 
+// Whether this station may send: nobody else has the seat, or its holder has gone quiet.
+pub spec fn Seat.is_open_to(self, station: StationId, now: MonotonicTime) -> Bool {
+  @holder is not some(holder) or holder.station == station or now - holder.last_frame >= 10s
+}
+
 // Call this when a station has good frames. It returns whether they may be forwarded.
 pub fn Seat.request(edit self, station: StationId, now: MonotonicTime) -> Bool {
-  claim result
-    == (old @holder is not some(holder)
-      or holder.station == station
-      or now - holder.last_frame >= 10s)
+  claim result == (old self).is_open_to(station, now)
   claim @holder == if result { Holder { station, last_frame: now } } else { old @holder }
 
   if @holder is some(holder) and holder.station != station {
