@@ -28,6 +28,9 @@ pub type Backlog {
     @size + @history[@end - @frames.size - 1].bytes.size > @capacity
   }
 
+  // A frame's number never changes.
+  claim every method { (old @history).is_prefix_of(@history) }
+
 pub fn Backlog.new(capacity: Capacity) -> Backlog { Backlog { capacity } }
 
 // Adds a frame, and drops as few of the oldest as it takes to make room.
@@ -45,17 +48,22 @@ pub fn Backlog.add(edit self, take newest: Frame) {
   @frames.push_back(newest)
 }
 
+// The number of the oldest frame that's left.
+pub spec fn Backlog.oldest(self) -> Int { @end - @frames.size }
+
 // The frames numbered `start..end`, joined together.
 pub data Batch { start: Size, end: Size, bytes: List<u8> }
 
+// Whether a batch holds just the frames that its numbers say.
+pub spec fn Backlog.has_batch(self, batch: Batch) -> Bool {
+  batch.start <= batch.end <= @history.size
+    and batch.bytes == @history[batch.start..batch.end].flat_map(found => found.bytes)
+}
+
 // Returns the oldest frames that are left, from number `wanted` on.
 pub fn Backlog.batch_from(self, wanted: Size) -> Batch {
-  claim result.start == max(wanted, @end - @frames.size)
-  claim if wanted <= @history.size {
-    result.start <= result.end <= @history.size
-      and result.bytes == @history[result.start..result.end].flat_map(found => found.bytes)
-  }
-
+  claim result.start == max(wanted, @oldest())
+  claim if wanted <= @history.size { @has_batch(result) }
   claim if wanted < @history.size { result.start < result.end }
   claim result.bytes.size <= max_batch_size
 

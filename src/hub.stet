@@ -84,6 +84,16 @@ pub fn State.remove_station(edit self, station: StationId) {
   @departed = proof_only(@departed + [station])
 }
 
-pub fn State.end(self) -> Size { @backlog.end }
+pub fn State.end(self) -> Size {
+  claim result == @backlog.history.size
 
-pub fn State.batch_from(self, wanted: Size) -> Batch { @backlog.batch_from(wanted) }
+  @backlog.end
+}
+
+pub fn State.batch_from(self, wanted: Size) -> Batch {
+  claim result.start == max(wanted, @backlog.oldest())
+  claim if wanted <= @backlog.end { @backlog.has_batch(result) }
+  claim if wanted < @backlog.end { result.start < result.end }
+
+  @backlog.batch_from(wanted)
+}

@@ -44,6 +44,32 @@ test "every rover gets the good frames, and nothing else" {
   })
 }
 
+test "a burst of small frames reaches a rover in order, and each just once" {
+  frames = List.filled_by(each(2, 101, 306, 3000), number => numbered(number, 10))
+  with_relay(() => {
+    join("ann")
+    send("base", frames.join([]))
+    expect receive("ann") == frames.join([])
+    send("base", framed("next"))
+    expect receive("ann") == framed("next")
+
+    since = checkpoint()
+    send_sigterm()
+    expect since.was_logged("left: sent={frames.size + 1} lost=0 ")
+    expect since.was_logged("left: frames={frames.size + 1} corrupt_bytes=0 ")
+  })
+}
+
+test "a rover that falls behind gets full batches of the smallest frames, and each just once" {
+  with_relay(() => {
+    join("slow")
+    frames = List.filled_by(15_000, number => framed(List.filled(number % 2, u8.wrap(number / 2))))
+    stream = frames.join([])
+    for burst in stream.chunks(30_000) { send("base", burst) }
+    expect receive("slow") == stream
+  })
+}
+
 test "frames behind a false start go out as soon as it's disproved" {
   with_relay(() => {
     join("ann")

@@ -40,6 +40,15 @@ pub fn handle_connection(edit connection: Connection) fails EndReason {
     last Hub.batch_from returned batch and bytes == batch.bytes
   }
 
+  // It starts at the end of the stream, with nothing from before it connected.
+  claim before Rover.serve(joined, _) {
+    last Hub.end returned end and joined.wanted == end and Hub.batch_from never called
+  }
+
+  claim Rover.serve.calls.size <= 1
+  claim never uses Connection.send except [Rover.serve]
+  claim never uses Net.write except [Connection.send, Connection.flush, Connection.wait_for]
+
   var rover = Rover { id: Hub.new_connection_number(), wanted: Hub.end() }
   Log.line("rover {rover.id} connected from {connection.address()?.text() else "unknown"}")
   if Sockets.set_option(connection.socket, :unsent_limit, :number(max_unsent_bytes)) is :failed(_) {
@@ -54,9 +63,30 @@ pub fn handle_connection(edit connection: Connection) fails EndReason {
   }
 }
 
+// Whether `wanted` is where the last batch ended, or is `first` if there has been none.
+spec fn is_next(wanted: Int, first: Int) -> Bool {
+  if Hub.batch_from called {
+    last Hub.batch_from returned batch and wanted == batch.end
+  } else {
+    wanted == first
+  }
+}
+
 fn Rover.serve(edit self, edit connection: Connection) fails EndReason {
+  claim before Hub.batch_from(wanted) { is_next(wanted, old @wanted) }
+
+  // No batch is sent twice or passed over, and nothing follows one that couldn't be written.
+  claim before Connection.send(_, _) {
+    Hub.batch_from.calls.size == Connection.send.calls.size + 1
+      and Connection.send never failed
+      and Rover.send_batch never failed
+  }
+
   var is_half_closed = false, last_active = Clock.monotonic()
   loop {
+    invariant is_next(@wanted, old @wanted)
+    invariant Hub.batch_from.calls.size == Connection.send.calls.size
+
     // Rovers that wait in `connection.wait_for` wake slowly enough for the base station to outrun a
     // crowd of them. So the wait is on the hub itself, and `wait_for` only looks.
     wanted = @wanted
@@ -98,6 +128,15 @@ fn Rover.take_batch(edit self) -> Batch {
 }
 
 fn Rover.send_batch(edit self, edit connection: Connection) fails EndReason {
+  claim if succeeds {
+    after Connection.send returned _ { Connection.flush returned _ }
+  }
+
+  // Each frame that the rover moves past is counted, as lost or as sent.
+  claim last Hub.batch_from returned batch
+    and @lost == old @lost + batch.start - old @wanted
+    and @sent == old @sent + if succeeds { batch.end - batch.start } else { 0 }
+
   batch = @take_batch()
   connection.send(batch.bytes)
   connection.flush()
