@@ -258,6 +258,34 @@ test "a web page can't post frames to the base port, and a request means nothing
   })
 }
 
+test "a connection to the base port that begins as TLS or STUN is closed" {
+  client_hello = concat([[0x16, 3, 1, 0, 200, 1, 0, 0, 196, 3, 3], List.filled(32, u8(7))])
+  binding_request = concat([[0, 1, 0, 0, 0x21, 0x12, 0xa4, 0x42], List.filled(12, u8(7))])
+  opening = each(client_hello, binding_request)
+  with_relay(() => {
+    join("ann")
+    expect write_bytes("base", opening + framed("forged"), 10ms).is_closed()
+    expect receive("ann").is_empty()
+  })
+}
+
+test "the base port takes 16 connections, and a crowd there doesn't push the base station out" {
+  with_relay(() => {
+    join("ann")
+    send("base", framed("before"))
+    strays = List.filled_by(16, number => "stray {number}")
+    for stray in strays {
+      connect_to(stray, 7000)
+      send(stray, "noise")
+    }
+
+    wait(10s)
+    expect strays.count(stray => not is_closed(stray)) == 15
+    send("base", framed("after"))
+    expect receive("ann") == framed("before") + framed("after")
+  })
+}
+
 test "a stalled rover loses its oldest frames whole, and the others lose none" {
   queue_bytes = each(4096, 32_768)
   with_relay(queue_bytes, () => {
@@ -326,6 +354,16 @@ test "a shutdown doesn't wait for idle connections" {
   })
 }
 
+test "by default, 32 KB may wait for a rover" {
+  scenarios.run(main, settings: addresses.map(word => word[..]), () => {
+    connect_to("base", 7000)
+    join("stalled")
+    frames = List.filled_by(120, number => numbered(number, 1024))
+    for bytes in frames { send("base", bytes) }
+    expect receive("stalled") == frames[..65].join([]) + frames.last_items(32).join([])
+  })
+}
+
 test "a queue too small for a batch is refused" {
   scenarios.run(main, autostart: false, () => {
     expect scenarios.run_command("{addresses.join(" ")} --queue-bytes 4095").exit_code == 2
@@ -365,6 +403,54 @@ test "a rover that has gone is noticed, even with no frames to send it" {
     close("ann")
     wait(62s)
     expect since.was_logged("left: sent=0 lost=0")
+  })
+}
+
+// A scene can't close just one side of a connection, but the listener takes this for the same.
+fn join_half_closed(rover: Str) { send(rover, "GET / HTTP/1.1\r\nHost: relay\r\n\r\n") }
+
+test "a rover that has closed its sending side is kept for a minute, and no longer" {
+  with_relay(() => {
+    join_half_closed("ann")
+    wait(59s)
+    expect not is_closed("ann")
+    wait(4s)
+    expect is_closed("ann")
+  })
+}
+
+test "that minute starts again with each frame, and when the rover closes its sending side" {
+  with_relay(() => {
+    join("ann")
+    wait(5m)
+    join_half_closed("ann")
+    for _ in 0..3 {
+      wait(59s)
+      send("base", station_position())
+      expect receive("ann") == station_position()
+    }
+
+    wait(62s)
+    expect is_closed("ann")
+  })
+}
+
+test "a shutdown begins no more frames, and doesn't wait over four seconds for a stalled rover" {
+  with_relay(() => {
+    join("slow")
+    join("stalled")
+    frames = List.filled_by(80, number => numbered(number, 1024))
+    for bytes in frames { send("base", bytes) }
+    since = checkpoint()
+    (_, reply) = tasks.all(send_sigterm, () => {
+      wait(3s)
+      write_bytes("slow", [], 100ms)
+    })
+
+    // 64 of them fill the connection, and one is being written.
+    expect reply.bytes() == frames[..65].join([])
+    expect since.exit_codes() == [0]
+    expect checkpoint().at - since.at <= 4000
   })
 }
 
