@@ -1,6 +1,6 @@
 // RTCM 3 framing: a start byte, six reserved bits, a ten-bit payload length, the payload, and a
 // CRC-24Q over everything before it.
-import crc
+import ./checksum { crc24q }
 
 const start_byte: u8 = 0xd3
 const header_size = 3
@@ -8,8 +8,6 @@ const checksum_size = 3
 const max_payload_size = 1023
 pub const min_size = header_size + checksum_size
 pub const max_size = min_size + max_payload_size
-
-const crc24q = crc.HighCrc.of(0x86_4cfb, 24)
 
 // The size that the header at the start of `bytes` gives its frame.
 pub spec fn stated_size(bytes: [u8]) -> Int {
@@ -22,7 +20,7 @@ pub spec fn is_frame(bytes: [u8]) -> Bool {
   bytes.size == stated_size(bytes)
     and bytes[0] == 0xd3
     and Int(bytes[end]) * 65_536 + Int(bytes[end + 1]) * 256 + Int(bytes[end + 2])
-      == checksum(bytes[..end])
+      == crc24q(bytes[..end])
 }
 
 pub spec fn starts_with_frame(bytes: [u8]) -> Bool {
@@ -55,8 +53,6 @@ pub fn read(bytes: [u8]) -> Start {
   if bytes.size < end + checksum_size { return :unfinished }
 
   stated = (u32(bytes[end]) << 16) | (u32(bytes[end + 1]) << 8) | u32(bytes[end + 2])
-  if checksum(bytes[..end]) != stated { return :noise }
+  if checksum.of(bytes[..end]) != stated { return :noise }
   :whole(Frame { bytes: bytes[..end + checksum_size] })
 }
-
-fn checksum(bytes: [u8]) -> u32 { crc24q.update_raw(0, bytes) }

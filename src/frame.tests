@@ -2,9 +2,6 @@ import ./samples { framed, station_position }
 
 fn is_read_whole(bytes: [u8]) -> Bool { read(bytes) is :whole(found) and found.bytes == bytes }
 
-// The check value for this polynomial in the catalog of CRCs.
-expect checksum("123456789") == 0xcd_e703
-
 expect is_read_whole(station_position())
 expect framed(station_position()[3..22]) == station_position()
 
