@@ -10,14 +10,14 @@ pub spec fn crc24q(bytes: [u8]) -> u32 {
   after_byte(crc24q(bytes[..bytes.size - 1]), last)
 }
 
-spec fn after_byte(remainder: u32, byte: u8) -> u32 {
-  times_x(
-    times_x(times_x(times_x(times_x(times_x(times_x(times_x(remainder ^ (u32(byte) << 16))))))))
-  )
-}
+spec fn after_byte(remainder: u32, byte: u8) -> u32 { shifted(remainder ^ (u32(byte) << 16), 8) }
 
-spec fn times_x(remainder: u32) -> u32 {
-  doubled = (remainder & 0xff_ffff) << 1
+// Multiplies a remainder by x this many times, dividing as it goes.
+spec fn shifted(remainder: u32, bits: Int) -> u32 {
+  claim result < 1 << 24
+
+  if bits <= 0 { return remainder & 0xff_ffff }
+  doubled = shifted(remainder, bits - 1) << 1
   if doubled < 1 << 24 { doubled } else { doubled ^ 0x186_4cfb }
 }
 
@@ -56,4 +56,44 @@ proof fn mirror_one_byte(register: u32, remainder: u32, byte: u8) {
   require remainder < 1 << 24 and register.reverse_bits() == remainder << 8
   claim Crc.shift_bits(register ^ u32(byte.reverse_bits()), mirrored_polynomial, 8).reverse_bits()
     == after_byte(remainder, byte) << 8
+
+  mirror_shift(register ^ u32(byte.reverse_bits()), remainder ^ (u32(byte) << 16), 8)
+}
+
+proof fn mirror_shift(register: u32, remainder: u32, bits: Size) {
+  require remainder < 1 << 24 and register.reverse_bits() == remainder << 8
+  claim Crc.shift_bits(register, mirrored_polynomial, bits).reverse_bits()
+    == shifted(remainder, bits) << 8
+
+  if bits > 0 { mirror_shift(register, remainder, bits - 1) }
+}
+
+// Changing one byte always changes the checksum.
+pub proof fn shows_change(bytes: [u8], damaged: [u8], at: Size) {
+  require at < bytes.size == damaged.size
+  require every other in 0..bytes.size { (bytes[other] != damaged[other]) == (other == at) }
+  claim crc24q(bytes) != crc24q(damaged)
+
+  end = bytes.size - 1
+  if at < end {
+    shows_change(bytes[..end], damaged[..end], at)
+  } else {
+    prove bytes[..end] == damaged[..end]
+  }
+
+  byte_keeps_difference(crc24q(bytes[..end]), bytes[end], crc24q(damaged[..end]), damaged[end])
+}
+
+proof fn byte_keeps_difference(remainder: u32, byte: u8, other: u32, other_byte: u8) {
+  require remainder < 1 << 24 and other < 1 << 24 and (remainder == other) != (byte == other_byte)
+  claim after_byte(remainder, byte) != after_byte(other, other_byte)
+
+  shift_keeps_difference(remainder ^ (u32(byte) << 16), other ^ (u32(other_byte) << 16), 8)
+}
+
+proof fn shift_keeps_difference(one: u32, other: u32, bits: Size) {
+  require one < 1 << 24 and other < 1 << 24 and one != other
+  claim shifted(one, bits) != shifted(other, bits)
+
+  if bits > 0 { shift_keeps_difference(one, other, bits - 1) }
 }

@@ -56,3 +56,17 @@ pub fn read(bytes: [u8]) -> Start {
   if checksum.of(bytes[..end]) != stated { return :noise }
   :whole(Frame { bytes: bytes[..end + checksum_size] })
 }
+
+// A frame that has one byte damaged never passes for a good one.
+pub proof fn damage_is_noticed(bytes: [u8], at: Size, byte: u8) {
+  require is_frame(bytes) and at < bytes.size and byte != bytes[at]
+  claim not is_frame(bytes.with_item_at(at, byte))
+
+  damaged = bytes.with_item_at(at, byte)
+  end = bytes.size - 3
+  if at < end {
+    checksum.shows_change(bytes[..end], damaged[..end], at)
+  } else {
+    prove bytes[..end] == damaged[..end]
+  }
+}
