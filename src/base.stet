@@ -75,7 +75,14 @@ fn Station.relay(edit self, edit connection: Connection) fails EndReason {
 
 fn has_input_before(edit connection: Connection, deadline: MonotonicTime) -> Bool fails EndReason {
   time_left = deadline - Clock.monotonic()
-  time_left > 0s and connection.wait_for_input_or(never_woken, time_left, () => false) is :input
+  if time_left > 0s and has_input_within(edit connection, time_left) { return true }
+
+  // If the relay itself was held up, input may have come in time and not been seen yet.
+  has_input_within(edit connection, 0s)
+}
+
+fn has_input_within(edit connection: Connection, timeout: Duration) -> Bool fails EndReason {
+  connection.wait_for_input_or(never_woken, timeout, () => false) is :input
 }
 
 fn Station.forward(edit self, take frames: List<Frame>) -> Bool {

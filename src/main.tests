@@ -127,6 +127,18 @@ test "frames that hold other frames stay whole, though every read ends inside on
   })
 }
 
+test "a real frame isn't given up just because the relay was slow to read the rest of it" {
+  with_relay(() => {
+    join("ann")
+    outer = framed(framed("inner") + List.filled(40, u8(0)))
+    send("base", outer[..16])
+    scenarios.main_host().pause(1s)
+    send("base", outer[16..])
+    wait(2s)
+    expect receive("ann") == outer
+  })
+}
+
 test "a rover that joins gets no old frames, and starts with a whole one" {
   with_relay(() => {
     send("base", framed("old") + station_position()[..10])
