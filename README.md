@@ -37,4 +37,4 @@ The code around those parts: when the scanner gives up on a false start, that fr
 Measured by hand over loopback, one second's corrections (1,200 bytes) reached 10,000 rovers in 0.13 s, and the relay used 110 MB.
 
 ## The code
-A frame passes through `base` (its connection), `scanner` and `frame` (finding it), `hub` and `seat` (who may send), `backlog` (the queue that rovers share) and `rover` (writing it), all in src/.
+A frame passes through `base` (its connection), `timed_scanner`, `scanner`, `frame` and `checksum` (finding it), `hub` and `seat` (who may send), `backlog` (the queue that rovers share) and `rover` (writing it), all in src/.

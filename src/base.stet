@@ -5,8 +5,8 @@ import ./backlog
 import ./frame { Frame }
 import ./hub { Hub }
 import ./pacer { Pacer }
-import ./scanner { Scanner }
 import ./seat { StationId }
+import ./timed_scanner { TimedScanner }
 
 // The frames that one read completes fit in one batch, and so in the smallest backlog.
 const read_size = backlog.max_batch_size - frame.max_size
@@ -14,10 +14,6 @@ const read_size = backlog.max_batch_size - frame.max_size
 // Without a pause after each read, a burst could push frames out of the backlog before even a fast
 // rover had its turn. This still allows about a thousand times a real base station's rate.
 const read_pause = 1ms
-
-// How long good frames wait behind an unfinished one before it's taken for a false start.
-// Corrections usually come once a second, so these still go out before the next ones are due.
-const hold_time = 500ms
 
 const never_woken = tasks.Notify.new()
 
@@ -28,14 +24,14 @@ pub const options: listener.Options = listener.Options {
   shutdown_timeout: 4s,
 }
 
-unique type Station { id: StationId, scanner: Scanner = Scanner(), forwarded: Size = 0 }
+unique type Station { id: StationId, input: TimedScanner = TimedScanner(), forwarded: Size = 0 }
   cleanup Hub.remove_station(id)
 
 pub fn handle_connection(edit connection: Connection) fails EndReason {
   var station = Station { id: Hub.new_connection_number() }
   Log.line("base {station.id} connected from {connection.address()?.text() else "unknown"}")
   station.relay(edit connection) catch reason {
-    _ = station.forward(station.scanner.finish())
+    _ = station.forward(station.input.finish())
     Log.line("base {station.id} left: {station.totals()} reason={reason.text()}")
     fail reason
   }
@@ -43,34 +39,30 @@ pub fn handle_connection(edit connection: Connection) fails EndReason {
   Log.line("base {station.id} refused, since another is sending: {station.totals()}")
 }
 
-fn Station.totals(self) -> LogLine { "frames={@forwarded} corrupt_bytes={@scanner.skipped}" }
+fn Station.totals(self) -> LogLine { "frames={@forwarded} corrupt_bytes={@input.scanner.skipped}" }
 
 // Forwards frames until the connection ends. It returns only if another station has the seat.
 fn Station.relay(edit self, edit connection: Connection) fails EndReason {
-  var release_at: MonotonicTime? = none, pacer = Pacer()
+  var pacer = Pacer()
   loop {
     connection.mark_idle()
-    is_overdue = release_at is some(deadline) and not has_input_before(edit connection, deadline)
-    frames = if is_overdue {
-      @scanner.release()
-    } else {
-      @scanner.feed(connection.read_some(read_size))
-    }
-
-    // Only a frame going out restarts the time, or a trickle of input could put it off for long.
-    if not @scanner.is_holding_frames() {
-      release_at = none
-    } else if release_at is none or not frames.is_empty() {
-      release_at = Clock.monotonic() + hold_time
-    }
-
-    if not @forward(frames) { return }
-    if pacer.take_report(@scanner.skipped, Clock.monotonic()) is some(count) {
+    if not @forward(@next_frames(edit connection)) { return }
+    if pacer.take_report(@input.scanner.skipped, Clock.monotonic()) is some(count) {
       Log.line("base {@id} sent corrupt bytes: skipped={count}")
     }
 
     _ = tasks.sleep(read_pause)
   }
+}
+
+// Waits for more input, or until the frames behind a false start are due.
+fn Station.next_frames(edit self, edit connection: Connection) -> List<Frame> fails EndReason {
+  if @input.deadline() is some(deadline) and not has_input_before(edit connection, deadline) {
+    return @input.release(Clock.monotonic())
+  }
+
+  piece = connection.read_some(read_size)
+  @input.feed(piece, Clock.monotonic())
 }
 
 fn has_input_before(edit connection: Connection, deadline: MonotonicTime) -> Bool fails EndReason {

@@ -127,6 +127,20 @@ test "frames that hold other frames stay whole, though every read ends inside on
   })
 }
 
+test "a real frame gets its own half second, even if a false start before it is given up" {
+  with_relay(() => {
+    join("ann")
+    outer = framed(framed("inner") + "rest".bytes)
+    send("base", header(1023) + framed("one"))
+    wait(400ms)
+    send("base", outer[..16])
+    wait(300ms)
+    expect receive("ann") == framed("one")
+    send("base", outer[16..])
+    expect receive("ann") == outer
+  })
+}
+
 test "a real frame isn't given up just because the relay was slow to read the rest of it" {
   with_relay(() => {
     join("ann")

@@ -50,25 +50,50 @@ pub fn Scanner.feed(edit self, piece: [u8]) -> List<Frame> {
   frames
 }
 
-// Whether a good frame is waiting behind an unfinished one. That one may be a false start, or a
-// real frame with another in its payload, and only the rest of its bytes can tell.
-pub fn Scanner.is_holding_frames(self) -> Bool {
-  claim result == (frames_in(@pending).size > 0)
-
-  first_frame_start(@pending) is not none
+// Whether these bytes hold a good frame that ends before the last `recent` of them.
+pub spec fn holds_frame(bytes: [u8], recent: Int) -> Bool {
+  any at in 0..bytes.size {
+    starts_with_frame(bytes[at..]) and at + stated_size(bytes[at..]) + recent <= bytes.size
+  }
 }
 
-// Returns the good frames that are waiting, by taking whatever covers them for a false start. An
-// unfinished frame that covers none is kept, since it may just be slow to arrive.
-pub fn Scanner.release(edit self) -> List<Frame> {
-  claim bytes_of(result) == frames_in(old @pending)
-  claim frames_in(@pending).size == 0
+// Whether a good frame is waiting behind an unfinished one, and was whole before the last `recent`
+// bytes came. What covers it may be a false start, or a real frame with another in its payload, and
+// only the rest of its bytes can tell.
+pub fn Scanner.is_holding_frames(self, recent: Size = 0) -> Bool {
+  claim result == holds_frame(@pending, recent)
+  claim if recent == 0 { result == (frames_in(@pending).size > 0) }
+
+  proof holds_frame_if_any_is_found(@pending)
+  for at in 0..@pending.size {
+    if frame.read(@pending[at..]) is :whole(found)
+        and at + found.bytes.size <= @pending.size - recent {
+      return true
+    }
+  }
+
+  false
+}
+
+// Returns the good frames that were waiting before the last `recent` bytes came, by taking whatever
+// covers them for a false start. An unfinished frame that covers none of those is kept, since it
+// may just be slow to arrive.
+pub fn Scanner.release(edit self, recent: Size = 0) -> List<Frame> {
+  claim bytes_of(result) + frames_in(@pending) == frames_in(old @pending)
+  claim not holds_frame(@pending, recent)
+  claim if recent == 0 {
+    bytes_of(result) == frames_in(old @pending) and frames_in(@pending).size == 0
+  }
+
+  claim result.is_empty() == not holds_frame(old @pending, recent)
   claim if result.is_empty() { @pending == old @pending }
 
   var frames = List<Frame>()
-  while first_frame_start(@pending) is some(start) {
+  while @is_holding_frames(recent) {
     invariant bytes_of(frames) + frames_in(@pending) == frames_in(old @pending)
 
+    proof holds_frame_if_any_is_found(@pending)
+    start = first_frame_start(@pending) else panic("a frame is waiting")
     rest = @pending.split_off(start)
     @pending.clear()
     @skipped += start
@@ -102,6 +127,15 @@ fn first_frame_start(bytes: [u8]) -> Size? {
   }
 
   none
+}
+
+pub proof fn holds_frame_if_any_is_found(bytes: [u8]) {
+  claim holds_frame(bytes, 0) == (frames_in(bytes).size > 0)
+
+  if bytes.size > 0 {
+    holds_frame_if_any_is_found(bytes[1..])
+    prove every at in 1..bytes.size { bytes[at..] == bytes[1..][at - 1..] }
+  }
 }
 
 // No good frame is ever passed over, unless it starts inside another good frame.
