@@ -9,11 +9,18 @@ pub spec fn frames_in(stream: [u8]) -> [[u8]] {
   [stream[..stated_size(stream)]] + frames_in(stream[stated_size(stream)..])
 }
 
-spec fn bytes_of(frames: [Frame]) -> [[u8]] { frames.map(found => found.bytes[..]) }
+pub spec fn bytes_of(frames: [Frame]) -> [[u8]] { frames.map(found => found.bytes[..]) }
+
+// Whether a frame may still be arriving at this place, which isn't inside any good frame.
+spec fn may_be_arriving(bytes: [u8], at: Int) -> Bool {
+  0 <= at <= bytes.size and is_unfinished(bytes[at..]) and every earlier in 0..at {
+    if starts_with_frame(bytes[earlier..]) { earlier + stated_size(bytes[earlier..]) <= at }
+  }
+}
 
 pub type Scanner {
-  pending: List<u8> = [],          // The beginning of what may be a frame.
-  pub readonly skipped: Size = 0,  // How many bytes turned out not to be in a good frame.
+  pub readonly pending: List<u8> = [],  // The beginning of what may be a frame.
+  pub readonly skipped: Size = 0,       // How many bytes turned out not to be in a good frame.
 }
   claim is_unfinished(@pending)
 
@@ -27,6 +34,17 @@ pub fn Scanner.feed(edit self, piece: [u8]) -> List<Frame> {
   // Whatever comes next, it makes no difference where the stream was cut into pieces.
   claim every future: List<u8> {
     frames_in(old @pending + piece + future) == bytes_of(result) + frames_in(@pending + future)
+  }
+
+  // What's kept is the end of the stream, and includes any frame that may still be arriving.
+  spec stream = old @pending + piece
+  claim @pending.size <= stream.size and @pending == stream[stream.size - @pending.size..]
+  claim every at in 0..=stream.size {
+    if may_be_arriving(stream, at) { @pending.size >= stream.size - at }
+  }
+
+  claim every at in 0..stream.size - @pending.size {
+    if starts_with_frame(stream[at..]) { not result.is_empty() }
   }
 
   @pending.extend(piece)
@@ -55,6 +73,11 @@ pub spec fn holds_frame(bytes: [u8], recent: Int) -> Bool {
   any at in 0..bytes.size {
     starts_with_frame(bytes[at..]) and at + stated_size(bytes[at..]) + recent <= bytes.size
   }
+}
+
+// Whether a frame may still be arriving at this place, and covers no frame but recent ones.
+pub spec fn deserves_time(bytes: [u8], at: Int, recent: Int) -> Bool {
+  may_be_arriving(bytes, at) and not holds_frame(bytes[at..], recent)
 }
 
 // Whether a good frame is waiting behind an unfinished one, and was whole before the last `recent`
@@ -88,12 +111,33 @@ pub fn Scanner.release(edit self, recent: Size = 0) -> List<Frame> {
   claim result.is_empty() == not holds_frame(old @pending, recent)
   claim if result.is_empty() { @pending == old @pending }
 
+  // A frame that may still be arriving is never given up, unless it covers one that was waiting.
+  spec waiting = old @pending
+  claim @pending.size <= waiting.size and @pending == waiting[waiting.size - @pending.size..]
+  claim every at in 0..=waiting.size {
+    if deserves_time(waiting, at, recent) { @pending.size >= waiting.size - at }
+  }
+
   var frames = List<Frame>()
   while @is_holding_frames(recent) {
     invariant bytes_of(frames) + frames_in(@pending) == frames_in(old @pending)
+    invariant if frames.is_empty() { @pending == waiting } else { holds_frame(waiting, recent) }
+    invariant @pending.size <= waiting.size and @pending == waiting[waiting.size - @pending.size..]
+    invariant every at in 0..=waiting.size {
+      if deserves_time(waiting, at, recent) { @pending.size >= waiting.size - at }
+    }
 
     proof holds_frame_if_any_is_found(@pending)
     start = first_frame_start(@pending) else panic("a frame is waiting")
+    spec gone = waiting.size - @pending.size
+    prove every at in 0..=waiting.size {
+      if deserves_time(waiting, at, recent) {
+        may_be_arriving(@pending[start..], at - gone - start)
+      }
+    } by {
+      if deserves_time(waiting, at, recent) { survives_a_cut(waiting, at, recent, gone, start) }
+    }
+
     rest = @pending.split_off(start)
     @pending.clear()
     @skipped += start
@@ -101,6 +145,22 @@ pub fn Scanner.release(edit self, recent: Size = 0) -> List<Frame> {
   }
 
   frames
+}
+
+proof fn survives_a_cut(bytes: [u8], at: Size, recent: Size, gone: Size, start: Size) {
+  require deserves_time(bytes, at, recent) and gone <= at and holds_frame(bytes[gone..], recent)
+  require start <= bytes.size - gone
+  require every earlier in 0..start { not starts_with_frame(bytes[gone..][earlier..]) }
+  claim may_be_arriving(bytes[gone..][start..], at - gone - start)
+
+  prove every later in at - gone..bytes.size - gone {
+    bytes[gone..][later..] == bytes[at..][later + gone - at..]
+  }
+
+  prove gone + start <= at
+  prove every earlier in 0..=at - gone - start {
+    bytes[gone..][start..][earlier..] == bytes[gone + start + earlier..]
+  }
 }
 
 // Ends the stream, and returns its last good frames.
@@ -118,6 +178,7 @@ fn first_frame_start(bytes: [u8]) -> Size? {
     at < bytes.size
       and starts_with_frame(bytes[at..])
       and frames_in(bytes[at..]) == frames_in(bytes)
+      and every earlier in 0..at { not starts_with_frame(bytes[earlier..]) }
   } else {
     frames_in(bytes).size == 0
   }
