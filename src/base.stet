@@ -28,6 +28,33 @@ unique type Station { id: StationId, input: TimedScanner = TimedScanner(), forwa
   cleanup Hub.remove_station(id)
 
 pub fn handle_connection(edit connection: Connection) fails EndReason {
+  // A station only ever speaks for itself, and gives up only its own seat.
+  claim before Hub.publish(station, _, now) {
+    Hub.new_connection_number returned station and last Clock.monotonic returned now
+  }
+
+  claim if succeeds or fails {
+    last Hub.remove_station(station) returned _
+      and Hub.new_connection_number returned station
+      and Hub.remove_station.calls.size == 1
+  }
+
+  claim Hub.new_connection_number.calls.size <= 1
+  claim before Hub.publish(_, _, _) { Hub.remove_station never called }
+
+  // The frames that were still waiting when the connection ended are forwarded too.
+  claim if fails {
+    last TimedScanner.finish returned frames
+      and last Hub.publish(_, sent) returned _
+      and sent == frames
+  }
+
+  // Nothing is sent to the base station, and there's only one path from its input to the scanner.
+  claim never uses Net.read except [Station.next_frames]
+  claim never uses TimedScanner.feed except [Station.next_frames]
+  claim never uses TimedScanner.release except [Station.next_frames]
+  claim never uses Net.write except [Connection.read_some, Connection.wait_for_input_or]
+
   var station = Station { id: Hub.new_connection_number() }
   Log.line("base {station.id} connected from {connection.address()?.text() else "unknown"}")
   station.relay(edit connection) catch reason {
@@ -43,8 +70,23 @@ fn Station.totals(self) -> LogLine { "frames={@forwarded} corrupt_bytes={@input.
 
 // Forwards frames until the connection ends. It returns only if another station has the seat.
 fn Station.relay(edit self, edit connection: Connection) fails EndReason {
+  // Each lot of frames that's found is handed to the hub as it is, and exactly once.
+  claim before Hub.publish(_, frames, _) {
+    last Station.next_frames returned found
+      and frames == found
+      and Station.next_frames.calls.size == Hub.publish.calls.size + 1
+  }
+
+  claim before Station.next_frames(_, _) {
+    Station.next_frames.calls.size == Hub.publish.calls.size and Hub.publish never returned false
+  }
+
+  claim if succeeds { last Hub.publish returned false }
+
   var pacer = Pacer()
   loop {
+    invariant Station.next_frames.calls.size == Hub.publish.calls.size
+
     connection.mark_idle()
     if not @forward(@next_frames(edit connection)) { return }
     if pacer.take_report(@input.scanner.skipped, Clock.monotonic()) is some(count) {
@@ -57,6 +99,30 @@ fn Station.relay(edit self, edit connection: Connection) fails EndReason {
 
 // Waits for more input, or until the frames behind a false start are due.
 fn Station.next_frames(edit self, edit connection: Connection) -> List<Frame> fails EndReason {
+  // All that's read is scanned, and the result is what the scanner found.
+  claim before TimedScanner.feed(_, piece, now) {
+    last Connection.read_some returned bytes
+      and piece == bytes
+      and last Clock.monotonic returned now
+  }
+
+  claim Connection.read_some.calls.size <= 1
+  claim TimedScanner.feed.calls.size + TimedScanner.release.calls.size <= 1
+  claim if Connection.read_some returned _ { succeeds }
+  claim after Connection.read_some returned _ { TimedScanner.feed called }
+  claim if succeeds {
+    TimedScanner.feed returned result or TimedScanner.release returned result
+  }
+
+  // Nothing is given up while there's input to read, and no read blocks while frames are waiting.
+  claim before TimedScanner.release(_, now) {
+    last has_input_within(_, 0s) returned false and last Clock.monotonic returned now
+  }
+
+  claim before Connection.read_some(_, _) {
+    old @input.hold is none or last Connection.wait_for_input_or returned :input
+  }
+
   if @input.deadline() is some(deadline) and not has_input_before(edit connection, deadline) {
     return @input.release(Clock.monotonic())
   }
@@ -78,6 +144,10 @@ fn has_input_within(edit connection: Connection, timeout: Duration) -> Bool fail
 }
 
 fn Station.forward(edit self, take frames: List<Frame>) -> Bool {
+  // Frames are counted as forwarded only if the hub took them.
+  claim Hub.publish returned result
+  claim @forwarded == old @forwarded + if result { frames.size } else { 0 }
+
   count = frames.size
   is_accepted = Hub.publish(@id, frames, Clock.monotonic())
   if is_accepted { @forwarded += count }

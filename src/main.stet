@@ -14,6 +14,11 @@ data Options is cli.Cli {
   queue_bytes: Capacity = 32_768,  // how much may wait for a rover before it loses frames
 }
 
+// There's no way around the claims of the two handlers.
+claim never uses Hub.publish except [base.handle_connection]
+claim never uses Hub.remove_station except [base.handle_connection]
+claim never uses Connection.send except [rover.handle_connection]
+
 // The exit code is 2 for a bad option, and 1 for any other failure.
 fn main() {
   options = cli.read<Options>("relay")
