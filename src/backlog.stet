@@ -60,6 +60,20 @@ pub spec fn Backlog.has_batch(self, batch: Batch) -> Bool {
     and batch.bytes == @history[batch.start..batch.end].flat_map(found => found.bytes)
 }
 
+// A rover whose waiting frames fit in the queue has lost none, whatever other rovers have done.
+pub proof fn keeping_up_loses_nothing(backlog: Backlog, wanted: Size) {
+  require wanted <= backlog.end
+  require backlog.history[wanted..].sum(waiting => waiting.bytes.size) <= backlog.capacity
+  claim backlog.batch_from(wanted).start == wanted
+
+  oldest = backlog.oldest()
+  if wanted < oldest {
+    history = backlog.history
+    prove history[wanted..]
+      == history[wanted..oldest - 1] + [history[oldest - 1]] + history[oldest..]
+  }
+}
+
 // Returns the oldest frames that are left, from number `wanted` on.
 pub fn Backlog.batch_from(self, wanted: Size) -> Batch {
   claim result.start == max(wanted, @oldest())

@@ -5,6 +5,7 @@ import ./backlog
 import ./frame { Frame }
 import ./hub { Hub }
 import ./pacer { Pacer }
+import ./scanner { size_of }
 import ./seat { StationId }
 import ./timed_scanner { TimedScanner }
 
@@ -48,6 +49,9 @@ pub fn handle_connection(edit connection: Connection) fails EndReason {
       and last Hub.publish(_, sent) returned _
       and sent == frames
   }
+
+  // The hub is never given more at once than the smallest queue holds.
+  claim before Hub.publish(_, frames, _) { size_of(frames) <= 4096 }
 
   // Nothing is sent to the base station, and there's only one path from its input to the scanner.
   claim never uses Net.read except [Station.next_frames]
@@ -113,6 +117,8 @@ fn Station.next_frames(edit self, edit connection: Connection) -> List<Frame> fa
   claim if succeeds {
     TimedScanner.feed returned result or TimedScanner.release returned result
   }
+
+  claim if succeeds { size_of(result) <= 4096 }
 
   // Nothing is given up while there's input to read, and no read blocks while frames are waiting.
   claim before TimedScanner.release(_, now) {

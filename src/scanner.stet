@@ -11,6 +11,8 @@ pub spec fn frames_in(stream: [u8]) -> [[u8]] {
 
 pub spec fn bytes_of(frames: [Frame]) -> [[u8]] { frames.map(found => found.bytes[..]) }
 
+pub spec fn size_of(frames: [Frame]) -> Int { frames.sum(found => found.bytes.size) }
+
 // Whether a frame may still be arriving at this place, which isn't inside any good frame.
 spec fn may_be_arriving(bytes: [u8], at: Int) -> Bool {
   0 <= at <= bytes.size and is_unfinished(bytes[at..]) and every earlier in 0..at {
@@ -35,6 +37,10 @@ pub fn Scanner.feed(edit self, piece: [u8]) -> List<Frame> {
   claim every future: List<u8> {
     frames_in(old @pending + piece + future) == bytes_of(result) + frames_in(@pending + future)
   }
+
+  // Each byte goes out in a frame, waits, or is counted as corrupt.
+  claim size_of(result) + @pending.size + @skipped == old @pending.size + old @skipped + piece.size
+  claim @skipped >= old @skipped
 
   // What's kept is the end of the stream, and includes any frame that may still be arriving.
   spec stream = old @pending + piece
@@ -110,6 +116,8 @@ pub fn Scanner.release(edit self, recent: Size = 0) -> List<Frame> {
 
   claim result.is_empty() == not holds_frame(old @pending, recent)
   claim if result.is_empty() { @pending == old @pending }
+  claim size_of(result) + @pending.size + @skipped == old @pending.size + old @skipped
+  claim @skipped >= old @skipped
 
   // A frame that may still be arriving is never given up, unless it covers one that was waiting.
   spec waiting = old @pending
@@ -166,6 +174,7 @@ proof fn survives_a_cut(bytes: [u8], at: Size, recent: Size, gone: Size, start: 
 // Ends the stream, and returns its last good frames.
 pub fn Scanner.finish(edit self) -> List<Frame> {
   claim bytes_of(result) == frames_in(old @pending)
+  claim size_of(result) + @skipped == old @pending.size + old @skipped and @skipped >= old @skipped
 
   frames = @release()
   @skipped += @pending.size
