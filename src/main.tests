@@ -494,3 +494,71 @@ test "a shutdown lets a slow rover finish the frames that it has begun" {
     expect good_frames(reply.bytes()).join([]) == reply.bytes()
   })
 }
+
+type Side = Int where 0 <= it <= 1
+type FrameCount = Int where 1 <= it <= 150
+type Damage = nothing | noise | bad_checksum | false_start
+
+type Action =
+  | send_frames(station: Side, count: FrameCount, behind: Damage)
+  | station_leaves(Side)
+  | rover_joins_or_leaves(Side)
+  | pause
+
+// Each action takes three seconds, so none of these lasts long enough for a station to time out.
+type Actions = List<Action> where it.size <= 16
+
+fn Damage.bytes(self) -> List<u8> {
+  match self {
+    :nothing => []
+    :noise => copy "noise".bytes
+    :bad_checksum => header(0) + [1, 2, 3]
+    :false_start => header(1023)
+  }
+}
+
+test "whatever stations and rovers do, each rover gets what a plain model says" (actions: Actions) {
+  with_relay(() => {
+    stations = ["base", "other base"]
+    rovers = ["ann", "bob"]
+    var holder: Side? = none, last_frame_second = 0, number = 0, is_listening = [true, false]
+    join("ann")
+    start = checkpoint().at
+    for step, action in actions {
+      second = step * 3
+      wait(Duration.from_ms(start + second * 1000 - checkpoint().at))
+      var expected = List<u8>()
+      match action {
+        :send_frames(station, count, damage) => {
+          frames = List.filled_by(count, at => numbered(number + at, 10 + at % 7)).join([])
+          number += count
+          reply = write_bytes(stations[station], damage.bytes() + frames, 700ms)
+          is_refused =
+            holder is some(other) and other != station and second - last_frame_second < 10
+          expect reply.is_closed() == is_refused and reply.bytes().is_empty()
+          if is_refused {
+            close(stations[station])
+          } else {
+            holder = station
+            last_frame_second = second
+            expected = frames
+          }
+        }
+        :station_leaves(station) => {
+          send(stations[station], station_position()[..10])
+          close(stations[station])
+          if holder == station { holder = none }
+        }
+        :rover_joins_or_leaves(rover) => {
+          if is_listening[rover] { close(rovers[rover]) } else { join(rovers[rover]) }
+          is_listening[rover] = not is_listening[rover]
+        }
+        :pause => {}
+      }
+
+      for at, rover in rovers {
+        if is_listening[at] { expect receive(rover) == expected }
+      }
+    }
+  })
+}
