@@ -27,6 +27,10 @@ fn receive(rover: Str) -> List<u8> { write_bytes(rover, [], 10ms).bytes() }
 
 fn is_closed(connection: Str) -> Bool { write_bytes(connection, [], 10ms).is_closed() }
 
+// A scene connects to see that the relay has started, and those connections count as rovers. Call
+// this first if their lines in the log could be mistaken for the test's own.
+fn outlast_probes() { wait(2m) }
+
 // Far more than a simulated connection holds, in frames of many sizes.
 fn long_stream() -> List<List<u8>> {
   List.filled_by(400, number => numbered(number, 10 + number * 389 % 1020))
@@ -47,6 +51,7 @@ test "every rover gets the good frames, and nothing else" {
 test "a burst of small frames reaches a rover in order, and each just once" {
   frames = List.filled_by(each(2, 101, 306, 3000), number => numbered(number, 10))
   with_relay(() => {
+    outlast_probes()
     join("ann")
     send("base", frames.join([]))
     expect receive("ann") == frames.join([])
@@ -57,6 +62,24 @@ test "a burst of small frames reaches a rover in order, and each just once" {
     send_sigterm()
     expect since.was_logged("left: sent={frames.size + 1} lost=0 ")
     expect since.was_logged("left: frames={frames.size + 1} corrupt_bytes=0 ")
+  })
+}
+
+test "a long burst is read at about 3 MB a second, and a fast rover loses none of it" {
+  with_relay(queue_bytes: 4096, () => {
+    join("ann")
+    stream = List.filled_by(900, number => numbered(number, 1000)).join([])
+    since = checkpoint()
+    _ = tasks.all(
+      () => send("base", stream),
+      () => {
+        reply = scenarios.write_bytes_until("ann", [], 5s, got => got.bytes().size >= stream.size)
+        expect reply.bytes() == stream
+
+        // That read returns 100 ms after the last byte.
+        expect 280 <= checkpoint().at - since.at - 100 <= 350
+      },
+    )
   })
 }
 
@@ -421,9 +444,26 @@ test "a rover that takes nothing for ten minutes is disconnected, and its losses
   })
 }
 
+test "a rover that sends a great deal isn't held up, and is still noticed when it goes" {
+  with_relay(() => {
+    outlast_probes()
+    for _ in 0..10 {
+      start = checkpoint().at
+      send("ann", "$GPGGA,120000\r\n".repeat(3000))
+      expect checkpoint().at - start < 1000
+      wait(2s)
+    }
+
+    since = checkpoint()
+    close("ann")
+    wait(62s)
+    expect since.was_logged("left: sent=0 lost=0")
+  })
+}
+
 test "a rover that has gone is noticed, even with no frames to send it" {
   with_relay(() => {
-    wait(2m)
+    outlast_probes()
     join("ann")
     since = checkpoint()
     close("ann")
