@@ -65,13 +65,6 @@ pub proof fn keeping_up_loses_nothing(backlog: Backlog, wanted: Size) {
   require wanted <= backlog.end
   require backlog.history[wanted..].sum(waiting => waiting.bytes.size) <= backlog.capacity
   claim backlog.batch_from(wanted).start == wanted
-
-  oldest = backlog.oldest()
-  if wanted < oldest {
-    history = backlog.history
-    prove history[wanted..]
-      == history[wanted..oldest - 1] + [history[oldest - 1]] + history[oldest..]
-  }
 }
 
 // Returns the oldest frames that are left, from number `wanted` on.

@@ -75,11 +75,7 @@ pub proof fn shows_change(bytes: [u8], damaged: [u8], at: Size) {
   claim crc24q(bytes) != crc24q(damaged)
 
   end = bytes.size - 1
-  if at < end {
-    shows_change(bytes[..end], damaged[..end], at)
-  } else {
-    prove bytes[..end] == damaged[..end]
-  }
+  if at < end { shows_change(bytes[..end], damaged[..end], at) }
 
   byte_keeps_difference(crc24q(bytes[..end]), bytes[end], crc24q(damaged[..end]), damaged[end])
 }

@@ -64,9 +64,5 @@ pub proof fn damage_is_noticed(bytes: [u8], at: Size, byte: u8) {
 
   damaged = bytes.with_item_at(at, byte)
   end = bytes.size - 3
-  if at < end {
-    checksum.shows_change(bytes[..end], damaged[..end], at)
-  } else {
-    prove bytes[..end] == damaged[..end]
-  }
+  if at < end { checksum.shows_change(bytes[..end], damaged[..end], at) }
 }

@@ -128,6 +128,7 @@ pub fn Scanner.release(edit self, recent: Size = 0) -> List<Frame> {
 
   var frames = List<Frame>()
   while @is_holding_frames(recent) {
+    // Each turn gives up on one false start, and loses no good frame by it.
     invariant bytes_of(frames) + frames_in(@pending) == frames_in(old @pending)
     invariant if frames.is_empty() { @pending == waiting } else { holds_frame(waiting, recent) }
     invariant @pending.size <= waiting.size and @pending == waiting[waiting.size - @pending.size..]
@@ -135,7 +136,6 @@ pub fn Scanner.release(edit self, recent: Size = 0) -> List<Frame> {
       if deserves_time(waiting, at, recent) { @pending.size >= waiting.size - at }
     }
 
-    proof holds_frame_if_any_is_found(@pending)
     start = first_frame_start(@pending) else panic("a frame is waiting")
     spec gone = waiting.size - @pending.size
     prove every at in 0..=waiting.size {
@@ -155,20 +155,12 @@ pub fn Scanner.release(edit self, recent: Size = 0) -> List<Frame> {
   frames
 }
 
+// Giving up on what comes before the first good frame leaves alone a frame that deserves time.
 proof fn survives_a_cut(bytes: [u8], at: Size, recent: Size, gone: Size, start: Size) {
   require deserves_time(bytes, at, recent) and gone <= at and holds_frame(bytes[gone..], recent)
   require start <= bytes.size - gone
   require every earlier in 0..start { not starts_with_frame(bytes[gone..][earlier..]) }
   claim may_be_arriving(bytes[gone..][start..], at - gone - start)
-
-  prove every later in at - gone..bytes.size - gone {
-    bytes[gone..][later..] == bytes[at..][later + gone - at..]
-  }
-
-  prove gone + start <= at
-  prove every earlier in 0..=at - gone - start {
-    bytes[gone..][start..][earlier..] == bytes[gone + start + earlier..]
-  }
 }
 
 // Ends the stream, and returns its last good frames.
@@ -199,13 +191,10 @@ fn first_frame_start(bytes: [u8]) -> Size? {
   none
 }
 
-pub proof fn holds_frame_if_any_is_found(bytes: [u8]) {
+proof fn holds_frame_if_any_is_found(bytes: [u8]) {
   claim holds_frame(bytes, 0) == (frames_in(bytes).size > 0)
 
-  if bytes.size > 0 {
-    holds_frame_if_any_is_found(bytes[1..])
-    prove every at in 1..bytes.size { bytes[at..] == bytes[1..][at - 1..] }
-  }
+  if bytes.size > 0 { holds_frame_if_any_is_found(bytes[1..]) }
 }
 
 // No good frame is ever passed over, unless it starts inside another good frame.
