@@ -86,6 +86,7 @@ fn Station.relay(edit self, edit connection: Connection) fails EndReason {
   }
 
   claim if succeeds { last Hub.publish returned false }
+  claim never uses TimedScanner.finish
 
   var pacer = Pacer()
   loop {
@@ -146,6 +147,12 @@ fn has_input_before(edit connection: Connection, deadline: MonotonicTime) -> Boo
 }
 
 fn has_input_within(edit connection: Connection, timeout: Duration) -> Bool fails EndReason {
+  claim if succeeds {
+    last Connection.wait_for_input_or(timeout: waited) returned event
+      and waited == timeout
+      and result == (event is :input)
+  }
+
   connection.wait_for_input_or(never_woken, timeout, () => false) is :input
 }
 

@@ -82,6 +82,8 @@ fn Rover.serve(edit self, edit connection: Connection) fails EndReason {
       and Rover.send_batch never failed
   }
 
+  claim never uses Connection.send except [Rover.send_batch]
+
   var is_half_closed = false, last_active = Clock.monotonic()
   loop {
     invariant is_next(@wanted, old @wanted)

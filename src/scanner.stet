@@ -127,7 +127,7 @@ pub fn Scanner.release(edit self, recent: Size = 0) -> List<Frame> {
   }
 
   var frames = List<Frame>()
-  while @is_holding_frames(recent) {
+  while @is_holding_frames(recent) and first_frame_start(@pending) is some(start) {
     // Each turn gives up on one false start, and loses no good frame by it.
     invariant bytes_of(frames) + frames_in(@pending) == frames_in(old @pending)
     invariant if frames.is_empty() { @pending == waiting } else { holds_frame(waiting, recent) }
@@ -136,7 +136,6 @@ pub fn Scanner.release(edit self, recent: Size = 0) -> List<Frame> {
       if deserves_time(waiting, at, recent) { @pending.size >= waiting.size - at }
     }
 
-    start = first_frame_start(@pending) else panic("a frame is waiting")
     spec gone = waiting.size - @pending.size
     prove every at in 0..=waiting.size {
       if deserves_time(waiting, at, recent) {
