@@ -2,7 +2,7 @@
 
 ## Open questions
 - **Must the six reserved bits be zero?** The spec doesn't say, so they may be anything, and the checksum alone decides.
-- **How long may a false start hold up the good frames that it covers?** Until the bytes that it claims have arrived, it looks just like a real frame with another frame in its payload. The relay waits half a second, which starts again if a frame goes out meanwhile, and then reads any input that has arrived before it gives up. A start that only came to cover a good frame during that wait gets its own half second afterward. The relay doesn't wait once the base station has left. So a real frame that holds a whole good frame, and then stalls for that long, is lost, and the inner one is forwarded.
+- **How long may a false start hold up the good frames that it covers?** Until the bytes that it claims have arrived, it looks just like a real frame with another frame in its payload. The relay waits half a second, which starts again if a frame goes out meanwhile, and then gives up as soon as there's no input left to read. A start that only came to cover a good frame during that wait gets its own half second afterward. The relay doesn't wait once the base station has left. So a real frame that holds a whole good frame, and then stalls for that long, is lost, and the inner one is forwarded.
 - **Does "always receives the rest" cover a rover that never reads again?** A connection that takes nothing for ten minutes is reset, and so is one that can't finish its frame during a shutdown.
 - **Who may be the base station?** Whoever can reach the base port. Base stations send a bare stream, so there's no sign-in.
 
@@ -20,7 +20,7 @@
 - What a rover sends is discarded. Nothing is ever sent to the base station.
 - A base station that sends nothing for a minute is disconnected.
 - The base station is read at up to about 3 MB a second, so that rovers can keep up with a burst.
-- On SIGTERM, no more frames are begun, and rovers get up to four seconds to take the rest of those that have been.
+- On SIGTERM, no more frames are begun, and rovers get a little over three seconds to take the rest of those that have been. The relay has stopped within four.
 - A connection to the base port that begins as HTTP, TLS or STUN is closed, so that a web page can't post frames. On the rovers' port, it's treated as a rover that has closed its sending side.
 - A connection becomes the base station with its first good frame. Any other that sends a good frame is then disconnected, unless the first has left or has sent no good frame for ten seconds, in which case it takes over.
 - The base port takes 16 connections at a time. The rovers' port takes as many as fit in the machine's memory and files.
