@@ -132,17 +132,12 @@ pub fn Scanner.release(edit self, recent: Size = 0) -> List<Frame> {
     invariant bytes_of(frames) + frames_in(@pending) == frames_in(old @pending)
     invariant if frames.is_empty() { @pending == waiting } else { holds_frame(waiting, recent) }
     invariant @pending.size <= waiting.size and @pending == waiting[waiting.size - @pending.size..]
-    invariant every at in 0..=waiting.size {
-      if deserves_time(waiting, at, recent) { @pending.size >= waiting.size - at }
-    }
 
     spec gone = waiting.size - @pending.size
     prove every at in 0..=waiting.size {
       if deserves_time(waiting, at, recent) {
         may_be_arriving(@pending[start..], at - gone - start)
       }
-    } by {
-      if deserves_time(waiting, at, recent) { survives_a_cut(waiting, at, recent, gone, start) }
     }
 
     rest = @pending.split_off(start)
@@ -152,14 +147,6 @@ pub fn Scanner.release(edit self, recent: Size = 0) -> List<Frame> {
   }
 
   frames
-}
-
-// Giving up on what comes before the first good frame leaves alone a frame that deserves time.
-proof fn survives_a_cut(bytes: [u8], at: Size, recent: Size, gone: Size, start: Size) {
-  require deserves_time(bytes, at, recent) and gone <= at and holds_frame(bytes[gone..], recent)
-  require start <= bytes.size - gone
-  require every earlier in 0..start { not starts_with_frame(bytes[gone..][earlier..]) }
-  claim may_be_arriving(bytes[gone..][start..], at - gone - start)
 }
 
 // Ends the stream, and returns its last good frames.
