@@ -461,6 +461,20 @@ test "a rover that sends a great deal isn't held up, and is still noticed when i
   })
 }
 
+test "a rover can go on reporting its position while frames come five times a second" {
+  with_relay(() => {
+    join("ann")
+    for _ in 0..20 {
+      send("base", station_position())
+      start = checkpoint().at
+      expect write_bytes("ann", "$GPGGA,120000\r\n".repeat(1000), 10ms).bytes()
+        == station_position()
+      expect checkpoint().at - start < 200
+      wait(90ms)
+    }
+  })
+}
+
 test "a rover that has gone is noticed, even with no frames to send it" {
   with_relay(() => {
     outlast_probes()
