@@ -475,6 +475,22 @@ test "a rover can go on reporting its position while frames come five times a se
   })
 }
 
+type GapMs = Int where 0 <= it <= 2500
+type Gaps = List<GapMs> where 1 <= it.size <= 4
+
+test "a rover's input is discarded, whatever the pace of the frames" (gaps: Gaps) {
+  with_relay(() => {
+    join("ann")
+    for turn in 0..10 {
+      send("base", station_position())
+      start = checkpoint().at
+      expect write_bytes("ann", "$".repeat(20_000), 10ms).bytes() == station_position()
+      expect checkpoint().at - start < 200
+      wait(Duration.from_ms(gaps[turn % gaps.size]))
+    }
+  })
+}
+
 test "a rover that has gone is noticed, even with no frames to send it" {
   with_relay(() => {
     outlast_probes()
