@@ -92,27 +92,23 @@ fn Rover.serve(edit self, edit connection: Connection) fails EndReason {
     // Rovers that wait in `connection.wait_for` wake slowly enough for the base station to outrun a
     // crowd of them. So the wait is on the hub itself, and `wait_for` only looks.
     wanted = @wanted
-    _ = hub.frames_added.wait_until(check_interval, () => Hub.end() > wanted)
+    has_frames = hub.frames_added.wait_until(check_interval, () => Hub.end() > wanted)
     if listener.is_draining() or tasks.is_canceled() { fail :draining }
-    event = connection.wait_for(hub.frames_added, 0s, () => Hub.end() > wanted)
+
+    // `wait_for` reads nothing if its test is already true.
+    if connection.wait_for(hub.frames_added, 0s, () => false) is :peer_closed {
+      is_half_closed = true
+      last_active = Clock.monotonic()
+    }
 
     // Many rovers report their position, which the relay has no use for.
     connection.skip(connection.buffered_size())
 
-    match event {
-      :condition_met => {
-        @send_batch(edit connection)
-        last_active = Clock.monotonic()
-      }
-      :peer_closed => {
-        is_half_closed = true
-        last_active = Clock.monotonic()
-      }
-      :timed_out => {
-        if is_half_closed and Clock.monotonic() - last_active >= half_closed_timeout {
-          fail :closed
-        }
-      }
+    if has_frames {
+      @send_batch(edit connection)
+      last_active = Clock.monotonic()
+    } else if is_half_closed and Clock.monotonic() - last_active >= half_closed_timeout {
+      fail :closed
     }
 
     connection.mark_idle()
