@@ -27,6 +27,14 @@ fn receive(rover: Str) -> List<u8> { write_bytes(rover, [], 10ms).bytes() }
 
 fn is_closed(connection: Str) -> Bool { write_bytes(connection, [], 10ms).is_closed() }
 
+// Reads from a plain socket, which unlike a named connection can be read a little at a time, or
+// closed on one side. Returns none if the relay has closed it.
+fn read_from(socket: net.Conn, max_bytes: Int = 65_536) -> List<u8>? {
+  var bytes = List<u8>()
+  outcome = tasks.limit_waits(10ms, () => Net.read(socket, edit bytes, max_bytes))
+  if outcome is :ok(_) | :timed_out { bytes } else { none }
+}
+
 // A scene connects to see that the relay has started, and those connections count as rovers. Call
 // this first if their lines in the log could be mistaken for the test's own.
 fn outlast_probes() { wait(2m) }
@@ -502,32 +510,30 @@ test "a rover that has gone is noticed, even with no frames to send it" {
   })
 }
 
-// A scene can't close just one side of a connection, but the listener takes this for the same.
-fn join_half_closed(rover: Str) { send(rover, "GET / HTTP/1.1\r\nHost: relay\r\n\r\n") }
-
 test "a rover that has closed its sending side is kept for a minute, and no longer" {
   with_relay(() => {
-    join_half_closed("ann")
+    ann = net.connect("127.0.0.1", 8090)
+    Net.shutdown(ann)
     wait(59s)
-    expect not is_closed("ann")
+    expect read_from(ann) is some([])
     wait(4s)
-    expect is_closed("ann")
+    expect read_from(ann) is none
   })
 }
 
 test "that minute starts again with each frame, and when the rover closes its sending side" {
   with_relay(() => {
-    join("ann")
+    ann = net.connect("127.0.0.1", 8090)
     wait(5m)
-    join_half_closed("ann")
+    Net.shutdown(ann)
     for _ in 0..3 {
       wait(59s)
       send("base", station_position())
-      expect receive("ann") == station_position()
+      expect read_from(ann) == station_position()
     }
 
     wait(62s)
-    expect is_closed("ann")
+    expect read_from(ann) is none
   })
 }
 
