@@ -483,6 +483,15 @@ test "a rover can go on reporting its position while frames come five times a se
   })
 }
 
+test "a rover that opens with an NTRIP request stays connected while there's no base station" {
+  with_relay(() => {
+    send("ann", "GET /MOUNT HTTP/1.0\r\n\r\n")
+    wait(5m)
+    send("base", station_position())
+    expect receive("ann") == station_position()
+  })
+}
+
 type GapMs = Int where 0 <= it <= 2500
 type Gaps = List<GapMs> where 1 <= it.size <= 4
 
