@@ -315,9 +315,10 @@ test "a web page can't post frames to the base port, and a request means nothing
   })
 }
 
+const client_hello = concat([[0x16, 3, 1, 0, 200, 1, 0, 0, 196, 3, 3], List.filled(32, u8(7))])
+const binding_request = concat([[0, 1, 0, 0, 0x21, 0x12, 0xa4, 0x42], List.filled(12, u8(7))])
+
 test "a connection to the base port that begins as TLS or STUN is closed" {
-  client_hello = concat([[0x16, 3, 1, 0, 200, 1, 0, 0, 196, 3, 3], List.filled(32, u8(7))])
-  binding_request = concat([[0, 1, 0, 0, 0x21, 0x12, 0xa4, 0x42], List.filled(12, u8(7))])
   opening = each(client_hello, binding_request)
   with_relay(() => {
     join("ann")
@@ -487,6 +488,22 @@ test "a rover that opens with an NTRIP request stays connected while there's no 
   with_relay(() => {
     send("ann", "GET /MOUNT HTTP/1.0\r\n\r\n")
     wait(5m)
+    send("base", station_position())
+    expect receive("ann") == station_position()
+  })
+}
+
+test "what a rover opens with makes no difference to it" (noise: List<u8>) {
+  opening = each(noise, copy "GET / HTTP/1.1\r\n\r\n".bytes, client_hello, binding_request)
+  with_relay(() => {
+    send("ann", opening)
+    for _ in 0..4 {
+      wait(20s)
+      start = checkpoint().at
+      send("ann", "$".repeat(40_000))
+      expect checkpoint().at - start < 200
+    }
+
     send("base", station_position())
     expect receive("ann") == station_position()
   })
