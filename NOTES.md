@@ -17,10 +17,10 @@
 ## Other rules
 - A rover starts with the next frame to be forwarded, and gets none from before it connected.
 - A rover stays connected while there's no base station. But one that has closed its sending side is disconnected after a minute with nothing to send it.
-- What a rover sends is discarded. Nothing is ever sent to the base station.
+- Whatever a rover sends is discarded, even an NTRIP request. Nothing is ever sent to the base station.
 - A base station that sends nothing for a minute is disconnected.
 - The base station is read at up to about 3 MB a second, so that rovers can keep up with a burst.
 - On SIGTERM, no more frames are begun, and rovers get a little over three seconds to take the rest of those that have been. The relay has stopped within four.
-- A connection to the base port that begins as HTTP, TLS or STUN is closed, so that a web page can't post frames. On the rovers' port, it's treated as a rover that has closed its sending side.
+- A connection to the base port that begins as HTTP, TLS or STUN is closed, so that a web page can't post frames.
 - A connection becomes the base station with its first good frame. Any other that sends a good frame is then disconnected, unless the first has left or has sent no good frame for ten seconds, in which case it takes over.
 - The base port takes 16 connections at a time. The rovers' port takes as many as fit in the machine's memory and files.
