@@ -453,6 +453,18 @@ test "a rover that takes nothing for ten minutes is disconnected, and its losses
   })
 }
 
+test "a rover that reads nothing for a quarter of an hour still gets the rest of its frame" {
+  with_relay(queue_bytes: 4096, () => {
+    join("stalled")
+    frames = List.filled_by(100, number => numbered(number, 1000))
+    for bytes in frames { send("base", bytes) }
+    wait(15m)
+
+    // The connection holds 65 of them, and part of the next.
+    expect receive("stalled") == frames[..66].join([]) + frames.last_items(4).join([])
+  })
+}
+
 test "a rover that sends a great deal isn't held up, and is still noticed when it goes" {
   with_relay(() => {
     outlast_probes()
