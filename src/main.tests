@@ -465,6 +465,29 @@ test "a rover that reads nothing for a quarter of an hour still gets the rest of
   })
 }
 
+type StallMinutes = Int where 0 <= it <= 3000
+type ReadSize = Int where 1 <= it <= 5000
+type SlowReads = List<(StallMinutes, ReadSize)> where it.size <= 4
+
+test "however slowly a rover reads, it gets whole frames in order" (reads: SlowReads) {
+  with_relay(() => {
+    slow = net.connect("127.0.0.1", 8090)
+    frames = List.filled_by(150, number => numbered(number, 1000))
+    send("base", frames.join([]))
+    var bytes = List<u8>()
+    for (minutes, size) in reads {
+      wait(1m * minutes)
+      bytes.extend(read_from(slow, size) else panic("the rover was disconnected"))
+    }
+
+    while read_from(slow) is some(piece) and not piece.is_empty() { bytes.extend(piece) }
+    got = good_frames(bytes)
+    expect got.join([]) == bytes
+    expect got == frames.filter(sent => got.has(sent))
+    expect got.last_items(32) == frames.last_items(32)
+  })
+}
+
 test "a rover that sends a great deal isn't held up, and is still noticed when it goes" {
   with_relay(() => {
     outlast_probes()
