@@ -21,10 +21,14 @@ const max_unsent_bytes = 4096
 pub const options: listener.Options = listener.Options {
   files_per_connection: 0,
   memory_per_connection: 96 << 10,  // The listener buffers up to 64 KB of what a rover sends.
-  evict_when_full: :never,  // It's normal for a rover to send nothing.
-  write_timeout: 10m,  // A slow rover is meant to lose frames, and not its connection.
-  http: true,  // Nothing that a rover sends is acted on, so a web page can do no harm here.
+  evict_when_full: :never,          // It's normal for a rover to send nothing.
   shutdown_timeout: 4s,
+
+  // Any limit would cut a slow rover off partway through a frame. TCP drops one that has vanished.
+  write_timeout: forever,
+
+  // Nothing that a rover sends is acted on, so a web page can do no harm here.
+  http: true,
 }
 
 type Rover {
