@@ -275,6 +275,29 @@ test "a base station that has left can be replaced at once, and noise holds no s
   })
 }
 
+test "a base station that hangs up and reconnects at once isn't taken for a second one" {
+  with_relay(() => {
+    join("ann")
+    for words in ["before", "after"] { net.connect("127.0.0.1", 7000).add(framed(words)) }
+    wait(10ms)
+    expect receive("ann") == framed("before") + framed("after")
+  })
+}
+
+test "a base station doesn't lose its seat just because the relay was slow to read it" {
+  with_relay(() => {
+    join("ann")
+    send("other base", [])
+    send("base", framed("first"))
+    scenarios.main_host().pause(11s)
+    send("other base", framed("second"))
+    wait(5s)
+    send("base", framed("first again"))
+    wait(7s)
+    expect receive("ann") == framed("first") + framed("first again")
+  })
+}
+
 test "of two base stations that start at once, only one is relayed" {
   with_relay(() => {
     join("ann")
