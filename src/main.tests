@@ -298,6 +298,28 @@ test "a base station doesn't lose its seat just because the relay was slow to re
   })
 }
 
+// What the base station does while the relay is held up and a second station is asking for the
+// seat.
+data Unread { seconds: Int, noise_size: Int, frame_count: FrameCount, leaves: Bool }
+  where 1 <= seconds <= 50 and 0 <= noise_size <= 30_000
+
+test "the seat goes by what its holder has sent, even if that's still unread" (unread: Unread) {
+  with_relay(() => {
+    join("ann")
+    send("other base", [])
+    send("base", framed("first"))
+    scenarios.main_host().pause(1s * unread.seconds)
+    send("other base", framed("second"))
+    frames = List.filled_by(unread.frame_count, number => numbered(number, 200)).join([])
+    send("base", List.filled(unread.noise_size, u8(0)) + frames)
+    if unread.leaves { close("base") }
+    wait(1s * unread.seconds + 1s)
+
+    successor = if unread.leaves { framed("second") } else { List<u8>() }
+    expect receive("ann") == framed("first") + frames + successor
+  })
+}
+
 test "of two base stations that start at once, only one is relayed" {
   with_relay(() => {
     join("ann")
