@@ -16,6 +16,10 @@ const read_size = backlog.max_batch_size - frame.max_size
 // rover had its turn. This still allows about a thousand times a real base station's rate.
 const read_pause = 1ms
 
+// The seat's holder may have left, or sent more, without the relay having read that far yet. This
+// is long enough to read about a megabyte, or for a lost packet to be sent again.
+const catch_up_time = 300ms
+
 const never_woken = tasks.Notify.new()
 
 pub const options: listener.Options = listener.Options {
@@ -161,8 +165,14 @@ fn Station.forward(edit self, take frames: List<Frame>) -> Bool {
   claim Hub.publish returned result
   claim @forwarded == old @forwarded + if result { frames.size } else { 0 }
 
+  if not frames.is_empty() {
+    _ = hub.station_left.wait_until(catch_up_time, () => not @has_rival())
+  }
+
   count = frames.size
   is_accepted = Hub.publish(@id, frames, Clock.monotonic())
   if is_accepted { @forwarded += count }
   is_accepted
 }
+
+fn Station.has_rival(self) -> Bool { Hub.holder() is some(holder) and holder != @id }

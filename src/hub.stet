@@ -8,8 +8,16 @@ import ./frame { Frame }
 import ./seat { Holder, Seat, StationId }
 
 pub const frames_added = tasks.Notify.new()
+pub const station_left = tasks.Notify.new()
 
-pub shared port Hub = State { new_connection_number, publish, remove_station, end, batch_from }
+pub shared port Hub = State {
+  new_connection_number,
+  holder,
+  publish,
+  remove_station,
+  end,
+  batch_from,
+}
 
 // Who sent a frame, and when.
 data Origin { station: StationId, time: MonotonicTime }
@@ -50,6 +58,8 @@ pub fn State.new_connection_number(edit self) -> Size {
   @connection_count
 }
 
+pub fn State.holder(self) -> StationId? { @seat.holder?.station }
+
 // Hands frames to the rovers. Returns false, and forwards nothing, if another station has the seat.
 pub fn State.publish(
   edit self,
@@ -82,6 +92,7 @@ pub fn State.remove_station(edit self, station: StationId) {
 
   @seat.leave(station)
   @departed = proof_only(@departed + [station])
+  station_left.wake_all()
 }
 
 pub fn State.end(self) -> Size {

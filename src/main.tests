@@ -220,7 +220,7 @@ test "a second base station is refused while the first is sending" {
     for _ in 0..3 {
       send("base", framed("first"))
       wait(9s)
-      expect write_bytes("other base", framed("second"), 10ms).is_closed()
+      expect write_bytes("other base", framed("second"), 310ms).is_closed()
       close("other base")
     }
 
@@ -254,11 +254,12 @@ test "a base station with no good frame for ten seconds can be replaced" {
     send("base", "noise")
     wait(1s)
     send("other base", framed("second"))
-    expect write_bytes("base", framed("first again"), 10ms).is_closed()
+    wait(300ms)
+    expect write_bytes("base", framed("first again"), 310ms).is_closed()
 
     // The first one's leaving didn't free the seat.
     close("base")
-    expect write_bytes("base", framed("first again"), 10ms).is_closed()
+    expect write_bytes("base", framed("first again"), 310ms).is_closed()
     expect receive("ann") == framed("first") + framed("second")
   })
 }
@@ -715,7 +716,7 @@ test "whatever stations and rovers do, each rover gets what a plain model says" 
         :send_frames(station, count, damage) => {
           frames = List.filled_by(count, at => numbered(number + at, 10 + at % 7)).join([])
           number += count
-          reply = write_bytes(stations[station], damage.bytes() + frames, 700ms)
+          reply = write_bytes(stations[station], damage.bytes() + frames, 1s)
           is_refused =
             holder is some(other) and other != station and second - last_frame_second < 10
           expect reply.is_closed() == is_refused and reply.bytes().is_empty()
