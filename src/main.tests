@@ -390,6 +390,30 @@ test "the base port takes 16 connections, and a crowd there doesn't push the bas
   })
 }
 
+fn connect_strays(count: Int) -> List<net.Conn> {
+  List.filled_by(count, _ => net.connect("127.0.0.1", 7000))
+}
+
+// Has each one that's still open send `noise` once a second, for eleven seconds.
+fn chatter(strays: [net.Conn], noise: [u8]) {
+  for _ in 0..11 {
+    for stray in strays { _ = Net.write(stray, noise) }
+    wait(1s)
+  }
+}
+
+test "16 connections that keep sending noise don't keep the base station out" {
+  with_relay(() => {
+    join("ann")
+    strays = connect_strays(16)
+    chatter(strays, "noise")
+    send("base", framed("real"))
+    wait(1s)
+    expect receive("ann") == framed("real")
+    expect strays.count(stray => read_from(stray) is none) == 1
+  })
+}
+
 test "a stalled rover loses its oldest frames whole, and the others lose none" {
   queue_bytes = each(4096, 32_768)
   with_relay(queue_bytes, () => {
