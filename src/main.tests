@@ -414,6 +414,37 @@ test "16 connections that keep sending noise don't keep the base station out" {
   })
 }
 
+// The listener never evicts a connection that sends over 3 KB a second.
+type Noise = List<u8> where it.size <= 3000 and good_frames(it + it).is_empty()
+
+test "a full base port makes room for the station, and never at its expense" (noise: Noise) {
+  were_stations = each(false, true)
+  with_relay(() => {
+    var strays = List<net.Conn>()
+    for _ in 0..16 {
+      strays.append(connect_strays(1))
+      if were_stations {
+        strays[strays.size - 1].add(framed("replaced"))
+        for stray in strays { stray.add("x") }
+        wait(11s)
+      }
+    }
+
+    chatter(strays, noise)
+    join("ann")
+    for _ in 0..3 {
+      send("base", framed("real"))
+      wait(1s)
+      expect receive("ann") == framed("real")
+
+      send("base", noise)
+      wait(11s)
+      strays.append(connect_strays(20))
+      wait(1s)
+    }
+  })
+}
+
 test "a stalled rover loses its oldest frames whole, and the others lose none" {
   queue_bytes = each(4096, 32_768)
   with_relay(queue_bytes, () => {
