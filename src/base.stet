@@ -22,9 +22,16 @@ const catch_up_time = 300ms
 
 const never_woken = tasks.Notify.new()
 
+// Only one is relayed. The rest are room for its replacement, and for strays.
+const max_connections = 16
+
+// How long a connection has to get the seat, before it may lose its place in a full port.
+const trial_time = 5s
+
 pub const options: listener.Options = listener.Options {
-  // Only one is relayed. The rest are room for its replacement, and for strays.
-  max_connections: 16,
+  max_connections,
+  evict_when_full: :any_idle,
+  close_wait: 0s,  // There's no last reply to deliver, so a connection's place is freed at once.
   files_per_connection: 0,
   shutdown_timeout: 4s,
 }
@@ -64,6 +71,7 @@ pub fn handle_connection(edit connection: Connection) fails EndReason {
   claim never uses Net.write except [Connection.read_some, Connection.wait_for_input_or]
 
   var station = Station { id: Hub.new_connection_number() }
+  Hub.add_station(station.id)
   Log.line("base {station.id} connected from {connection.address()?.text() else "unknown"}")
   station.relay(edit connection) catch reason {
     _ = station.forward(station.input.finish())
@@ -92,12 +100,22 @@ fn Station.relay(edit self, edit connection: Connection) fails EndReason {
   claim if succeeds { last Hub.publish returned false }
   claim never uses TimedScanner.finish
 
+  trial_end = Clock.monotonic() + trial_time
   var pacer = Pacer()
   loop {
     invariant Station.next_frames.calls.size == Hub.publish.calls.size
 
     connection.mark_idle()
     if not @forward(@next_frames(edit connection)) { return }
+
+    // Only the seat's holder is sure of its place in a full port. The listener evicts a silent
+    // stray, and a noisy one leaves here.
+    has_seat = Hub.holder() == @id
+    connection.evict_when_full = if has_seat { :never } else { :any_idle }
+    if not has_seat and Hub.station_count() >= max_connections and Clock.monotonic() >= trial_end {
+      fail :full
+    }
+
     if pacer.take_report(@input.scanner.skipped, Clock.monotonic()) is some(count) {
       Log.line("base {@id} sent corrupt bytes: skipped={count}")
     }

@@ -12,6 +12,8 @@ pub const station_left = tasks.Notify.new()
 
 pub shared port Hub = State {
   new_connection_number,
+  add_station,
+  station_count,
   holder,
   publish,
   remove_station,
@@ -26,6 +28,7 @@ pub type State {
   backlog: Backlog,
   seat: Seat = Seat(),
   connection_count: Size = 0,
+  stations: Set<StationId> = Set(),  // The open connections to the base port.
 
   // The origin of each frame in the backlog's history, and the stations that have left.
   origins: ProofOnly<List<Origin>> = proof_only([]),
@@ -58,6 +61,14 @@ pub fn State.new_connection_number(edit self) -> Size {
   @connection_count
 }
 
+pub fn State.add_station(edit self, station: StationId) {
+  claim identical(self, State { ..old self, stations: @stations })
+
+  @stations.add(station)
+}
+
+pub fn State.station_count(self) -> Size { @stations.size }
+
 pub fn State.holder(self) -> StationId? { @seat.holder?.station }
 
 // Hands frames to the rovers. Returns false, and forwards nothing, if another station has the seat.
@@ -88,9 +99,10 @@ pub fn State.publish(
 pub fn State.remove_station(edit self, station: StationId) {
   claim @seat.holder == if old @seat.holder?.station == station { none } else { old @seat.holder }
   claim @departed == old @departed + [station]
-  claim identical(self, State { ..old self, seat: @seat, departed: @departed })
+  claim identical(self, State { ..old self, seat: @seat, stations: @stations, departed: @departed })
 
   @seat.leave(station)
+  @stations.swap_remove(station)
   @departed = proof_only(@departed + [station])
   station_left.wake_all()
 }

@@ -377,14 +377,14 @@ test "the base port takes 16 connections, and a crowd there doesn't push the bas
   with_relay(() => {
     join("ann")
     send("base", framed("before"))
-    strays = List.filled_by(16, number => "stray {number}")
-    for stray in strays {
-      connect_to(stray, 7000)
-      send(stray, "noise")
-    }
-
+    strays = connect_strays(16)
+    for stray in strays { _ = Net.write(stray, "noise") }
     wait(10s)
-    expect strays.count(stray => not is_closed(stray)) == 15
+    expect strays.count(stray => read_from(stray) is not none) == 15
+
+    // One leaves to make room for a newcomer, and the rest can stay.
+    chatter(strays, "noise")
+    expect strays.count(stray => read_from(stray) is not none) == 14
     send("base", framed("after"))
     expect receive("ann") == framed("before") + framed("after")
   })
@@ -414,10 +414,12 @@ test "16 connections that keep sending noise don't keep the base station out" {
   })
 }
 
-// The listener never evicts a connection that sends over 3 KB a second.
-type Noise = List<u8> where it.size <= 3000 and good_frames(it + it).is_empty()
+data Noise { bytes: List<u8>, zero_kb: Int }
+  where good_frames(bytes + bytes).is_empty() and 0 <= zero_kb <= 8
 
-test "a full base port makes room for the station, and never at its expense" (noise: Noise) {
+test "a full base port makes room for the station, and never at its expense" (drawn: Noise) {
+  set_time_limit(120s)
+  noise = drawn.bytes + List.filled(drawn.zero_kb * 1024, u8(0))
   were_stations = each(false, true)
   with_relay(() => {
     var strays = List<net.Conn>()
