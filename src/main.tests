@@ -285,6 +285,20 @@ test "a base station that hangs up and reconnects at once isn't taken for a seco
   })
 }
 
+test "a base station's frames stay in order, even if it opens a connection for each" {
+  gap = 100us * each(0..=12)
+  with_relay(() => {
+    join("ann")
+    frames = List.filled_by(15, number => numbered(number, 10))
+    for bytes in frames {
+      net.connect("127.0.0.1", 7000).add(bytes)
+      _ = tasks.sleep(gap)
+    }
+
+    expect receive("ann") == frames.join([])
+  })
+}
+
 test "a base station doesn't lose its seat just because the relay was slow to read it" {
   with_relay(() => {
     join("ann")
