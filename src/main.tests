@@ -299,6 +299,25 @@ test "a base station's frames stay in order, even if it opens a connection for e
   })
 }
 
+type Burst = Int where 1 <= it <= 20
+type PauseMs = Int where 0 <= it <= 5
+type Visits = List<(Burst, PauseMs)> where it.size <= 15
+
+test "however a base station reconnects, its frames all arrive in order" (visits: Visits) {
+  with_relay(() => {
+    join("ann")
+    var stream = List<u8>()
+    for visit, (count, pause) in visits {
+      frames = List.filled_by(count, at => numbered(visit * 20 + at, 200)).join([])
+      net.connect("127.0.0.1", 7000).add(frames)
+      stream.extend(frames)
+      _ = tasks.sleep(1ms * pause)
+    }
+
+    expect receive("ann") == stream
+  })
+}
+
 test "a base station doesn't lose its seat just because the relay was slow to read it" {
   with_relay(() => {
     join("ann")
