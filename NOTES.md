@@ -23,6 +23,6 @@
 - The base station is read at up to about 3 MB a second, so that rovers can keep up with a burst.
 - On SIGTERM, no more frames are begun, and rovers get a little over three seconds to take the rest of those that have been. The relay has stopped within four.
 - A connection to the base port that begins as HTTP, TLS or STUN is closed, so that a web page can't post frames.
-- A connection becomes the base station with its first good frame. Any other that sends a good frame is then disconnected, unless the first has left or has sent no good frame for ten seconds, in which case it takes over. The relay first spends up to 0.3 s catching up on the first one's input, which covers about a megabyte.
+- A connection becomes the base station with its first good frame. Any other that sends a good frame is then disconnected, unless the first has left or has sent no good frame for ten seconds, in which case it takes over. The relay first spends up to 0.3 s catching up on the first one's input, which covers about a megabyte. Of several that are waiting, the oldest connection goes first.
 - The base port takes 16 connections at a time. When it's full, one that isn't the base station is dropped to make room, normally once it has had five seconds.
 - The rovers' port takes as many as fit in the machine's memory and files.

@@ -31,6 +31,7 @@ const trial_time = 5s
 pub const options: listener.Options = listener.Options {
   max_connections,
   evict_when_full: :any_idle,
+  queues_new_callers: false,  // That queue would start connections out of order.
   close_wait: 0s,  // There's no last reply to deliver, so a connection's place is freed at once.
   files_per_connection: 0,
   shutdown_timeout: 4s,
@@ -183,9 +184,7 @@ fn Station.forward(edit self, take frames: List<Frame>) -> Bool {
   claim Hub.publish returned result
   claim @forwarded == old @forwarded + if result { frames.size } else { 0 }
 
-  if not frames.is_empty() {
-    _ = hub.station_left.wait_until(catch_up_time, () => not @has_rival())
-  }
+  if not frames.is_empty() and Hub.holder() != @id { wait_for_turn(@id) }
 
   count = frames.size
   is_accepted = Hub.publish(@id, frames, Clock.monotonic())
@@ -193,4 +192,11 @@ fn Station.forward(edit self, take frames: List<Frame>) -> Bool {
   is_accepted
 }
 
-fn Station.has_rival(self) -> Bool { Hub.holder() is some(holder) and holder != @id }
+// Lets the relay catch up on the other connections, before this one asks for the seat.
+fn wait_for_turn(station: StationId) {
+  Hub.join_line(station)
+
+  // Connections whose input came together are woken in any order, so let them all get in line.
+  _ = tasks.sleep(read_pause)
+  _ = hub.station_left.wait_until(catch_up_time, () => Hub.is_turn_of(station))
+}

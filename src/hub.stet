@@ -15,6 +15,8 @@ pub shared port Hub = State {
   add_station,
   station_count,
   holder,
+  join_line,
+  is_turn_of,
   publish,
   remove_station,
   end,
@@ -28,7 +30,10 @@ pub type State {
   backlog: Backlog,
   seat: Seat = Seat(),
   connection_count: Size = 0,
-  stations: Set<StationId> = Set(),  // The open connections to the base port.
+
+  // The open connections to the base port, and those of them that have asked for the seat.
+  stations: Set<StationId> = Set(),
+  line: Set<StationId> = Set(),
 
   // The origin of each frame in the backlog's history, and the stations that have left.
   origins: ProofOnly<List<Origin>> = proof_only([]),
@@ -71,6 +76,18 @@ pub fn State.station_count(self) -> Size { @stations.size }
 
 pub fn State.holder(self) -> StationId? { @seat.holder?.station }
 
+pub fn State.join_line(edit self, station: StationId) {
+  claim identical(self, State { ..old self, line: @line })
+
+  @line.add(station)
+}
+
+// Whether the seat is free, and this station is next. The oldest connection goes first, so that a
+// station's frames stay in order when it reconnects.
+pub fn State.is_turn_of(self, station: StationId) -> Bool {
+  @seat.holder is none and @line.all(other => station <= other)
+}
+
 // Hands frames to the rovers. Returns false, and forwards nothing, if another station has the seat.
 pub fn State.publish(
   edit self,
@@ -99,10 +116,17 @@ pub fn State.publish(
 pub fn State.remove_station(edit self, station: StationId) {
   claim @seat.holder == if old @seat.holder?.station == station { none } else { old @seat.holder }
   claim @departed == old @departed + [station]
-  claim identical(self, State { ..old self, seat: @seat, stations: @stations, departed: @departed })
+  claim identical(self, State {
+    ..old self,
+    seat: @seat,
+    stations: @stations,
+    line: @line,
+    departed: @departed,
+  })
 
   @seat.leave(station)
   @stations.swap_remove(station)
+  @line.swap_remove(station)
   @departed = proof_only(@departed + [station])
   station_left.wake_all()
 }

@@ -97,6 +97,16 @@ fn check_crowd(ports: Ports, log: net.Conn, edit lines: streams.LineReader) {
   if not stalled.all(rover => rover.next() is not none) { panic("a stalled rover was dropped") }
 }
 
+// Each frame has a connection of its own, and they come faster than the relay serves them.
+fn check_reconnections(ports: Ports, log: net.Conn, edit lines: streams.LineReader) {
+  rover = connect(ports.rovers)
+  wait_for_joins(log, edit lines, 1)
+  for _ in 0..20 {
+    for number in 0..12 { connect(ports.base).add(numbered(number)) }
+    if read_through(rover, numbered(11)) != stream_of(12) { panic("frames are out of order") }
+  }
+}
+
 // Every one of these bytes is a false start, whose checksum has to be worked out.
 fn check_worst_noise(ports: Ports, log: net.Conn, edit lines: streams.LineReader) {
   rover = connect(ports.rovers)
@@ -122,6 +132,7 @@ fn main() {
   log = Exec.stream(relay, :error) else panic("the relay has no log")
   var lines = streams.LineReader.new(4096)
   ports = Ports { base, rovers }
+  check_reconnections(ports, log, edit lines)
   check_stalled_rover(ports, log, edit lines)
   check_crowd(ports, log, edit lines)
   check_worst_noise(ports, log, edit lines)
