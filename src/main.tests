@@ -158,6 +158,19 @@ test "frames that hold other frames stay whole, though every read ends inside on
   })
 }
 
+test "a frame that holds another stays whole when it comes steadily over a 9600 baud link" {
+  with_relay(() => {
+    join("ann")
+    outer = framed(framed("inner") + List.filled(900, u8(0)))
+    for piece in outer.chunks(96) {
+      send("base", piece)
+      wait(90ms)
+    }
+
+    expect receive("ann") == outer
+  })
+}
+
 test "a real frame gets its own half second, even if a false start before it is given up" {
   with_relay(() => {
     join("ann")
