@@ -6,17 +6,24 @@ import ./scanner { Scanner, bytes_of, deserves_time, frames_in, holds_frame }
 // Corrections usually come once a second, so these still go out before the next ones are due.
 const hold_time = 500ms
 
+// Each byte that arrives meanwhile adds about what it takes at 9600 baud, so that a real frame
+// isn't given up while it's still coming over a slow link. A start covers only a second's worth of
+// bytes.
+const byte_time = 1ms
+
 // Good frames have been waiting since this time, and `recent` more bytes have arrived meanwhile.
 pub data Hold { since: MonotonicTime, recent: Size = 0 }
+
+fn Hold.deadline(self) -> MonotonicTime { @since + (hold_time + byte_time * @recent) }
 
 pub type TimedScanner { pub readonly scanner: Scanner = Scanner(), pub readonly hold: Hold? = none }
   // The time is running exactly when good frames are waiting, so none can be forgotten.
   claim (@hold is not none) == holds_frame(@scanner.pending, 0)
   claim if @hold is some(hold) { holds_frame(@scanner.pending, hold.recent) }
 
-// Whether good frames have waited for half a second.
+// Whether good frames have waited for half a second, and a millisecond for each byte since.
 pub spec fn TimedScanner.is_due(self, now: MonotonicTime) -> Bool {
-  @hold is some(hold) and now - hold.since >= 500ms
+  @hold is some(hold) and now >= hold.since + (500ms + 1ms * hold.recent)
 }
 
 pub fn TimedScanner.new() -> TimedScanner { TimedScanner {} }
@@ -49,14 +56,16 @@ pub fn TimedScanner.feed(edit self, piece: [u8], now: MonotonicTime) -> List<Fra
 // When `release` is next due, if any frames are waiting.
 pub fn TimedScanner.deadline(self) -> MonotonicTime? {
   claim (result is none) == (@hold is none)
-  claim if result is some(time) { @hold is some(hold) and time == hold.since + 500ms }
+  claim if result is some(time) {
+    @hold is some(hold) and time == hold.since + (500ms + 1ms * hold.recent)
+  }
 
-  @hold.map(hold => hold.since + hold_time)
+  @hold.map(hold => hold.deadline())
 }
 
 // Returns the frames that have waited long enough, and any that follow straight on from them.
 pub fn TimedScanner.release(edit self, now: MonotonicTime) -> List<Frame> {
-  // Nothing is given up before half a second has passed, and after that the wait is over.
+  // Nothing is given up before it's due, and after that the wait is over.
   claim result.is_empty() == not (old self).is_due(now)
   claim if result.is_empty() { identical(self, old self) }
   claim if old @hold is some(hold) and not result.is_empty() {
@@ -76,7 +85,7 @@ pub fn TimedScanner.release(edit self, now: MonotonicTime) -> List<Frame> {
   }
 
   hold = @hold else return []
-  if now - hold.since < hold_time { return [] }
+  if now < hold.deadline() { return [] }
   frames = @scanner.release(hold.recent)
   @hold = new_hold(@scanner, now)
   frames

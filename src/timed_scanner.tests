@@ -7,12 +7,15 @@ test "each false start is given up half a second after a frame last went out, an
   start = Clock.monotonic()
   expect timed.feed(header(1023), start - 1m).is_empty() and timed.deadline() is none
   expect timed.feed(framed("one"), start).is_empty()
-  expect timed.feed(header(1023) + framed("two"), start + 400ms).is_empty()
   expect timed.deadline() == start + 500ms
-  expect timed.release(start + 499ms).is_empty()
-  expect bytes_in(timed.release(start + 500ms)) == [framed("one")]
-  expect timed.release(start + 999ms).is_empty()
-  expect bytes_in(timed.release(start + 1s)) == [framed("two")]
+
+  // These twelve bytes add a millisecond each.
+  expect timed.feed(header(1023) + framed("two"), start + 400ms).is_empty()
+  expect timed.deadline() == start + 512ms
+  expect timed.release(start + 511ms).is_empty()
+  expect bytes_in(timed.release(start + 512ms)) == [framed("one")]
+  expect timed.release(start + 1011ms).is_empty()
+  expect bytes_in(timed.release(start + 1012ms)) == [framed("two")]
   expect timed.deadline() is none
 }
 
@@ -22,7 +25,7 @@ test "a frame that's completed while it waits behind a false start comes out who
   outer = framed(framed("inner") + "rest".bytes)
   expect timed.feed(header(1023) + outer[..16], start).is_empty()
   expect timed.feed(outer[16..], start + 100ms).is_empty()
-  expect bytes_in(timed.release(start + 500ms)) == [outer]
+  expect bytes_in(timed.release(start + 505ms)) == [outer]
 }
 
 // Gives up on whatever has come due, as a station's handler does, and then takes the next piece.
