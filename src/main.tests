@@ -125,6 +125,22 @@ test "frames behind a false start wait half a second, even if more input trickle
   })
 }
 
+test "false starts that are disproved one by one don't keep a frame waiting" {
+  frames = List.filled_by(20, number => numbered(number, 10))
+  with_relay(() => {
+    join("ann")
+
+    // Each false start claims one byte more of the stream than the one before it.
+    send("base", List.filled_by(20, at => header(255 - 12 * at) + frames[at]).join([]))
+    for _ in 0..2 {
+      wait(400ms)
+      send("base", "x")
+    }
+
+    expect receive("ann") == frames.join([])
+  })
+}
+
 test "frames behind a false start go out when the base station leaves" {
   with_relay(() => {
     join("ann")
