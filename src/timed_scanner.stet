@@ -35,6 +35,11 @@ pub fn TimedScanner.feed(edit self, piece: [u8], now: MonotonicTime) -> List<Fra
       == bytes_of(result) + frames_in(@scanner.pending + future)
   }
 
+  // Input never starts the time again for a frame that's still waiting.
+  claim if old @hold is some(hold) and holds_frame(@scanner.pending, hold.recent + piece.size) {
+    @hold == Hold { since: hold.since, recent: hold.recent + piece.size }
+  }
+
   claim if old @hold is some(hold) and result.is_empty() {
     @hold == Hold { since: hold.since, recent: hold.recent + piece.size }
   } else {
