@@ -2,7 +2,7 @@
 
 ## Open questions
 - **Must the six reserved bits be zero?** The spec doesn't say, so they may be anything, and the checksum alone decides.
-- **How long may a false start hold up the good frames that it covers?** Until the bytes that it claims have arrived, it looks just like a real frame with another frame in its payload. The relay waits half a second, plus a millisecond for each byte that comes meanwhile, which starts again if a frame goes out meanwhile, and then gives up as soon as there's no input left to read. A start that only came to cover a good frame during that wait gets its own half second afterward. The relay doesn't wait once the base station has left. So a real frame that holds a whole good frame, and then stalls for that long, is lost, and the inner one is forwarded.
+- **How long may a false start hold up the good frames that it covers?** Until the bytes that it claims have arrived, it looks just like a real frame with another frame in its payload. The relay waits half a second, plus a millisecond for each byte that comes meanwhile, and then gives up as soon as there's no input left to read. A start that only came to cover a good frame during that wait gets its own wait afterward, so a frame waits about three seconds at worst. The relay doesn't wait once the base station has left. So a real frame that holds a whole good frame, and then stalls for half a second or comes at well under 9600 baud, is lost, and the inner one is forwarded. The alternative is to wait for up to 1,028 more bytes, however long they take.
 - **Does "always receives the rest" cover a shutdown?** A rover that can't finish its frame within a little over three seconds is reset. The alternative is a relay that one stalled rover can keep from stopping.
 - **Who may be the base station?** Whoever can reach the base port. Base stations send a bare stream, so there's no sign-in.
 

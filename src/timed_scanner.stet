@@ -38,18 +38,12 @@ pub fn TimedScanner.feed(edit self, piece: [u8], now: MonotonicTime) -> List<Fra
   // Input never starts the time again for a frame that's still waiting.
   claim if old @hold is some(hold) and holds_frame(@scanner.pending, hold.recent + piece.size) {
     @hold == Hold { since: hold.since, recent: hold.recent + piece.size }
-  }
-
-  claim if old @hold is some(hold) and result.is_empty() {
-    @hold == Hold { since: hold.since, recent: hold.recent + piece.size }
   } else {
     @hold is none or @hold == Hold { since: now }
   }
 
   frames = @scanner.feed(piece)
-
-  // Only a frame going out restarts the time, or a trickle of input could put it off for long.
-  @hold = if @hold is some(hold) and frames.is_empty() {
+  @hold = if @hold is some(hold) and @scanner.is_holding_frames(hold.recent + piece.size) {
     Hold { since: hold.since, recent: hold.recent + piece.size }
   } else {
     new_hold(@scanner, now)

@@ -2,7 +2,7 @@ import ./samples { framed, header }
 
 fn bytes_in(frames: [Frame]) -> List<List<u8>> { frames.map(found => found.bytes) }
 
-test "each false start is given up half a second after a frame last went out, and no sooner" {
+test "each false start is given up when its time is over, and no sooner" {
   var timed = TimedScanner()
   start = Clock.monotonic()
   expect timed.feed(header(1023), start - 1m).is_empty() and timed.deadline() is none
