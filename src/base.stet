@@ -67,6 +67,7 @@ pub fn handle_connection(edit connection: Connection) fails EndReason {
 
   // Nothing is sent to the base station, and there's only one path from its input to the scanner.
   claim never uses Net.read except [Station.next_frames]
+  claim never uses Connection.skip
   claim never uses TimedScanner.feed except [Station.next_frames]
   claim never uses TimedScanner.release except [Station.next_frames]
   claim never uses Net.write except [Connection.read_some, Connection.wait_for_input_or]
