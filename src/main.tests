@@ -509,6 +509,41 @@ test "a full base port makes room for the station, and never at its expense" (dr
   })
 }
 
+test "a full rovers' port turns newcomers away, and its silent rovers keep their places" {
+  // The real limit comes from the machine, so this is main with room for only three rovers.
+  options = listener.Options { ..rover.options, max_connections: 3 }
+  scenarios.run(
+    () => {
+      flags = cli.read<Options>("relay") catch _ { panic("bad flags") }
+      with Hub = hub.State(flags.queue_bytes) {
+        _ = tasks.all(
+          () => serve("the base station", flags.base, base.options, base.handle_connection),
+          () => serve("rovers", flags.rovers, options, rover.handle_connection),
+        )
+      }
+
+      0
+    },
+    settings: addresses.map(word => word[..]),
+    () => {
+      connect_to("base", 7000)
+      outlast_probes()
+      for name in ["ann", "bob", "cy"] { join(name) }
+      wait(5m)
+      expect write_bytes("late", [], 1s).is_closed()
+      send("base", station_position())
+      for name in ["ann", "bob", "cy"] { expect receive(name) == station_position() }
+
+      close("ann")
+      close("base")
+      wait(62s)
+      join("later")
+      send("base", station_position())
+      expect receive("later") == station_position()
+    },
+  )
+}
+
 test "a stalled rover loses its oldest frames whole, and the others lose none" {
   queue_bytes = each(4096, 32_768)
   with_relay(queue_bytes, () => {
