@@ -30,7 +30,6 @@ const trial_time = 5s
 
 pub const options: listener.Options = listener.Options {
   max_connections,
-  evict_when_full: :any_idle,
   queues_new_callers: false,  // That queue would start connections out of order.
   close_wait: 0s,  // There's no last reply to deliver, so a connection's place is freed at once.
   files_per_connection: 0,

@@ -476,6 +476,32 @@ test "16 connections that keep sending noise don't keep the base station out" {
   })
 }
 
+test "nor do 16 that have sent noise and gone quiet" {
+  with_relay(() => {
+    join("ann")
+    strays = connect_strays(16)
+    for stray in strays { stray.add("noise") }
+    wait(6s)
+    send("base", framed("real"))
+    expect receive("ann") == framed("real")
+    expect strays.count(stray => read_from(stray) is none) == 1
+  })
+}
+
+test "a refused station gives up its place at once, even if it goes on sending" {
+  with_relay(() => {
+    send("base", framed("first"))
+    refused = connect_strays(15)
+    for _ in 0..10 {
+      for station in refused { _ = Net.write(station, framed("second")) }
+      wait(100ms)
+    }
+
+    expect not is_closed("other base")
+    expect refused.all(station => read_from(station) is none)
+  })
+}
+
 data Noise { bytes: List<u8>, zero_kb: Int }
   where good_frames(bytes + bytes).is_empty() and 0 <= zero_kb <= 8
 
