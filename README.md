@@ -31,27 +31,29 @@ The numbers are those of the rules in NOTES.md.
 1. **Only good frames.** Only a whole frame with a matching checksum can enter the queue. The checksum is CRC-24Q as defined a bit at a time, and one damaged byte in a payload or a checksum always makes it fail. A batch is whole, consecutive frames from the queue, and a rover's handler sends nothing but batches.
 2. **Recovery.**
    - Until it gives up on an unfinished frame, the scanner finds exactly the good frames, in order, however the stream is cut into pieces. It passes over a good frame only if that starts inside another good one.
-   - It gives up only when good frames have been waiting for half a second with none going out, and the connection has just been found to have no input, or else when the connection ends. Every frame that was waiting when that half second began then goes out, unless it starts inside another that does. An unfinished frame is kept if it neither covers one of those nor starts inside a good frame.
+   - It gives up only when good frames have waited for half a second, plus a millisecond for each byte since, and the connection has just been found to have no input, or else when the connection ends. Input doesn't restart that wait while a frame that began it is still held. Every frame that was waiting when it began then goes out, unless it starts inside another that does. An unfinished frame is kept if it neither covers one of those nor starts inside a good frame.
    - Each byte that the scanner takes goes out in a frame, is still waiting, or is counted as corrupt.
 3. **In order, and once.** Each piece that's read is scanned once, and what's found is handed to the hub once, as it is. Frames keep the numbers that they get there. A rover starts at the end of the stream, asks for each batch from where its last one ended, and is sent each batch once.
 4. **Falling behind.** The queue holds the newest frames, as many as fit its limit. A batch starts with the oldest that's left at or after the one that was asked for. The next isn't sent until that one has been written. Each batch adds the frames that it skipped to the rover's count of lost ones, and those that it wrote to its count of sent ones.
 5. **Other rovers.** A rover whose waiting frames fit the queue has lost none, whatever the others do. No single read brings more frames than the smallest queue holds.
-6. **One station.** The hub refuses a station's frames exactly when another holds the seat and has used it in the last ten seconds, and then nothing changes. So the stream passes from one station to another only if the first has left, or after a gap of ten seconds. Each connection gets a number of its own, and its handler publishes and frees the seat only under that number. Refused frames aren't counted as forwarded.
+6. **One station.** The hub refuses a station's frames exactly when another holds the seat and has used it in the last ten seconds, and then nothing changes. So the stream passes from one station to another only if the first has left, or after a gap of ten seconds in what was forwarded. Each connection gets a number of its own, and its handler publishes and frees the seat only under that number. Refused frames aren't counted as forwarded.
 
 **Where the proofs stop.** Each is about one part: the scanner, the hub, or one connection's handler. No single proof runs from the base station's socket to a rover's. They say what may be sent, and not how soon it is. They rely on the claims of std's `crc.Crc`, and on the listener and the system to deliver the bytes that they're given.
 
 ## What's only tested
 - That a rover is woken for new frames, and that a slow one delays no other. That's the first half of rule 5.
-- That a station's handler keeps one scanner for its whole connection, and wakes when the half second is up.
-- That a write that has begun is finished, and that the system doesn't buffer many stale frames.
-- The pace of reading, the default size of the queue, and the base port's 16 connections.
+- That a station's handler keeps one scanner for its whole connection, and wakes when the wait is over.
+- That a frame that holds another survives a 9600 baud link.
+- That the relay catches up on the base station's input before it decides about a second one, and that frames stay in order when a station reconnects.
+- That a write that has begun is finished however slow the rover is, and that the system doesn't buffer many stale frames.
+- The pace of reading, the default size of the queue, and who gets a place when either port is full.
 - The timeouts, including a half-closed rover's minute, and shutdown.
 - What's logged and how often, and the count of what a rover lost during its last write.
 - That a rover's input is discarded, and that HTTP, TLS and STUN are turned away from the base port.
 
-src/main.tests runs the real program on a simulated network, where it's also compared with a plain model. test/run.stet runs it on real sockets with 800 rovers, half of them stalled. Nothing tests what happens once the rovers' port is full.
+src/main.tests runs the real program on a simulated network, where it's also compared with a plain model. test/run.stet runs it on real sockets with 800 rovers, half of them stalled. Nothing tests that TCP drops a rover that has vanished without closing its connection.
 
-Measured by hand over loopback, one second's corrections (1,200 bytes) reached 10,000 rovers in 0.13 s, and the relay used 110 MB.
+Measured by hand over loopback, one second's corrections (1,200 bytes) reached 10,000 rovers in 0.13 s, and the relay used 110 MB. When they all connected at once, it took seven seconds for the last to join.
 
 ## What's checked at run time
 The range of `--queue-bytes` is checked at startup, and counters are checked for overflow. None of the six rules rests on such a check.
