@@ -31,7 +31,6 @@ const trial_time = 5s
 pub const options: listener.Options = listener.Options {
   max_connections,
   queues_new_callers: false,  // That queue would start connections out of order.
-  close_wait: 0s,  // There's no last reply to deliver, so a connection's place is freed at once.
   files_per_connection: 0,
   shutdown_timeout: 4s,
 }
