@@ -347,6 +347,29 @@ test "however a base station reconnects, its frames all arrive in order" (visits
   })
 }
 
+fn frame_of(number: Int) -> List<u8> { numbered(number, 10) }
+
+fn noise_of(size: Int) -> List<u8> { List.filled(size, u8(7)) }
+
+// Connects to the base port, sends, and closes.
+fn visit(bytes: [u8]) { _ = Net.write(net.connect("127.0.0.1", 7000), bytes) }
+
+// The numbers of the frames that a rover has been sent since it last read.
+fn numbers_for(rover: Str) -> List<Int> {
+  good_frames(receive(rover)).map(got => Int(got.be32(3) else panic("a frame has no number")))
+}
+
+test "a frame behind noise goes out before one from the next connection" {
+  stays_open = each(false, true)
+  with_relay(() => {
+    join("ann")
+    visit(noise_of(8000) + frame_of(1))
+    if stays_open { send("base", frame_of(2)) } else { visit(frame_of(2)) }
+    wait(1s)
+    expect numbers_for("ann") == [1, 2]
+  })
+}
+
 test "a base station doesn't lose its seat just because the relay was slow to read it" {
   with_relay(() => {
     join("ann")

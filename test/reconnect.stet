@@ -1,0 +1,77 @@
+// Reconnects to the built relay on real sockets, where a connection can close with megabytes still
+// unread. Each check gets a fresh relay. The program's path is in PROGRAM, and a free port in PORT.
+import crc
+import exec
+import net
+import settings
+import streams
+import tasks
+
+const crc24q = crc.HighCrc.of(0x86_4cfb, 24)
+const frame_size = 10
+
+type Relay { process: exec.Child, log: net.ConnId, base: net.Port, rover: net.Conn }
+
+fn frame_of(number: Int) -> List<u8> {
+  var bytes: List<u8> = [0xd3, 0, 4]
+  bytes.put_be32(u32(number))
+  bytes.extend(crc24q.update_raw(0, bytes).be_bytes()[1..])
+  bytes
+}
+
+fn noise_of(size: Int) -> List<u8> { List.filled(size, u8(7)) }
+
+// Starts a relay, and joins it as a rover.
+fn start_relay() -> Relay {
+  program = Env.get("PROGRAM") else panic("PROGRAM isn't set")
+  base = settings.port("PORT") else panic("PORT isn't set")
+  rovers = net.Port.of(base.number() + 1) else panic("PORT is too high")
+  command =
+    exec.any_program(program, ["--base", "127.0.0.1:{base}", "--rovers", "127.0.0.1:{rovers}"])
+  :started(process) = exec.start(command, exec.Start { output: :pipe, error: :pipe })
+    else panic("the relay didn't start")
+  output = Exec.stream(process, :output) else panic("the relay has no output")
+  var printed = List<u8>()
+  while printed.count(byte => byte == '\n') < 2 {
+    printed.extend(output.next() else panic("the relay didn't start"))
+  }
+
+  log = Exec.stream(process, :error) else panic("the relay has no log")
+  rover = net.connect("127.0.0.1", rovers)
+  var lines = streams.LineReader.new(4096)
+  while not lines.line().starts_with("rover 1 connected") {
+    if not tasks.limit_waits(30s, () => log.next_line(edit lines)) { panic("the relay ended") }
+  }
+
+  Relay { process, log, base, rover }
+}
+
+fn Relay.stop(self) {
+  if exec.stop(@process, :term, 10s) is not :exited(0) { panic("the relay didn't stop cleanly") }
+}
+
+fn Relay.connect(self) -> net.Conn { net.connect("127.0.0.1", @base) }
+
+fn Relay.visit(self, bytes: [u8]) { _ = Net.write(@connect(), bytes) }
+
+// The numbers of the frames that the rover gets, until none has come for two seconds.
+fn Relay.numbers(self) -> List<Int> {
+  var bytes = List<u8>()
+  while tasks.limit_waits(2s, () => Net.read(@rover, edit bytes, 4096)) is :ok(_) {}
+  bytes.chunks(frame_size).map(got => Int(got.be32(3) else panic("a frame was cut short")))
+}
+
+// The second connection comes straight after the first, whose frames may go out only before its own.
+fn check_two_visits(first: [u8], allowed: [List<Int>]) {
+  relay = start_relay()
+  relay.visit(first)
+  relay.visit(frame_of(2))
+  got = relay.numbers()
+  if not allowed.has(got) { panic("after a visit of {first.size} bytes, the rover got {got}") }
+  relay.stop()
+}
+
+fn main() {
+  check_two_visits(noise_of(8000) + frame_of(1), [[1, 2]])
+  check_two_visits(noise_of(2_000_000) + frame_of(1), [[1, 2], [2]])
+}
