@@ -370,6 +370,79 @@ test "a frame behind noise goes out before one from the next connection" {
   })
 }
 
+// A visit's frame has up to 25 KB of noise before it and 3 KB after, and may follow a false start.
+data Visit { noise_kb: Int, has_false_start: Bool, trailing_kb: Int, gap: PauseMs }
+  where 0 <= noise_kb <= 25 and 0 <= trailing_kb <= 3
+
+fn Visit.bytes(self, number: Int) -> List<u8> {
+  false_start = if @has_false_start { header(1023) } else { List<u8>() }
+  concat([noise_of(@noise_kb << 10), false_start, frame_of(number), noise_of(@trailing_kb << 10)])
+}
+
+type NoisyVisits = List<Visit> where it.size <= 15
+
+test "whatever noise a station's visits hold, their frames all arrive in order" (
+  visits: NoisyVisits,
+) {
+  is_held_up = each(false, true)
+  with_relay(() => {
+    join("ann")
+    if is_held_up { scenarios.main_host().pause(2m) }
+    for number, drawn in visits {
+      visit(drawn.bytes(number))
+      _ = tasks.sleep(1ms * drawn.gap)
+    }
+
+    send("base", frame_of(visits.size))
+    wait(if is_held_up { 121s } else { 1s })
+    expect numbers_for("ann") == List.filled_by(visits.size + 1, number => number)
+  })
+}
+
+fn is_rising(numbers: [Int]) -> Bool {
+  numbers.is_sorted() and Set.of(numbers).size == numbers.size
+}
+
+// A real system lets a station close with megabytes unsent, and the simulated one doesn't. So this
+// opens the connections in order, and then sends on all of them at once.
+fn visit_with_backlog(streams: [List<u8>]) {
+  sockets = connect_strays(streams.size)
+  tasks.each_index(streams.size, at => {
+    _ = Net.write(sockets[at], streams[at])
+    Net.shutdown(sockets[at])
+  })
+}
+
+type NoiseAmount = clean | short | long | too_long
+
+fn NoiseAmount.bytes(self) -> List<u8> {
+  noise_of(match self {
+    :clean => 0
+    :short => 8000
+    :long => 500_000
+    :too_long => 1_200_000
+  })
+}
+
+type LongVisits = List<(NoiseAmount, NoiseAmount)> where 1 <= it.size <= 3
+
+test "frames that the relay can't catch up on never go out late" (visits: LongVisits) {
+  set_time_limit(120s)
+  with_relay(() => {
+    join("ann")
+    since = checkpoint()
+    visit_with_backlog(List.filled_by(visits.size, number => {
+      (before, after) = visits[number]
+      concat([before.bytes(), frame_of(number), after.bytes()])
+    }))
+
+    wait(1s)
+    got = numbers_for("ann")
+    expect is_rising(got) and not got.is_empty()
+    expect since.log_lines().count(line => line.contains("refused")) == visits.size - got.size
+  })
+}
+
 test "a base station doesn't lose its seat just because the relay was slow to read it" {
   with_relay(() => {
     join("ann")

@@ -61,13 +61,17 @@ fn Relay.numbers(self) -> List<Int> {
   bytes.chunks(frame_size).map(got => Int(got.be32(3) else panic("a frame was cut short")))
 }
 
-// The second connection comes straight after the first, whose frames may go out only before its own.
+// The second connection comes straight after the first, whose frames may go out only before its
+// own.
 fn check_two_visits(first: [u8], allowed: [List<Int>]) {
   relay = start_relay()
   relay.visit(first)
   relay.visit(frame_of(2))
   got = relay.numbers()
-  if not allowed.has(got) { panic("after a visit of {first.size} bytes, the rover got {got}") }
+  if not allowed.has(got) {
+    panic("after a visit of {first.size} bytes, the rover got {got}")
+  }
+
   relay.stop()
 }
 
