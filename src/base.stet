@@ -1,4 +1,5 @@
 // Handles the base station's connection.
+import net
 import tasks
 import server/listener { Connection, EndReason }
 import ./backlog
@@ -16,8 +17,9 @@ const read_size = backlog.max_batch_size - frame.max_size
 // rover had its turn. This still allows about a thousand times a real base station's rate.
 const read_pause = 1ms
 
-// The seat's holder may have left, or sent more, without the relay having read that far yet. This
-// is long enough to read about a megabyte, or for a lost packet to be sent again.
+// An older connection may hold frames, and the seat's holder may have left, without the relay
+// having read that far yet. This is long enough to read most of a megabyte, or for a lost packet to
+// be sent again.
 const catch_up_time = 300ms
 
 const never_woken = tasks.Notify.new()
@@ -78,13 +80,11 @@ pub fn handle_connection(edit connection: Connection) fails EndReason {
     Log.line("base {station.id} left: {station.totals()} reason={reason.text()}")
     fail reason
   }
-
-  Log.line("base {station.id} refused, since another is sending: {station.totals()}")
 }
 
 fn Station.totals(self) -> LogLine { "frames={@forwarded} corrupt_bytes={@input.scanner.skipped}" }
 
-// Forwards frames until the connection ends. It returns only if another station has the seat.
+// Forwards frames until the connection ends. It returns only if some are refused.
 fn Station.relay(edit self, edit connection: Connection) fails EndReason {
   // Each lot of frames that's found is handed to the hub as it is, and exactly once.
   claim before Hub.publish(_, frames, _) {
@@ -156,9 +156,17 @@ fn Station.next_frames(edit self, edit connection: Connection) -> List<Frame> fa
     return @input.release(Clock.monotonic())
   }
 
+  if @input.hold is none and connection.buffered_size() == 0 and is_quiet(connection.socket) {
+    Hub.set_stage(@id, :idle(connection.socket))
+  }
+
   piece = connection.read_some(read_size)
+  Hub.set_stage(@id, :reading)
   @input.feed(piece, Clock.monotonic())
 }
+
+// A socket whose peer has closed it is never quiet.
+fn is_quiet(socket: net.ConnId) -> Bool { Net.peek(socket) is :quiet }
 
 fn has_input_before(edit connection: Connection, deadline: MonotonicTime) -> Bool fails EndReason {
   time_left = deadline - Clock.monotonic()
@@ -187,15 +195,32 @@ fn Station.forward(edit self, take frames: List<Frame>) -> Bool {
 
   count = frames.size
   is_accepted = Hub.publish(@id, frames, Clock.monotonic())
-  if is_accepted { @forwarded += count }
+  if is_accepted {
+    @forwarded += count
+  } else if Hub.may_send(@id) {
+    Log.line("base {@id} refused, since another is sending: {@totals()}")
+  } else {
+    Log.line("base {@id} refused, since a newer one has overtaken it: {@totals()}")
+  }
+
   is_accepted
 }
 
 // Lets the relay catch up on the other connections, before this one asks for the seat.
 fn wait_for_turn(station: StationId) {
-  Hub.join_line(station)
+  Hub.set_stage(station, :ready)
+  notice_input()
+  _ = hub.line_moved.wait_until(catch_up_time, () => {
+    not Hub.may_send(station) or Hub.is_turn_of(station, Clock.monotonic())
+  })
+}
 
-  // Connections whose input came together are woken in any order, so let them all get in line.
+// A connection may be marked idle only because its task hasn't run since its input came. That input
+// is either still in the socket, or has been handed to the task, which runs during the pause.
+fn notice_input() {
+  for (station, socket) in Hub.idle_stations() {
+    if not is_quiet(socket) { Hub.set_stage(station, :reading) }
+  }
+
   _ = tasks.sleep(read_pause)
-  _ = hub.station_left.wait_until(catch_up_time, () => Hub.is_turn_of(station))
 }

@@ -2,20 +2,24 @@
 // relay, so their guards are proved, and so are those of the backlog and the seat.
 must only panic explicitly
 
+import net
 import tasks
 import ./backlog { Backlog, Batch, Capacity }
 import ./frame { Frame }
+import ./line { Line, Stage }
 import ./seat { Holder, Seat, StationId }
 
 pub const frames_added = tasks.Notify.new()
-pub const station_left = tasks.Notify.new()
+pub const line_moved = tasks.Notify.new()
 
 pub shared port Hub = State {
   new_connection_number,
   add_station,
   station_count,
   holder,
-  join_line,
+  set_stage,
+  idle_stations,
+  may_send,
   is_turn_of,
   publish,
   remove_station,
@@ -29,11 +33,8 @@ data Origin { station: StationId, time: MonotonicTime }
 pub type State {
   backlog: Backlog,
   seat: Seat = Seat(),
+  line: Line = Line(),
   connection_count: Size = 0,
-
-  // The open connections to the base port, and those of them that have asked for the seat.
-  stations: Set<StationId> = Set(),
-  line: Set<StationId> = Set(),
 
   // The origin of each frame in the backlog's history, and the stations that have left.
   origins: ProofOnly<List<Origin>> = proof_only([]),
@@ -67,35 +68,48 @@ pub fn State.new_connection_number(edit self) -> Size {
 }
 
 pub fn State.add_station(edit self, station: StationId) {
-  claim identical(self, State { ..old self, stations: @stations })
+  claim identical(self, State { ..old self, line: @line })
 
-  @stations.add(station)
+  @line.join(station)
 }
 
-pub fn State.station_count(self) -> Size { @stations.size }
+pub fn State.station_count(self) -> Size { @line.stages.size }
 
 pub fn State.holder(self) -> StationId? { @seat.holder?.station }
 
-pub fn State.join_line(edit self, station: StationId) {
+pub fn State.set_stage(edit self, station: StationId, stage: Stage) {
   claim identical(self, State { ..old self, line: @line })
 
-  @line.add(station)
+  @line.set_stage(station, stage)
+  line_moved.wake_all()
 }
 
-// Whether the seat is free, and this station is next. The oldest connection goes first, so that a
-// station's frames stay in order when it reconnects.
-pub fn State.is_turn_of(self, station: StationId) -> Bool {
-  @seat.holder is none and @line.all(other => station <= other)
+pub fn State.idle_stations(self) -> List<(StationId, net.ConnId)> {
+  @line.stages.filter_map((station, stage) => if stage is :idle(socket) {
+    (station, socket)
+  } else {
+    none
+  })
 }
 
-// Hands frames to the rovers. Returns false, and forwards nothing, if another station has the seat.
+pub fn State.may_send(self, station: StationId) -> Bool { @line.may_send(station) }
+
+// Whether this station can have the seat without overtaking anyone.
+pub fn State.is_turn_of(self, station: StationId, now: MonotonicTime) -> Bool {
+  @seat.would_admit(station, now) and @line.is_next(station, @holder())
+}
+
+// Hands frames to the rovers. Returns false, and forwards nothing, if another station has the seat
+// or has overtaken this one.
 pub fn State.publish(
   edit self,
   station: StationId,
   take frames: List<Frame>,
   now: MonotonicTime,
 ) -> Bool {
-  claim result == (frames.is_empty() or (old @seat).is_open_to(station, now))
+  claim result
+    == (frames.is_empty()
+      or ((old @line).may_send(station) and (old @seat).is_open_to(station, now)))
   claim @backlog.history == old @backlog.history + if result { frames } else { [] }
   claim @departed == old @departed and @connection_count == old @connection_count
   claim if result and not frames.is_empty() {
@@ -106,7 +120,9 @@ pub fn State.publish(
   }
 
   if frames.is_empty() { return true }
-  if not @seat.request(station, now) { return false }
+  is_new_holder = @holder() != station
+  if not @line.may_send(station) or not @seat.request(station, now) { return false }
+  if is_new_holder { @line.seat(station) }
   @origins = proof_only(@origins + frames.map(_ => Origin { station, time: now }))
   for found in take frames { @backlog.add(found) }
   frames_added.wake_all()
@@ -116,19 +132,12 @@ pub fn State.publish(
 pub fn State.remove_station(edit self, station: StationId) {
   claim @seat.holder == if old @seat.holder?.station == station { none } else { old @seat.holder }
   claim @departed == old @departed + [station]
-  claim identical(self, State {
-    ..old self,
-    seat: @seat,
-    stations: @stations,
-    line: @line,
-    departed: @departed,
-  })
+  claim identical(self, State { ..old self, seat: @seat, line: @line, departed: @departed })
 
   @seat.leave(station)
-  @stations.swap_remove(station)
-  @line.swap_remove(station)
+  @line.leave(station)
   @departed = proof_only(@departed + [station])
-  station_left.wake_all()
+  line_moved.wake_all()
 }
 
 pub fn State.end(self) -> Size {

@@ -20,15 +20,20 @@ pub spec fn Seat.is_open_to(self, station: StationId, now: MonotonicTime) -> Boo
   @holder is not some(holder) or holder.station == station or now - holder.last_frame >= 10s
 }
 
+pub fn Seat.would_admit(self, station: StationId, now: MonotonicTime) -> Bool {
+  claim result == @is_open_to(station, now)
+
+  @holder is not some(holder)
+    or holder.station == station
+    or now - holder.last_frame >= takeover_time
+}
+
 // Call this when a station has good frames. It returns whether they may be forwarded.
 pub fn Seat.request(edit self, station: StationId, now: MonotonicTime) -> Bool {
   claim result == (old self).is_open_to(station, now)
   claim @holder == if result { Holder { station, last_frame: now } } else { old @holder }
 
-  if @holder is some(holder) and holder.station != station {
-    if now - holder.last_frame < takeover_time { return false }
-  }
-
+  if not @would_admit(station, now) { return false }
   @holder = Holder { station, last_frame: now }
   true
 }

@@ -1,0 +1,46 @@
+// The order in which connections to the base port get the seat. The oldest goes first, so that a
+// station's frames stay in order when it reconnects.
+must only panic explicitly
+
+import net
+import ./seat { StationId }
+
+pub type Stage =
+  | reading           // It has input, which may hold frames.
+  | idle(net.ConnId)  // It has passed on all that came on this socket, and is waiting for more.
+  | ready             // It has frames, and is waiting for the seat.
+  | overtaken         // A newer one took the seat while it had input, so its frames are too late.
+
+// The open connections. An older one has a lower number.
+pub type Line { pub readonly stages: Map<StationId, Stage> = Map() }
+
+pub fn Line.new() -> Line { Line {} }
+
+pub fn Line.join(edit self, station: StationId) { @stages[station] = :reading }
+
+pub fn Line.leave(edit self, station: StationId) { @stages.swap_remove(station) }
+
+pub fn Line.may_send(self, station: StationId) -> Bool {
+  @stages.get(station) is some(stage) and stage is not :overtaken
+}
+
+// An overtaken connection stays so. A gap in its input doesn't show that the rest is any newer.
+pub fn Line.set_stage(edit self, station: StationId, stage: Stage) {
+  if @may_send(station) { @stages[station] = stage }
+}
+
+// Whether the relay has caught up on the seat's holder, and on every connection older than this.
+pub fn Line.is_next(self, station: StationId, holder: StationId?) -> Bool {
+  @stages.all(
+    (other, stage) => (other >= station and other != holder) or stage is :idle(_) | :overtaken
+  )
+}
+
+// Call this when a station takes the seat.
+pub fn Line.seat(edit self, station: StationId) {
+  for other, edit stage in @stages {
+    if other < station and stage is not :idle(_) { stage = :overtaken }
+  }
+
+  @set_stage(station, :reading)
+}
