@@ -443,6 +443,92 @@ test "frames that the relay can't catch up on never go out late" (visits: LongVi
   })
 }
 
+test "an idle connection delays nothing, and may become the base station after a newer one" {
+  opening = each(noise_of(10), List<u8>(), header(100))
+  with_relay(() => {
+    join("ann")
+    send("base", opening)
+    wait(200ms)
+    visit(frame_of(1))
+    expect numbers_for("ann") == [1]
+    wait(1s)
+    send("base", frame_of(2) + noise_of(100))
+    expect numbers_for("ann") == [2]
+  })
+}
+
+test "nor does an idle base station, once it has had its ten seconds" {
+  with_relay(() => {
+    join("ann")
+    send("base", frame_of(1))
+    expect numbers_for("ann") == [1]
+    wait(10s)
+    visit(frame_of(2))
+    expect numbers_for("ann") == [2]
+  })
+}
+
+// Runs `scenario` while an older connection sends noise as fast as it can.
+fn with_flood(scenario: concurrent fn()) {
+  flood = net.connect("127.0.0.1", 7000)
+  noise = noise_of(60_000)
+  tasks.cancel_when(scenario, () => {
+    while Net.write(flood, noise) is :sent {}
+  })
+}
+
+test "endless noise delays a new station's first frame by 0.3 s, and its later ones not at all" {
+  with_relay(() => {
+    join("ann")
+    with_flood(() => {
+      wait(1s)
+      station = net.connect("127.0.0.1", 7000)
+      station.add(frame_of(1))
+      wait(295ms)
+      expect numbers_for("ann") == [1]
+      wait(1s)
+      station.add(frame_of(2))
+      expect numbers_for("ann") == [2]
+
+      // Nor does it delay that station when it reconnects.
+      Net.close(station)
+      visit(frame_of(3))
+      expect numbers_for("ann") == [3]
+    })
+  })
+}
+
+test "an overtaken connection stays out, even after a gap in its input" {
+  with_relay(() => {
+    join("ann")
+    since = checkpoint()
+    older = net.connect("127.0.0.1", 7000)
+    _ = tasks.all(() => older.add(noise_of(1_200_000)), () => visit(frame_of(2)))
+    wait(20s)
+    older.add(frame_of(1))
+    expect numbers_for("ann") == [2]
+    expect read_from(older) is none
+    expect since.was_logged(
+      "refused, since a newer one has overtaken it: frames=0 corrupt_bytes=1200000"
+    )
+  })
+}
+
+test "a frame that's waiting behind a false start never follows a newer connection's" {
+  leaves = each(false, true)
+  with_relay(() => {
+    join("ann")
+    since = checkpoint()
+    send("base", header(1023) + frame_of(1))
+    visit(frame_of(2))
+    wait(400ms)
+    if leaves { close("base") }
+    wait(1s)
+    expect numbers_for("ann") == [2]
+    expect since.was_logged("refused, since a newer one has overtaken it: frames=0")
+  })
+}
+
 test "a base station doesn't lose its seat just because the relay was slow to read it" {
   with_relay(() => {
     join("ann")

@@ -10,7 +10,7 @@ import tasks
 const crc24q = crc.HighCrc.of(0x86_4cfb, 24)
 const frame_size = 10
 
-type Relay { process: exec.Child, log: net.ConnId, base: net.Port, rover: net.Conn }
+type Relay { process: exec.Child, base: net.Port, rovers: net.Port, rover: net.Conn }
 
 fn frame_of(number: Int) -> List<u8> {
   var bytes: List<u8> = [0xd3, 0, 4]
@@ -43,11 +43,18 @@ fn start_relay() -> Relay {
     if not tasks.limit_waits(30s, () => log.next_line(edit lines)) { panic("the relay ended") }
   }
 
-  Relay { process, log, base, rover }
+  Relay { process, base, rovers, rover }
 }
 
 fn Relay.stop(self) {
   if exec.stop(@process, :term, 10s) is not :exited(0) { panic("the relay didn't stop cleanly") }
+}
+
+fn Relay.while_paused<E>(self, act: fn() fails E) {
+  if Exec.signal(@process, :stop, false) is not :done { panic("the relay couldn't be paused") }
+  _ = tasks.sleep(100ms)
+  act()
+  if Exec.signal(@process, :cont, false) is not :done { panic("the relay couldn't be resumed") }
 }
 
 fn Relay.connect(self) -> net.Conn { net.connect("127.0.0.1", @base) }
@@ -75,7 +82,57 @@ fn check_two_visits(first: [u8], allowed: [List<Int>]) {
   relay.stop()
 }
 
+// How long it takes for one frame to reach the rover.
+fn Relay.time_frame(self, station: net.Conn, number: Int) -> Duration {
+  start = Clock.monotonic()
+  station.add(frame_of(number))
+  if tasks.limit_waits(10s, () => @rover.next()) != frame_of(number) { panic("a frame was lost") }
+  Clock.monotonic() - start
+}
+
+fn check_endless_noise() {
+  relay = start_relay()
+  flood = relay.connect()
+  noise = noise_of(60_000)
+  tasks.cancel_when(
+    () => {
+      _ = tasks.sleep(1s)
+      station = relay.connect()
+      first = relay.time_frame(station, 1)
+      _ = tasks.sleep(1s)
+      second = relay.time_frame(station, 2)
+      if first > 400ms or second > 100ms { panic("noise delayed frames by {first} and {second}") }
+    },
+    () => {
+      while Net.write(flood, noise) is :sent {}
+    },
+  )
+  Net.close(flood)
+  relay.stop()
+}
+
+// When the relay resumes, the input of a crowd of rovers comes between the two stations'.
+fn check_unread_holder() {
+  relay = start_relay()
+  holder = relay.connect()
+  other = relay.connect()
+  crowd = List.filled_by(800, _ => net.connect("127.0.0.1", relay.rovers))
+  _ = relay.time_frame(holder, 1)
+  _ = tasks.sleep(2s)
+  relay.while_paused(() => {
+    other.add(frame_of(99))
+    for rover in crowd { rover.add("$GPGGA,120000\r\n") }
+    _ = tasks.sleep(9s)
+    holder.add(frame_of(2))
+  })
+
+  if relay.numbers() != [2] { panic("a station that was still sending lost its seat") }
+  relay.stop()
+}
+
 fn main() {
   check_two_visits(noise_of(8000) + frame_of(1), [[1, 2]])
   check_two_visits(noise_of(2_000_000) + frame_of(1), [[1, 2], [2]])
+  check_endless_noise()
+  check_unread_holder()
 }
