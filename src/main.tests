@@ -529,6 +529,23 @@ test "a frame that's waiting behind a false start never follows a newer connecti
   })
 }
 
+test "twenty visits that waited for the relay come out in order, and the first 16 all do" {
+  with_relay(() => {
+    join("ann")
+    scenarios.main_host().pause(20s)
+    for number in 1..=20 {
+      visit(frame_of(number))
+      wait(1s)
+    }
+
+    wait(2s)
+    got = numbers_for("ann")
+    expect is_rising(got) and got.first_items(16) == List.filled_by(16, at => at + 1)
+    visit(frame_of(21))
+    expect numbers_for("ann") == [21]
+  })
+}
+
 test "a base station doesn't lose its seat just because the relay was slow to read it" {
   with_relay(() => {
     join("ann")

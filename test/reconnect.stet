@@ -21,10 +21,11 @@ fn frame_of(number: Int) -> List<u8> {
 
 fn noise_of(size: Int) -> List<u8> { List.filled(size, u8(7)) }
 
-// Starts a relay, and joins it as a rover.
-fn start_relay() -> Relay {
+// Starts a relay, and joins it as a rover. Relays that run at once need different slots.
+fn start_relay(slot: Int = 0) -> Relay {
   program = Env.get("PROGRAM") else panic("PROGRAM isn't set")
-  base = settings.port("PORT") else panic("PORT isn't set")
+  first_port = settings.port("PORT") else panic("PORT isn't set")
+  base = net.Port.of(first_port.number() + 2 * slot) else panic("PORT is too high")
   rovers = net.Port.of(base.number() + 1) else panic("PORT is too high")
   command =
     exec.any_program(program, ["--base", "127.0.0.1:{base}", "--rovers", "127.0.0.1:{rovers}"])
@@ -130,9 +131,44 @@ fn check_unread_holder() {
   relay.stop()
 }
 
+// The rover got the first `kept` frames and maybe some others, in order, and the relay has
+// recovered.
+fn Relay.check_overflow(self, count: Int, kept: Int) {
+  got = @numbers()
+  is_rising = got.is_sorted() and Set.of(got).size == got.size
+  if not is_rising or got.first_items(kept) != List.filled_by(kept, at => at + 1) {
+    panic("of {count} visits, the rover got {got}")
+  }
+
+  @visit(frame_of(count + 1))
+  if @numbers() != [count + 1] { panic("the relay didn't recover from {count} visits") }
+}
+
+fn check_waiting_visits() {
+  relay = start_relay(slot: 1)
+  relay.while_paused(() => {
+    for number in 1..=20 {
+      relay.visit(frame_of(number))
+      _ = tasks.sleep(1s)
+    }
+  })
+
+  relay.check_overflow(20, kept: 16)
+  relay.stop()
+}
+
+fn check_quick_visits() {
+  relay = start_relay()
+  for number in 1..=300 { relay.visit(frame_of(number)) }
+  relay.check_overflow(300, kept: 1)
+  relay.stop()
+}
+
 fn main() {
+  // These two spend most of their time paused.
+  _ = tasks.all(check_waiting_visits, check_unread_holder)
+  check_quick_visits()
   check_two_visits(noise_of(8000) + frame_of(1), [[1, 2]])
   check_two_visits(noise_of(2_000_000) + frame_of(1), [[1, 2], [2]])
   check_endless_noise()
-  check_unread_holder()
 }
