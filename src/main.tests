@@ -546,6 +546,40 @@ test "twenty visits that waited for the relay come out in order, and the first 1
   })
 }
 
+// Each round of visits comes at its own pace, and the relay may be held up for it.
+data Round { count: Int, noise_kb: Int, gap_us: Int, held_up_ms: Int }
+  where 1 <= count <= 40 and 0 <= noise_kb <= 8 and 0 <= gap_us <= 1500 and 0 <= held_up_ms <= 400
+
+type Rounds = List<Round> where it.size <= 3
+type StrayCount = Int where 0 <= it <= 16
+
+test "however full the base port gets, frames stay in order" (
+  rounds: Rounds,
+  stray_count: StrayCount,
+) {
+  set_time_limit(120s)
+  with_relay(() => {
+    join("ann")
+    strays = connect_strays(stray_count)
+    wait(6s)
+    var number = 0
+    for round in rounds {
+      scenarios.main_host().pause(1ms * round.held_up_ms)
+      for at in 0..round.count {
+        visit(noise_of(at % 2 * (round.noise_kb << 10)) + frame_of(number))
+        number += 1
+        _ = tasks.sleep(1us * round.gap_us)
+      }
+    }
+
+    wait(2s)
+    visit(frame_of(number))
+    got = numbers_for("ann")
+    expect is_rising(got) and got.last() == number
+    if number + strays.size < 16 { expect got.size == number + 1 }
+  })
+}
+
 test "a base station doesn't lose its seat just because the relay was slow to read it" {
   with_relay(() => {
     join("ann")
