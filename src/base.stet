@@ -40,19 +40,25 @@ pub const options: listener.Options = listener.Options {
 unique type Station { id: StationId, input: TimedScanner = TimedScanner(), forwarded: Size = 0 }
   cleanup Hub.remove_station(id)
 
+pub fn accept(port: net.Conn) -> Net.accept {
+  outcome = Net.accept(port)
+  if outcome is :ok(socket) { Hub.add_arrival(socket.id()) }
+  outcome
+}
+
 pub fn handle_connection(edit connection: Connection) fails EndReason {
   // A station only ever speaks for itself, and gives up only its own seat.
   claim before Hub.publish(station, _, now) {
-    Hub.new_connection_number returned station and last Clock.monotonic returned now
+    Hub.add_station returned some(station) and last Clock.monotonic returned now
   }
 
   claim if succeeds or fails {
     last Hub.remove_station(station) returned _
-      and Hub.new_connection_number returned station
+      and Hub.add_station returned some(station)
       and Hub.remove_station.calls.size == 1
   }
 
-  claim Hub.new_connection_number.calls.size <= 1
+  claim Hub.add_station.calls.size <= 1
   claim before Hub.publish(_, _, _) { Hub.remove_station never called }
 
   // The frames that were still waiting when the connection ended are forwarded too.
@@ -72,8 +78,8 @@ pub fn handle_connection(edit connection: Connection) fails EndReason {
   claim never uses TimedScanner.release except [Station.next_frames]
   claim never uses Net.write except [Connection.read_some, Connection.wait_for_input_or]
 
-  var station = Station { id: Hub.new_connection_number() }
-  Hub.add_station(station.id)
+  id = Hub.add_station(connection.socket) else panic("every connection comes through accept")
+  var station = Station { id }
   Log.line("base {station.id} connected from {connection.address()?.text() else "unknown"}")
   station.relay(edit connection) catch reason {
     _ = station.forward(station.input.finish())

@@ -14,6 +14,7 @@ pub const line_moved = tasks.Notify.new()
 
 pub shared port Hub = State {
   new_connection_number,
+  add_arrival,
   add_station,
   station_count,
   holder,
@@ -35,6 +36,9 @@ pub type State {
   seat: Seat = Seat(),
   line: Line = Line(),
   connection_count: Size = 0,
+
+  // The connections that the base port has accepted, and whose handlers haven't started.
+  arrivals: Map<net.ConnId, StationId> = Map(),
 
   // The origin of each frame in the backlog's history, and the stations that have left.
   origins: ProofOnly<List<Origin>> = proof_only([]),
@@ -67,10 +71,20 @@ pub fn State.new_connection_number(edit self) -> Size {
   @connection_count
 }
 
-pub fn State.add_station(edit self, station: StationId) {
-  claim identical(self, State { ..old self, line: @line })
+// Numbers a connection as it's accepted, since a full listener starts handlers in any order.
+pub fn State.add_arrival(edit self, socket: net.ConnId) {
+  // The listener doesn't tell of every connection that it turns away.
+  @arrivals.retain((waiting, _) => Net.is_open(waiting))
+  @arrivals[socket] = @new_connection_number()
+}
 
+// Puts an arrival in line, and returns its number.
+pub fn State.add_station(edit self, socket: net.ConnId) -> StationId? {
+  claim identical(self, State { ..old self, arrivals: @arrivals, line: @line })
+
+  station = try @arrivals.swap_remove(socket)
   @line.join(station)
+  station
 }
 
 pub fn State.station_count(self) -> Size { @line.stages.size }

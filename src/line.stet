@@ -11,12 +11,17 @@ pub type Stage =
   | ready             // It has frames, and is waiting for the seat.
   | overtaken         // A newer one took the seat while it had input, so its frames are too late.
 
-// The open connections. An older one has a lower number.
-pub type Line { pub readonly stages: Map<StationId, Stage> = Map() }
+pub type Line {
+  pub readonly stages: Map<StationId, Stage> = Map(),  // An older connection has a lower number.
+  pub readonly newest_seated: StationId = 0,
+}
 
 pub fn Line.new() -> Line { Line {} }
 
-pub fn Line.join(edit self, station: StationId) { @stages[station] = :reading }
+// A connection that had to wait for a place in the port may have been overtaken already.
+pub fn Line.join(edit self, station: StationId) {
+  @stages[station] = if station < @newest_seated { :overtaken } else { :reading }
+}
 
 pub fn Line.leave(edit self, station: StationId) { @stages.swap_remove(station) }
 
@@ -43,4 +48,5 @@ pub fn Line.seat(edit self, station: StationId) {
   }
 
   @set_stage(station, :reading)
+  @newest_seated = max(@newest_seated, station)
 }

@@ -1,5 +1,6 @@
 import cli
-import net
+import net { LocalPort }
+import serving
 import tasks
 import server/listener { Connection, EndReason }
 import ./backlog { Capacity }
@@ -23,26 +24,50 @@ claim never uses Connection.send except [rover.handle_connection]
 fn main() {
   options = cli.read<Options>("relay")
   with Hub = hub.State(options.queue_bytes) {
-    _ = tasks.all(
-      () => serve("the base station", options.base, base.options, base.handle_connection),
-      () => serve("rovers", options.rovers, rover.options, rover.handle_connection),
-    )
+    _ = tasks.all(() => serve_base(options.base), () => serve_rovers(options.rovers, rover.options))
   }
 }
 
-fn serve(
-  clients: Literal,
-  address: net.Address,
-  options: listener.Options,
-  handle: concurrent fn(edit Connection) fails EndReason,
-) {
+// This opens its own socket, so that it sees the order in which connections are accepted.
+fn serve_base(address: net.Address) {
+  _serving = serving.begin()
+  socket = match take Net.listen(address.host, address.port) {
+    :ok(opened) => opened
+    :failed(reason) => {
+      Log.line("listener: can't listen on port {address.port}: {reason}")
+      tasks.quit(1)
+    }
+  }
+
+  announce(
+    "the base station",
+    address,
+    LocalPort.of_conn(socket) else panic("a TCP socket has a port"),
+  )
+  listener.serve_on(
+    socket,
+    base.options,
+    () => base.accept(socket),
+    base.handle_connection,
+    say_nothing,
+  )
+}
+
+fn serve_rovers(address: net.Address, options: listener.Options) {
   has_listened = listener.serve(
     address.host,
     address.port,
     options,
-    port => Console.line("listening for {clients} on {address.line_with_port(port)}"),
-    handle,
-    (_, _) => {},  // RTCM has no message for the end of a connection.
+    port => announce("rovers", address, port),
+    rover.handle_connection,
+    say_nothing,
   )
   if not has_listened { tasks.quit(1) }
 }
+
+fn announce(clients: Literal, address: net.Address, port: Int) {
+  Console.line("listening for {clients} on {address.line_with_port(port)}")
+}
+
+// RTCM has no message for the end of a connection.
+fn say_nothing(_socket: net.Conn, _reason: EndReason) {}

@@ -775,10 +775,7 @@ test "a full rovers' port turns newcomers away, and its silent rovers keep their
     () => {
       flags = cli.read<Options>("relay") catch _ { panic("bad flags") }
       with Hub = hub.State(flags.queue_bytes) {
-        _ = tasks.all(
-          () => serve("the base station", flags.base, base.options, base.handle_connection),
-          () => serve("rovers", flags.rovers, options, rover.handle_connection),
-        )
+        _ = tasks.all(() => serve_base(flags.base), () => serve_rovers(flags.rovers, options))
       }
 
       0
@@ -884,6 +881,14 @@ test "by default, 32 KB may wait for a rover" {
 test "a queue too small for a batch is refused" {
   scenarios.run(main, autostart: false, () => {
     expect scenarios.run_command("{addresses.join(" ")} --queue-bytes 4095").exit_code == 2
+  })
+}
+
+test "a base port that can't be opened ends the relay" {
+  with_relay(() => {
+    second = scenarios.run_command("--base 127.0.0.1:7000 --rovers 127.0.0.1:7001")
+    expect second.exit_code == 1
+    expect second.stderr.contains("can't listen on port 7000: the address is already in use")
   })
 }
 
