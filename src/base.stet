@@ -5,6 +5,7 @@ import server/listener { Connection, EndReason }
 import ./backlog
 import ./frame { Frame }
 import ./hub { Hub }
+import ./line { Stage }
 import ./pacer { Pacer }
 import ./scanner { size_of }
 import ./seat { StationId }
@@ -21,6 +22,9 @@ const read_pause = 1ms
 // having read that far yet. This is long enough to read most of a megabyte, or for a lost packet to
 // be sent again.
 const catch_up_time = 300ms
+
+// When that's over, a whole line of stations that noise held up can send and leave in this time.
+const handover_time = 50ms
 
 const never_woken = tasks.Notify.new()
 
@@ -214,9 +218,19 @@ fn Station.forward(edit self, take frames: List<Frame>) -> Bool {
 
 // Lets the relay catch up on the other connections, before this one asks for the seat.
 fn wait_for_turn(station: StationId) {
-  Hub.set_stage(station, :ready)
+  holder = Hub.holder()
+  if wait_in_line(station, :ready, catch_up_time) { return }
+
+  // If one holder has had all that time, the line isn't going to move.
+  if holder is not none and Hub.holder() == holder { return }
+  _ = wait_in_line(station, :overdue, handover_time)
+}
+
+// Returns false if time ran out before there was nothing left to wait for.
+fn wait_in_line(station: StationId, stage: Stage, timeout: Duration) -> Bool {
+  Hub.set_stage(station, stage)
   notice_input()
-  _ = hub.line_moved.wait_until(catch_up_time, () => {
+  hub.line_moved.wait_until(timeout, () => {
     not Hub.may_send(station) or Hub.is_turn_of(station, Clock.monotonic())
   })
 }

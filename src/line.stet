@@ -9,6 +9,7 @@ pub type Stage =
   | reading           // It has input, which may hold frames.
   | idle(net.ConnId)  // It has passed on all that came on this socket, and is waiting for more.
   | ready             // It has frames, and is waiting for the seat.
+  | overdue           // It's ready, and has waited long enough for those that are reading.
   | overtaken         // A newer one took the seat while it had input, so its frames are too late.
 
 pub type Line {
@@ -34,10 +35,16 @@ pub fn Line.set_stage(edit self, station: StationId, stage: Stage) {
   if @may_send(station) { @stages[station] = stage }
 }
 
-// Whether the relay has caught up on the seat's holder, and on every connection older than this.
+// Whether there's nobody left to wait for, among the older connections and the seat's holder.
 pub fn Line.is_next(self, station: StationId, holder: StationId?) -> Bool {
+  // Once time is up for one station, those ahead of it stop waiting too, or it would overtake them.
+  is_time_up = @stages.any((other, stage) => other >= station and stage is :overdue)
   @stages.all(
-    (other, stage) => (other >= station and other != holder) or stage is :idle(_) | :overtaken
+    (other, stage) => (other >= station and other != holder) or match stage {
+      :idle(_) | :overtaken => true
+      :reading => is_time_up
+      :ready | :overdue => false
+    }
   )
 }
 

@@ -498,6 +498,23 @@ test "endless noise delays a new station's first frame by 0.3 s, and its later o
   })
 }
 
+test "visits that wait together behind endless noise all go out, in order" (visits: NoisyVisits) {
+  set_time_limit(120s)
+  with_relay(() => {
+    join("ann")
+    with_flood(() => {
+      wait(10ms)
+      for number, drawn in visits {
+        visit(drawn.bytes(number))
+        _ = tasks.sleep(1ms * drawn.gap)
+      }
+
+      wait(400ms)
+      expect numbers_for("ann") == List.filled_by(visits.size, number => number)
+    })
+  })
+}
+
 test "an overtaken connection stays out, even after a gap in its input" {
   with_relay(() => {
     join("ann")
