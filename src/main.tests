@@ -633,6 +633,19 @@ test "the seat goes by what its holder has sent, even if that's still unread" (u
   })
 }
 
+test "a base station keeps its seat if the relay is held up while it decides about another" {
+  with_relay(() => {
+    join("ann")
+    send("base", framed("first"))
+    send("other base", framed("second"))
+    scenarios.main_host().pause(11s)
+    wait(5s)
+    send("base", noise_of(4000) + framed("first again"))
+    wait(7s)
+    expect receive("ann") == framed("first") + framed("first again")
+  })
+}
+
 test "of two base stations that start at once, only one is relayed" {
   with_relay(() => {
     join("ann")
