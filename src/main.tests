@@ -646,6 +646,28 @@ test "a base station keeps its seat if the relay is held up while it decides abo
   })
 }
 
+type PauseStartMs = Int where 0 <= it <= 250
+
+test "a hold-up that begins during the catching up changes nothing" (
+  unread: Unread,
+  start: PauseStartMs,
+) {
+  with_relay(() => {
+    join("ann")
+    send("base", framed("first"))
+    visit(framed("second"))
+    wait(1ms * start)
+    scenarios.main_host().pause(1s * unread.seconds)
+    frames = List.filled_by(unread.frame_count, number => numbered(number, 200)).join([])
+    send("base", noise_of(unread.noise_size) + frames)
+    if unread.leaves { close("base") }
+    wait(1s * unread.seconds + 1s)
+
+    successor = if unread.leaves { framed("second") } else { List<u8>() }
+    expect receive("ann") == framed("first") + frames + successor
+  })
+}
+
 test "of two base stations that start at once, only one is relayed" {
   with_relay(() => {
     join("ann")
