@@ -219,11 +219,20 @@ fn Station.forward(edit self, take frames: List<Frame>) -> Bool {
 // Lets the relay catch up on the other connections, before this one asks for the seat.
 fn wait_for_turn(station: StationId) {
   holder = Hub.holder()
-  if wait_in_line(station, :ready, catch_up_time) { return }
+  if catch_up(station, :ready, catch_up_time) { return }
 
   // If one holder has had all that time, the line isn't going to move.
   if holder is not none and Hub.holder() == holder { return }
-  _ = wait_in_line(station, :overdue, handover_time)
+  _ = catch_up(station, :overdue, handover_time)
+}
+
+// If the wait ends very late, the relay was held up and wasn't reading, so it gets its time again.
+// That's only once, or a relay that's just overloaded would never decide.
+fn catch_up(station: StationId, stage: Stage, timeout: Duration) -> Bool {
+  due = Clock.monotonic() + timeout
+  is_done = wait_in_line(station, stage, timeout)
+  if Clock.monotonic() - due < catch_up_time { return is_done }
+  wait_in_line(station, :ready, catch_up_time)
 }
 
 // Returns false if time ran out before there was nothing left to wait for.
