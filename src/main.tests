@@ -413,6 +413,18 @@ fn visit_with_backlog(streams: [List<u8>]) {
   })
 }
 
+test "catching up covers most of a megabyte, whether or not the older connection has the seat" {
+  has_seat = each(false, true)
+  noise_size = each(300_000, 900_000)
+  with_relay(() => {
+    join("ann")
+    opening = if has_seat { frame_of(0) } else { List<u8>() }
+    visit_with_backlog([concat([opening, noise_of(noise_size), frame_of(1)]), frame_of(2)])
+    wait(1s)
+    expect numbers_for("ann") == if has_seat { [0, 1, 2] } else { [1, 2] }
+  })
+}
+
 type NoiseAmount = clean | short | long | too_long
 
 fn NoiseAmount.bytes(self) -> List<u8> {

@@ -170,5 +170,6 @@ fn main() {
   check_quick_visits()
   check_two_visits(noise_of(8000) + frame_of(1), [[1, 2]])
   check_two_visits(noise_of(2_000_000) + frame_of(1), [[1, 2], [2]])
+  check_two_visits(concat([frame_of(0), noise_of(300_000), frame_of(1)]), [[0, 1, 2]])
   check_endless_noise()
 }
