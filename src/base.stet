@@ -45,6 +45,8 @@ unique type Station { id: StationId, input: TimedScanner = TimedScanner(), forwa
   cleanup Hub.remove_station(id)
 
 pub fn accept(port: net.Conn) -> Net.accept {
+  claim (result is :ok(_)) == (Hub.add_arrival.calls.size == 1)
+
   outcome = Net.accept(port)
   if outcome is :ok(socket) { Hub.add_arrival(socket.id()) }
   outcome
@@ -162,6 +164,18 @@ fn Station.next_frames(edit self, edit connection: Connection) -> List<Frame> fa
     old @input.hold is none or last Connection.wait_for_input_or returned :input
   }
 
+  // It's idle only if it holds no good frame, and has just found no input.
+  claim before Hub.set_stage(station, stage) {
+    station == old @id
+      and if stage is :idle(_) {
+        old @input.hold is none
+          and last Connection.buffered_size returned 0
+          and last Net.peek returned :quiet
+      }
+  }
+
+  claim after Connection.read_some returned _ { Hub.set_stage(_, :reading) called }
+
   if @input.deadline() is some(deadline) and not has_input_before(edit connection, deadline) {
     return @input.release(Clock.monotonic())
   }
@@ -200,6 +214,7 @@ fn Station.forward(edit self, take frames: List<Frame>) -> Bool {
   // Frames are counted as forwarded only if the hub took them.
   claim Hub.publish returned result
   claim @forwarded == old @forwarded + if result { frames.size } else { 0 }
+  claim result or Log.line called
 
   if not frames.is_empty() and Hub.holder() != @id { wait_for_turn(@id) }
 

@@ -60,6 +60,19 @@ pub type State {
     @seat.holder == Holder { station: newest.station, last_frame: newest.time }
   }
 
+  // Only the station that the line last seated can hold the seat.
+  claim if @seat.holder is some(holder) {
+    @line.history.last() is some(seating) and seating.station == holder.station
+  }
+
+  // No two connections to the base port have the same number.
+  claim every station, _ in @line.stages { station <= @connection_count }
+  claim every socket, station in @arrivals {
+    station <= @connection_count
+      and not @line.stages.has(station)
+      and every other, number in @arrivals { other == socket or number != station }
+  }
+
 pub fn State.new(capacity: Capacity) -> State { State { backlog: Backlog(capacity) } }
 
 pub fn State.new_connection_number(edit self) -> Size {
@@ -73,6 +86,13 @@ pub fn State.new_connection_number(edit self) -> Size {
 
 // Numbers a connection as it's accepted, since a full listener starts handlers in any order.
 pub fn State.add_arrival(edit self, socket: net.ConnId) {
+  claim @arrivals.get(socket) == old @connection_count + 1
+  claim identical(self, State {
+    ..old self,
+    arrivals: @arrivals,
+    connection_count: old @connection_count + 1,
+  })
+
   // The listener doesn't tell of every connection that it turns away.
   @arrivals.retain((waiting, _) => Net.is_open(waiting))
   @arrivals[socket] = @new_connection_number()
@@ -80,6 +100,11 @@ pub fn State.add_arrival(edit self, socket: net.ConnId) {
 
 // Puts an arrival in line, and returns its number.
 pub fn State.add_station(edit self, socket: net.ConnId) -> StationId? {
+  claim result == (old @arrivals).get(socket) and not @arrivals.has(socket)
+  claim if result is some(station) {
+    not (old @line).stages.has(station) and @line.stages.has(station)
+  }
+
   claim identical(self, State { ..old self, arrivals: @arrivals, line: @line })
 
   station = try @arrivals.swap_remove(socket)
@@ -132,6 +157,9 @@ pub fn State.publish(
   } else {
     identical(self, old self)
   }
+
+  // Only taking the seat overtakes anyone, so an idle connection isn't hurt by its later noise.
+  claim if (old self).holder() == station { identical(@line, old @line) }
 
   if frames.is_empty() { return true }
   is_new_holder = @holder() != station

@@ -12,15 +12,40 @@ pub type Stage =
   | overdue           // It's ready, and has waited long enough for those that are reading.
   | overtaken         // A newer one took the seat while it had input, so its frames are too late.
 
+// A station took the seat, when the connections were at these stages.
+pub data Seating { station: StationId, stages: Map<StationId, Stage> }
+
+spec fn Seating.found_idle(self, other: StationId) -> Bool { @stages.get(other) is some(:idle(_)) }
+
 pub type Line {
   pub readonly stages: Map<StationId, Stage> = Map(),  // An older connection has a lower number.
   pub readonly newest_seated: StationId = 0,
+  pub readonly history: ProofOnly<List<Seating>> = proof_only([]),
 }
+  // A connection never gets the seat after a newer one, unless it was idle when that one got it.
+  claim every later in 0..@history.size {
+    every earlier in 0..later {
+      @history[later].station >= @history[earlier].station
+        or @history[earlier].found_idle(@history[later].station)
+    }
+  }
+
+  claim every seating in @history { seating.station <= @newest_seated }
+  claim every seating in @history {
+    every station, stage in @stages {
+      station >= seating.station or stage is :overtaken or seating.found_idle(station)
+    }
+  }
 
 pub fn Line.new() -> Line { Line {} }
 
 // A connection that had to wait for a place in the port may have been overtaken already.
 pub fn Line.join(edit self, station: StationId) {
+  claim @may_send(station) == (station >= @newest_seated)
+  claim every other: StationId {
+    if other != station { @stages.get(other) == (old @stages).get(other) }
+  }
+
   @stages[station] = if station < @newest_seated { :overtaken } else { :reading }
 }
 
@@ -32,6 +57,15 @@ pub fn Line.may_send(self, station: StationId) -> Bool {
 
 // An overtaken connection stays so. A gap in its input doesn't show that the rest is any newer.
 pub fn Line.set_stage(edit self, station: StationId, stage: Stage) {
+  claim every other: StationId {
+    @stages.get(other)
+      == if other == station and (old self).may_send(station) {
+        stage
+      } else {
+        (old @stages).get(other)
+      }
+  }
+
   if @may_send(station) { @stages[station] = stage }
 }
 
@@ -50,10 +84,21 @@ pub fn Line.is_next(self, station: StationId, holder: StationId?) -> Bool {
 
 // Call this when a station takes the seat.
 pub fn Line.seat(edit self, station: StationId) {
+  proved require @may_send(station)
+  claim identical(@history, old @history + [Seating { station, stages: old @stages }])
+
+  // It overtakes just the older connections that aren't idle.
+  claim every other: StationId {
+    @may_send(other)
+      == ((old self).may_send(other)
+        and (other >= station or (old @stages).get(other) is some(:idle(_))))
+  }
+
+  @history = proof_only(@history + [Seating { station, stages: @stages }])
   for other, edit stage in @stages {
     if other < station and stage is not :idle(_) { stage = :overtaken }
   }
 
-  @set_stage(station, :reading)
+  @stages[station] = :reading
   @newest_seated = max(@newest_seated, station)
 }

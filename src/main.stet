@@ -18,6 +18,7 @@ data Options is cli.Cli {
 // There's no way around the claims of the two handlers.
 claim never uses Hub.publish except [base.handle_connection]
 claim never uses Hub.remove_station except [base.handle_connection]
+claim never uses Hub.set_stage except [base.handle_connection]
 claim never uses Connection.send except [rover.handle_connection]
 
 // The exit code is 2 for a bad option, and 1 for any other failure.
