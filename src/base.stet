@@ -80,6 +80,7 @@ pub fn handle_connection(edit connection: Connection) fails EndReason {
   // Nothing is sent to the base station, and there's only one path from its input to the scanner.
   claim never uses Net.read except [Station.next_frames]
   claim never uses Connection.skip
+  claim never uses Hub.set_stage except [Station.next_frames, Station.forward]
   claim never uses TimedScanner.feed except [Station.next_frames]
   claim never uses TimedScanner.release except [Station.next_frames]
   claim never uses Net.write except [Connection.read_some, Connection.wait_for_input_or]
@@ -215,6 +216,7 @@ fn Station.forward(edit self, take frames: List<Frame>) -> Bool {
   claim Hub.publish returned result
   claim @forwarded == old @forwarded + if result { frames.size } else { 0 }
   claim result or Log.line called
+  claim before Hub.set_stage(_, stage) { stage is not :idle(_) }
 
   if not frames.is_empty() and Hub.holder() != @id { wait_for_turn(@id) }
 
