@@ -23,6 +23,12 @@ Losses go to standard error, at most every ten seconds for each connection, with
     rover 1 fell behind: lost=5959
     rover 1 left: sent=41 lost=5959 reason="the server is stopping"
 
+Frames stay in order when the base station reconnects. Any that can't go out in order are left out, and their connection is logged as refused.
+
+    base 2 refused, since a newer one has overtaken it: frames=0 corrupt_bytes=2000000
+
+**There's one limit to that.** An older connection that was idle may still become the base station once the newer has left. The relay can't tell its new bytes from ones that the network held back, so they count as new. In the same way, connections count as opened in the order that they reach the relay.
+
 NOTES.md has the remaining rules, such as when a second base station may take over.
 
 ## What's proved
@@ -34,9 +40,11 @@ The numbers are those of the rules in NOTES.md.
    - It gives up only when good frames have waited for half a second, plus a millisecond for each byte since, and the connection has just been found to have no input, or else when the connection ends. Input doesn't restart that wait while a frame that began it is still held. Every frame that was waiting when it began then goes out, unless it starts inside another that does. An unfinished frame is kept if it neither covers one of those nor starts inside a good frame.
    - Each byte that the scanner takes goes out in a frame, is still waiting, or is counted as corrupt.
 3. **In order, and once.** Each piece that's read is scanned once, and what's found is handed to the hub once, as it is. Frames keep the numbers that they get there. A rover starts at the end of the stream, asks for each batch from where its last one ended, and is sent each batch once.
+   - A connection never gets the seat after one with a higher number, unless it was marked idle when that one got it. Taking the seat overtakes exactly the older connections that aren't marked idle.
+   - A handler marks its connection idle only when it holds no good frame and has just found no input, and takes the mark off after each read. That numbers follow the order of connecting, and that the mark comes off in time when input arrives, are only tested.
 4. **Falling behind.** The queue holds the newest frames, as many as fit its limit. A batch starts with the oldest that's left at or after the one that was asked for. The next isn't sent until that one has been written. Each batch adds the frames that it skipped to the rover's count of lost ones, and those that it wrote to its count of sent ones.
 5. **Other rovers.** A rover whose waiting frames fit the queue has lost none, whatever the others do. No single read brings more frames than the smallest queue holds.
-6. **One station.** The hub refuses a station's frames exactly when another holds the seat and has used it in the last ten seconds, and then nothing changes. So the stream passes from one station to another only if the first has left, or after a gap of ten seconds in what was forwarded. Each connection gets a number of its own, and its handler publishes and frees the seat only under that number. Refused frames aren't counted as forwarded.
+6. **One station.** The hub refuses a station's frames exactly when it has been overtaken, or another holds the seat and has used it in the last ten seconds, and then nothing changes. So the stream passes from one station to another only if the first has left, or after a gap of ten seconds in what was forwarded. No two open connections to the base port have the same number, and a handler publishes and frees the seat only under its own. Refused frames aren't counted as forwarded, and a line is logged for them.
 
 **Where the proofs stop.** Each is about one part: the scanner, the hub, or one connection's handler. No single proof runs from the base station's socket to a rover's. They say what may be sent, and not how soon it is. They rely on the claims of std's `crc.Crc`, and on the listener and the system to deliver the bytes that they're given.
 
@@ -44,14 +52,15 @@ The numbers are those of the rules in NOTES.md.
 - That a rover is woken for new frames, and that a slow one delays no other. That's the first half of rule 5.
 - That a station's handler keeps one scanner for its whole connection, and wakes when the wait is over.
 - That a frame that holds another survives a 9600 baud link.
-- That the relay catches up on the base station's input before it decides about a second one, and that frames stay in order when a station reconnects.
+- That the relay catches up on the base station and on older connections before it decides about a new one, how much that covers, and how long it takes. So it's only tested that frames are left out no more often than NOTES.md allows.
+- That frames stay in order from socket to socket when a station reconnects, even if the base port overflows or the relay is paused.
 - That a write that has begun is finished however slow the rover is, and that the system doesn't buffer many stale frames.
 - The pace of reading, the default size of the queue, and who gets a place when either port is full.
 - The timeouts, including a half-closed rover's minute, and shutdown.
 - What's logged and how often, and the count of what a rover lost during its last write.
 - That a rover's input is discarded, and that HTTP, TLS and STUN are turned away from the base port.
 
-src/main.tests runs the real program on a simulated network, where it's also compared with a plain model. test/run.stet runs it on real sockets with 800 rovers, half of them stalled. Nothing tests that TCP drops a rover that has vanished without closing its connection.
+src/main.tests runs the real program on a simulated network, where it's also compared with a plain model. test/run.stet runs it on real sockets with 800 rovers, half of them stalled, and test/reconnect.stet with a station that reconnects. Nothing tests that TCP drops a rover that has vanished without closing its connection.
 
 Measured by hand over loopback, one second's corrections (1,200 bytes) reached 10,000 rovers in 0.13 s, and the relay used 110 MB. When they all connected at once, it took seven seconds for the last to join.
 
@@ -59,4 +68,4 @@ Measured by hand over loopback, one second's corrections (1,200 bytes) reached 1
 The range of `--queue-bytes` is checked at startup, and counters are checked for overflow. None of the six rules rests on such a check.
 
 ## The code
-A frame passes through `base` (its connection), `timed_scanner`, `scanner`, `frame` and `checksum` (finding it), `hub` and `seat` (who may send), `backlog` (the queue that rovers share) and `rover` (writing it), all in src/.
+A frame passes through `base` (its connection), `timed_scanner`, `scanner`, `frame` and `checksum` (finding it), `hub`, `line` and `seat` (who may send), `backlog` (the queue that rovers share) and `rover` (writing it), all in src/.
