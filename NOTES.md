@@ -1,15 +1,17 @@
 # Notes
 
 ## Open questions
-- **May a base port with exactly 16 connections drop one?** It does, to keep a place free for the base station: one that has had five seconds without getting the seat goes when it next sends anything but a whole good frame. Any frames that it had still to send are lost, though the port was only full, and not over. The alternative is to drop it only once a 17th has been turned away.
+- **What if the relay itself is too late for an epoch?** If it's held up, or has more rovers than it can write to within the age limit, rules 7 and 8 can't both hold. It keeps rule 7, so even a rover that keeps up skips that epoch. That takes a small limit and thousands of rovers, or a pause.
 
 ## Rules that must always hold
 1. My rover only ever gets whole frames with a good checksum, exactly as the base station sent them.
 2. Corrupt bytes cost me only the frames that they damaged, even if a false start byte claims the good frames behind it. That holds within the limits below.
 3. I get frames in the order that they were sent, and none of them twice, however my base station reconnects.
-4. If my rover falls behind, it loses only its oldest waiting frames, and it still gets the rest of the one that it has begun.
+4. If my rover falls behind, it loses only its oldest waiting frames, and it still gets the rest of the one that it has begun. With an age limit, read "epochs" for "frames".
 5. Someone else's slow rover never delays mine, or costs me a frame.
 6. While my base station is sending, no other station's frames get mixed into the stream.
+7. With an age limit, my rover gets each epoch whole or not at all, for as long as it stays connected and the relay runs. It never begins one that's older than the limit.
+8. With an age limit, a rover that keeps up gets every frame from its first epoch on, as soon as it would without one, whatever other rovers do.
 
 ## Other rules
 ### Frames
@@ -27,9 +29,22 @@
 - Of several connections that are waiting, the oldest goes first. If they've used up the 0.3 s, those behind it get up to 0.05 s more for it to send and leave.
 - An older connection that was idle may still become the base station once the newer has left.
 
+### Epochs
+These apply only with `--max-age-ms`.
+- A frame's time is when the relay accepts it for forwarding, which is after any wait behind a false start or for another connection. An epoch's age is the time since its first frame's.
+- The first frame begins an epoch. So does one that comes the epoch gap or more after the frame before it, or a second or more after the present epoch's first frame, or from a different connection than the frame before it, or that would take the present epoch past 4,096 bytes. Epochs are the same for every rover.
+- A rover begins an epoch when the relay hands its first byte to the system. It goes on with the oldest that's young enough, or waits for the next. One that's exactly as old as the limit is young enough.
+- Once it has begun an epoch it gets all of it, including frames that come later, however old the epoch grows and even if the queue overflows.
+- An epoch that it hasn't begun, and whose first frame no longer fits in `--queue-bytes`, is skipped whole.
+- Its next epoch is chosen only once the system has sent the one before, which needn't have been acknowledged.
+- No frame is held back until its epoch is complete.
+- A rover that joins partway through an epoch starts with the next, and the frames that it passes over don't count as lost. Every other skipped frame counts once.
+- When a rover leaves, the epochs that it could no longer have begun count as lost. Those that it could have, and the rest of the one that it had begun, count as neither lost nor sent.
+- A shutdown may end an epoch early, between frames.
+
 ### Connections
 - There's no sign-in on either port, and no limit of the relay's own for each address. Whoever can reach the base port may be the base station, and one address on a private network can hold every rover's place.
-- A rover starts with the next frame to be forwarded once it has been accepted, and gets none from before it connected.
+- A rover starts with the next frame to be forwarded once it has been accepted, or with an age limit the next epoch, and gets none from before it connected.
 - A rover stays connected while there's no base station. But one that has closed its sending side is disconnected after a minute with nothing to send it.
 - A rover is never disconnected for being slow. One that has stopped reading keeps its place for as long as its system still answers.
 - Whatever a rover sends is discarded, even an NTRIP request. Nothing is ever sent to the base station.
@@ -38,5 +53,5 @@
 - On SIGTERM, no more frames are begun, and rovers get a little over three seconds to take the rest of those that have been. One that can't is reset. The relay has stopped within four.
 - A connection to the base port that begins as HTTP, TLS or STUN is closed, so that a web page can't post frames.
 - A connection becomes the base station with its first good frame. Any other that sends a good frame is then disconnected, unless the first has left or has sent no good frame for ten seconds, in which case it takes over.
-- The base port takes 16 connections at a time. When it's full, one that isn't the base station is dropped to make room, normally once it has had five seconds.
+- The base port takes 16 connections at a time. When it's full, one that isn't the base station is dropped to make room, normally once it has had five seconds. That happens with exactly 16 too, even if it costs frames that the connection had still to send.
 - The rovers' port takes as many as fit in the machine's memory and files.
