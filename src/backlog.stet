@@ -49,7 +49,7 @@ pub fn Backlog.add(edit self, take newest: Frame) {
 }
 
 // The number of the oldest frame that's left.
-pub spec fn Backlog.oldest(self) -> Int { @end - @frames.size }
+pub fn Backlog.oldest(self) -> Int { @end - @frames.size }
 
 // The frames numbered `start..end`, joined together.
 pub data Batch { start: Size, end: Size, bytes: List<u8> }
@@ -67,17 +67,17 @@ pub proof fn keeping_up_loses_nothing(backlog: Backlog, wanted: Size) {
   claim backlog.batch_from(wanted).start == wanted
 }
 
-// Returns the oldest frames that are left, from number `wanted` on.
-pub fn Backlog.batch_from(self, wanted: Size) -> Batch {
+// Returns the oldest frames that are left, from number `wanted` on, and before number `until`.
+pub fn Backlog.batch_from(self, wanted: Size, until: Int = Int.max_value()) -> Batch {
   claim result.start == max(wanted, @oldest())
   claim if wanted <= @history.size { @has_batch(result) }
-  claim if wanted < @history.size { result.start < result.end }
+  claim if wanted < @history.size and result.start < until { result.start < result.end }
   claim result.bytes.size <= max_batch_size
 
-  oldest = @end - @frames.size
+  oldest = @oldest()
   start = max(wanted, oldest)
   var end = start, bytes = List<u8>()
-  while @frames.get(end - oldest) is some(next) {
+  while end < until and @frames.get(end - oldest) is some(next) {
     if bytes.size + next.bytes.size > max_batch_size { break }
     bytes.extend(next.bytes)
     end += 1
