@@ -1,10 +1,12 @@
 // The state that all the connections share. A panic in one of these methods would end the whole
-// relay, so their guards are proved, and so are those of the backlog and the seat.
+// relay, so their guards are proved, and so are those of its parts.
 must only panic explicitly
 
 import net
 import tasks
 import ./backlog { Backlog, Batch, Capacity }
+import ./epochs { Epochs, Timing }
+import ./followers { Followers, RoverId }
 import ./frame { Frame }
 import ./line { Line, Stage }
 import ./seat { Holder, Seat, StationId }
@@ -26,6 +28,11 @@ pub shared port Hub = State {
   remove_station,
   end,
   batch_from,
+  has_age_limit,
+  next_epoch,
+  rest_of_epoch,
+  follow,
+  remove_rover,
 }
 
 // Who sent a frame, and when.
@@ -33,6 +40,8 @@ data Origin { station: StationId, time: MonotonicTime }
 
 pub type State {
   backlog: Backlog,
+  epochs: Epochs?,  // None if there's no age limit.
+  followers: Followers = Followers(),
   seat: Seat = Seat(),
   line: Line = Line(),
   connection_count: Size = 0,
@@ -73,7 +82,9 @@ pub type State {
       and every other, number in @arrivals { other == socket or number != station }
   }
 
-pub fn State.new(capacity: Capacity) -> State { State { backlog: Backlog(capacity) } }
+pub fn State.new(capacity: Capacity, timing: Timing? = none) -> State {
+  State { backlog: Backlog(capacity), epochs: timing.map(Epochs.new) }
+}
 
 pub fn State.new_connection_number(edit self) -> Size {
   // No two connections get the same number, so no station can pass for another.
@@ -166,7 +177,14 @@ pub fn State.publish(
   if not @line.may_send(station) or not @seat.request(station, now) { return false }
   if is_new_holder { @line.seat(station) }
   @origins = proof_only(@origins + frames.map(_ => Origin { station, time: now }))
-  for found in take frames { @backlog.add(found) }
+  for found in take frames {
+    if edit @epochs is some(epochs) and epochs.add(@backlog, found.bytes.size, station, now) {
+      @followers.end_epoch(@backlog)
+    }
+
+    @backlog.add(found)
+  }
+
   frames_added.wake_all()
   true
 }
@@ -195,3 +213,18 @@ pub fn State.batch_from(self, wanted: Size) -> Batch {
 
   @backlog.batch_from(wanted)
 }
+
+pub fn State.has_age_limit(self) -> Bool { @epochs is not none }
+
+pub fn State.next_epoch(self, wanted: Size, now: MonotonicTime) -> Batch {
+  epochs = @epochs else panic("there are no epochs without an age limit")
+  epochs.next(@backlog, wanted, now)
+}
+
+pub fn State.rest_of_epoch(self, rover: RoverId) -> Batch? { @followers.rest(@backlog, rover) }
+
+pub fn State.follow(edit self, rover: RoverId, wanted: Size) {
+  @followers.follow(@backlog, rover, wanted)
+}
+
+pub fn State.remove_rover(edit self, rover: RoverId) { @followers.leave(rover) }

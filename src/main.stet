@@ -5,14 +5,34 @@ import tasks
 import server/listener { Connection, EndReason }
 import ./backlog { Capacity }
 import ./base
+import ./epochs { Timing }
 import ./hub { Hub }
 import ./rover
+
+type MaxAgeMs = Int where 100 <= it <= 60_000
+type EpochGapMs = Int where 10 <= it <= 1000
+
+const default_epoch_gap_ms = 200
 
 // Relays a base station's RTCM 3 corrections to survey rovers.
 data Options is cli.Cli {
   base: net.Address,               // where the base station connects
   rovers: net.Address,             // where rovers connect
   queue_bytes: Capacity = 32_768,  // how much may wait for a rover before it loses frames
+  max_age_ms: MaxAgeMs?,           // send whole epochs, and skip those older than this
+  epoch_gap_ms: EpochGapMs?,       // the pause that ends an epoch, 200 by default
+}
+
+// This is none if there's no age limit.
+fn Options.timing(self) -> Timing? {
+  if @max_age_ms is none and @epoch_gap_ms is not none {
+    fail cli.invalid("relay", "--epoch-gap-ms needs --max-age-ms")
+  }
+
+  Timing {
+    max_age: Duration.from_ms(try @max_age_ms),
+    gap: Duration.from_ms(@epoch_gap_ms else default_epoch_gap_ms),
+  }
 }
 
 // There's no way around the claims of the two handlers.
@@ -24,7 +44,7 @@ claim never uses Connection.send except [rover.handle_connection]
 // The exit code is 2 for a bad option, and 1 for any other failure.
 fn main() {
   options = cli.read<Options>("relay")
-  with Hub = hub.State(options.queue_bytes) {
+  with Hub = hub.State(options.queue_bytes, options.timing()) {
     _ = tasks.all(() => serve_base(options.base), () => serve_rovers(options.rovers, rover.options))
   }
 }

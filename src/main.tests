@@ -1228,3 +1228,112 @@ test "whatever stations and rovers do, each rover gets what a plain model says" 
     }
   })
 }
+
+// Starts the relay with these options, which include an age limit.
+fn with_age_limit(flags: Str = "--max-age-ms 1500", scenario: fn()) {
+  scenarios.run(main, settings: addresses.map(word => word[..]) + flags.words().list(), () => {
+    for station in ["base", "other base"] { connect_to(station, 7000) }
+    outlast_probes()
+    scenario()
+  })
+}
+
+fn frames_numbered(numbers: [Int], size: Int = 336) -> List<u8> {
+  numbers.map(number => numbered(number, size)).join([])
+}
+
+// Returns at once with all that a plain socket has been sent.
+fn take_input(socket: net.Conn) -> List<u8> {
+  var bytes = List<u8>()
+  while Net.read_some(socket, edit bytes, 65_536) is :ok(count) and count > 0 {}
+  bytes
+}
+
+// Plain sockets take no time to write and read, so a test that uses them keeps exact time.
+fn connect_station() -> net.Conn { net.connect("127.0.0.1", 7000) }
+
+fn connect_rover() -> net.Conn {
+  socket = net.connect("127.0.0.1", 8090)
+  _ = tasks.sleep(1ms)
+  socket
+}
+
+fn sleep(duration: Duration) { _ = tasks.sleep(duration) }
+
+test "a bad age limit or gap is refused, and so is a gap with no age limit" {
+  flags = each(
+    "--max-age-ms 99",
+    "--max-age-ms 60001",
+    "--max-age-ms 1.5",
+    "--epoch-gap-ms 50",
+    "--epoch-gap-ms 200",
+    "--max-age-ms 1500 --epoch-gap-ms 9",
+    "--max-age-ms 1500 --epoch-gap-ms 1001",
+  )
+  scenarios.run(main, autostart: false, () => {
+    outcome = scenarios.run_command("{addresses.join(" ")} {flags}")
+    expect outcome.exit_code == 2 and outcome.stderr.contains("-ms")
+  })
+}
+
+test "the least and the greatest age limit and gap are accepted" {
+  with_age_limit("--max-age-ms {each(100, 60_000)} --epoch-gap-ms {each(10, 1000)}", () => {
+    join("ann")
+    send("base", station_position())
+    expect receive("ann") == station_position()
+  })
+}
+
+test "frames go out at once, and a rover that joins partway through an epoch starts with the next" {
+  (gap, expected) = each(("", [4][..]), ("--epoch-gap-ms 50", [2, 3, 4][..]))
+  with_age_limit("--max-age-ms 1500 {gap}", () => {
+    first = connect_rover()
+    station = connect_station()
+    var joiners = List<net.Conn>()
+    for (number, pause) in [(1, 100ms), (2, 100ms), (3, 500ms), (4, 100ms)] {
+      station.add(numbered(number, 336))
+      sleep(2ms)
+      expect take_input(first) == numbered(number, 336)
+      if number == 1 { joiners.push(connect_rover()) }
+      sleep(pause - 2ms)
+    }
+
+    expect take_input(joiners[0]) == frames_numbered(expected)
+    since = checkpoint()
+    send_sigterm()
+    expect since.was_logged("left: sent={expected.size} lost=0 ")
+    expect since.was_logged("left: sent=4 lost=0 ")
+  })
+}
+
+test "a stream with no gaps has a new epoch each second" {
+  with_age_limit(() => {
+    station = connect_station()
+    station.add(numbered(1, 336))
+    sleep(10ms)
+    joiner = connect_rover()
+    for number in 2..=10 {
+      sleep(if number == 2 { 139ms } else { 150ms })
+      station.add(numbered(number, 336))
+    }
+
+    sleep(1ms)
+    expect take_input(joiner) == frames_numbered([8, 9, 10])
+  })
+}
+
+test "an epoch ends at 4,096 bytes, or when the station reconnects" {
+  reconnects = each(false, true)
+  with_age_limit(() => {
+    var station = connect_station()
+    station.add(numbered(1, 1024))
+    sleep(10ms)
+    joiner = connect_rover()
+    if reconnects { station = connect_station() }
+    sleep(89ms)
+    station.add(frames_numbered([2, 3, 4, 5, 6], 1024))
+    sleep(10ms)
+    expected: List<Int> = if reconnects { [2, 3, 4, 5, 6] } else { [5, 6] }
+    expect take_input(joiner) == frames_numbered(expected, 1024)
+  })
+}

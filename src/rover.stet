@@ -1,9 +1,11 @@
 // Handles one rover's connection. Only this task writes to it, and it finishes each write before
 // it takes more frames, so a frame that's begun is never cut short or mixed with another.
+import net
 import sockets { Sockets }
 import tasks
 import server/listener { Connection, EndReason }
 import ./backlog { Batch }
+import ./followers { RoverId }
 import ./hub { Hub }
 import ./pacer { Pacer }
 
@@ -18,6 +20,9 @@ const half_closed_timeout = 60s
 // and a slow rover would get those stale ones in place of the newest.
 const max_unsent_bytes = 4096
 
+// With this limit, a socket is writable only once the system has sent everything.
+const nothing_unsent = 1
+
 pub const options: listener.Options = listener.Options {
   files_per_connection: 0,
   memory_per_connection: 96 << 10,  // The listener buffers up to 64 KB of what a rover sends.
@@ -31,13 +36,15 @@ pub const options: listener.Options = listener.Options {
   http: true,
 }
 
-type Rover {
-  id: Size,
-  wanted: Size,  // The number of the next frame for this rover.
+unique type Rover {
+  id: RoverId,
+  has_age_limit: Bool,
+  wanted: Size,             // The number of the next frame for this rover.
+  has_begun: Bool = false,  // Whether it has begun any epoch.
   sent: Size = 0,
   lost: Size = 0,
   pacer: Pacer = Pacer(),
-}
+} cleanup Hub.remove_rover(id)
 
 pub fn handle_connection(edit connection: Connection) fails EndReason {
   // A rover is only ever sent a whole batch from the hub.
@@ -52,17 +59,37 @@ pub fn handle_connection(edit connection: Connection) fails EndReason {
 
   claim Rover.serve.calls.size <= 1
   claim never uses Connection.send except [Rover.serve]
-  claim never uses Net.write except [Connection.send, Connection.flush, Connection.wait_for]
+  claim never uses Net.write except [
+    Connection.send,
+    Connection.flush,
+    Connection.wait_for,
+    Rover.send_from_epoch,
+  ]
 
-  var rover = Rover { id: Hub.new_connection_number(), wanted: Hub.end() }
+  var rover = Rover {
+    id: Hub.new_connection_number(),
+    has_age_limit: Hub.has_age_limit(),
+    wanted: Hub.end(),
+  }
+
+  // It follows the present epoch only to learn where that ends.
+  if rover.has_age_limit { Hub.follow(rover.id, rover.wanted) }
+
   Log.line("rover {rover.id} connected from {connection.address()?.text() else "unknown"}")
-  if Sockets.set_option(connection.socket, :unsent_limit, :number(max_unsent_bytes)) is :failed(_) {
+  unsent_limit = if rover.has_age_limit { nothing_unsent } else { max_unsent_bytes }
+  if Sockets.set_option(connection.socket, :unsent_limit, :number(unsent_limit)) is :failed(_) {
     Log.line("rover {rover.id} may get stale frames, since its send buffer can't be limited")
   }
 
   rover.serve(edit connection) catch reason {
     // This counts what the rover lost during its last write.
-    _ = rover.take_batch()
+    if rover.has_age_limit {
+      if Hub.rest_of_epoch(rover.id) is some(rest) { rover.wanted = rest.end }
+      _ = rover.choose_epoch()
+    } else {
+      _ = rover.take_batch()
+    }
+
     Log.line("rover {rover.id} left: sent={rover.sent} lost={rover.lost} reason={reason.text()}")
     fail reason
   }
@@ -87,7 +114,7 @@ fn Rover.serve(edit self, edit connection: Connection) fails EndReason {
       and Rover.send_batch never failed
   }
 
-  claim never uses Connection.send except [Rover.send_batch]
+  claim never uses Connection.send except [Rover.send_batch, Rover.send_from_epoch]
 
   var is_half_closed = false, last_active = Clock.monotonic()
   loop {
@@ -98,6 +125,7 @@ fn Rover.serve(edit self, edit connection: Connection) fails EndReason {
     // crowd of them. So the wait is on the hub itself, and `wait_for` only looks.
     wanted = @wanted
     has_frames = hub.frames_added.wait_until(check_interval, () => Hub.end() > wanted)
+    is_ready = has_frames and (not @has_age_limit or wait_until_sent(connection.socket))
     if listener.is_draining() or tasks.is_canceled() { fail :draining }
 
     // `wait_for` reads nothing if its test is already true.
@@ -110,7 +138,12 @@ fn Rover.serve(edit self, edit connection: Connection) fails EndReason {
     connection.skip(connection.buffered_size())
 
     if has_frames {
-      @send_batch(edit connection)
+      if not @has_age_limit {
+        @send_batch(edit connection)
+      } else if is_ready {
+        @send_from_epoch(edit connection)
+      }
+
       last_active = Clock.monotonic()
     } else if is_half_closed and Clock.monotonic() - last_active >= half_closed_timeout {
       fail :closed
@@ -142,6 +175,42 @@ fn Rover.send_batch(edit self, edit connection: Connection) fails EndReason {
 
   batch = @take_batch()
   connection.send(batch.bytes)
+  connection.flush()
+  @sent += batch.end - batch.start
+}
+
+// Returns false if the system still has bytes to send when it's time for the next check.
+fn wait_until_sent(socket: net.ConnId) -> Bool {
+  tasks.limit_waits(check_interval, () => Net.wait_for_any([], [socket])) is :ready(_)
+}
+
+// Skips the epochs that the rover can no longer begin, and returns what has come of the next.
+fn Rover.choose_epoch(edit self) -> Batch {
+  batch = Hub.next_epoch(@wanted, Clock.monotonic())
+  @lost += batch.start - @wanted
+  @wanted = batch.start
+  batch
+}
+
+fn Rover.move_past(edit self, batch: Batch) {
+  @wanted = batch.end
+  Hub.follow(@id, batch.end)
+}
+
+// Sends what has come of the rover's epoch, or else of the next that it may begin.
+fn Rover.send_from_epoch(edit self, edit connection: Connection) fails EndReason {
+  rest = Hub.rest_of_epoch(@id)
+  if not @has_begun and rest is some(passed_over) { return @move_past(passed_over) }
+  batch = rest else @choose_epoch()
+  if batch.bytes.is_empty() { return }
+
+  // This never waits, as `send` may, so the epoch can't grow too old before its first byte goes.
+  :sent(count) = Net.write_some(connection.socket, batch.bytes) else fail :aborted
+  if count == 0 { return }
+  @has_begun = true
+  @move_past(batch)
+
+  connection.send(batch.bytes[count..])
   connection.flush()
   @sent += batch.end - batch.start
 }
