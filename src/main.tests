@@ -1497,3 +1497,127 @@ test "with an age limit too, a fast rover loses none of a long burst, though ano
     )
   })
 }
+
+// A plain model of the relay with `--max-age-ms 1500 --queue-bytes 5000`. It forgets nothing.
+data ModelEpoch { frames: List<List<u8>>, first_ms: Int, last_ms: Int, connection: Int }
+
+data ModelRover {
+  next: Int,  // The first epoch that it has neither begun nor skipped.
+  begun: List<Int> = [],
+  lost: Int = 0,
+  room: Int,  // What its connection had room for, plus all that it has read since.
+}
+
+fn ModelEpoch.size(self) -> Int { @frames.sum(bytes => bytes.size) }
+
+fn model_add(edit all: List<ModelEpoch>, bytes: [u8], connection: Int, now_ms: Int) {
+  begins = all.last() is not some(present)
+    or now_ms - present.last_ms >= 200
+    or now_ms - present.first_ms >= 1000
+    or connection != present.connection
+    or present.size() + bytes.size > 4096
+  if begins {
+    all.push(ModelEpoch { frames: [], first_ms: now_ms, last_ms: now_ms, connection })
+  }
+
+  all[all.size - 1].frames.push(bytes)
+  all[all.size - 1].last_ms = now_ms
+}
+
+fn ModelRover.advance(edit self, all: [ModelEpoch], now_ms: Int) {
+  while @next < all.size and @begun.sum(at => all[at].size()) < @room {
+    if now_ms - all[@next].first_ms <= 1500 and all[@next..].sum(epoch => epoch.size()) <= 5000 {
+      @begun.push(@next)
+    } else {
+      @lost += all[@next].frames.size
+    }
+
+    @next += 1
+  }
+}
+
+type BurstCount = Int where 1 <= it <= 3
+type Ticks = Int where 1 <= it <= 25
+type Reader = Int where 0 <= it <= 3
+
+type EpochAction =
+  | send_frames(count: BurstCount, is_large: Bool)
+  | trickle(Ticks)
+  | reconnect
+  | pass(Ticks)
+  | join
+  | rover_reads(Reader, ReadSize)
+
+type EpochActions = List<EpochAction> where it.size <= 30
+
+fn EpochAction.ticks(self) -> Int {
+  if self is :pass(ticks) | :trickle(ticks) { ticks } else { 1 }
+}
+
+test "whatever the pace of the station and the rovers, each gets the epochs that a plain model says" (
+  actions: EpochActions,
+) {
+  set_time_limit(120s)
+  with_age_limit("--max-age-ms 1500 --queue-bytes 5000", () => {
+    // Three rovers begin with little room, and any that join later have plenty.
+    room = 100
+    var station = connect_station(), sockets = List.filled_by(2, _ => connect_rover())
+    sockets.push(connect_stalled_rover(station, room))
+    var rovers = List.filled(3, ModelRover { next: 0, room }), got = List.filled(3, List<u8>())
+    var all = List<ModelEpoch>(), connection = 0, number = 0, now_ms = 0
+
+    // No multiple of a 70 ms tick is close enough to a limit for a late task to matter.
+    start = Clock.monotonic()
+    for action in actions + [:pass(25)] {
+      for _ in 0..action.ticks() {
+        var sizes = List<Int>()
+        match action {
+          :send_frames(count, is_large) =>
+            sizes = List.filled(count, if is_large { 1000 } else { 336 })
+          :trickle(_) => sizes = [200]
+          :reconnect => {
+            station = connect_station()
+            connection += 1
+          }
+          :pass(_) => {}
+          :join => {
+            sockets.push(connect_rover())
+            rovers.push(ModelRover { next: all.size, room: 64 << 10 })
+            got.push([])
+          }
+          :rover_reads(at, size) => if at < sockets.size {
+            before = got[at].size
+            _ = Net.read_some(sockets[at], edit got[at], min(size, 4096))
+            rovers[at].room += got[at].size - before
+          }
+        }
+
+        frames = List.filled_by(sizes.size, at => numbered(number + at, sizes[at]))
+        number += frames.size
+        station.add(frames.join([]))
+        for bytes in frames { model_add(edit all, bytes, connection, now_ms) }
+        for edit rover in rovers { rover.advance(all, now_ms) }
+        now_ms += 70
+        sleep(start + Duration.from_ms(now_ms) - Clock.monotonic())
+      }
+    }
+
+    // All that's still waiting is too old by now.
+    since = checkpoint()
+    for at, edit rover in rovers {
+      rover.room = Int.max_value()
+      rover.advance(all, now_ms)
+      while read_from(sockets[at]) is some(piece) and not piece.is_empty() { got[at].extend(piece) }
+      filler = if at < 3 { (64 << 10) - room } else { 0 }
+      expect got[at][filler..] == rover.begun.flat_map(begun => all[begun].frames.join([]))
+    }
+
+    send_sigterm()
+    totals =
+      List.filled_by(rovers.size, at => "sent={good_frames(got[at]).size} lost={rovers[at].lost} ")
+    for total in totals {
+      expect since.log_lines().count(line => line.contains(total))
+        == totals.count(other => other == total)
+    }
+  })
+}
