@@ -66,23 +66,19 @@ pub fn Epochs.add(
 // Returns all that has come of the oldest epoch that starts at `wanted` or later, is young enough,
 // and still has its first frame. If there's none, the batch is an empty one at the backlog's end.
 pub fn Epochs.next(self, backlog: Backlog, wanted: Size, now: MonotonicTime) -> Batch {
-  for at in @count_before(max(wanted, backlog.oldest()))..@queued.size {
-    epoch = @queued[at]
-    if now - epoch.first_frame <= @timing.max_age {
-      return backlog.batch_from(epoch.start, until: epoch.end)
-    }
-  }
-
-  backlog.batch_from(backlog.end)
-}
-
-// How many of the queued epochs start before this frame. A large queue holds hours of them.
-fn Epochs.count_before(self, number: Int) -> Size {
+  // A large queue holds hours of epochs, so this is a binary search.
+  from = max(wanted, backlog.oldest())
   var low = 0, high = @queued.size
   while low < high {
     middle = (low + high) / 2
-    if @queued[middle].start < number { low = middle + 1 } else { high = middle }
+    tried = @queued[middle]
+    if tried.start >= from and now - tried.first_frame <= @timing.max_age {
+      high = middle
+    } else {
+      low = middle + 1
+    }
   }
 
-  low
+  epoch = @queued.get(low) else return backlog.batch_from(backlog.end)
+  backlog.batch_from(epoch.start, until: epoch.end)
 }
