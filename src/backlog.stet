@@ -35,7 +35,7 @@ pub fn Backlog.new(capacity: Capacity) -> Backlog { Backlog { capacity } }
 
 // Adds a frame, and drops as few of the oldest as it takes to make room.
 pub fn Backlog.add(edit self, take newest: Frame) {
-  claim @history == old @history + [newest]
+  claim @history == old @history + [newest] and @oldest() >= (old self).oldest()
 
   while @size + newest.bytes.size > @capacity {
     oldest = @frames.pop_front() else panic("an empty backlog has room for any frame")
@@ -60,11 +60,43 @@ pub spec fn Backlog.has_batch(self, batch: Batch) -> Bool {
     and batch.bytes == @history[batch.start..batch.end].flat_map(found => found.bytes)
 }
 
+pub proof fn still_has_batch(before: Backlog, after: Backlog, batch: Batch) {
+  require before.has_batch(batch) and before.history.is_prefix_of(after.history)
+  claim after.has_batch(batch)
+
+  prove before.history[batch.start..batch.end] == after.history[batch.start..batch.end]
+}
+
+// Whether the frames from number `wanted` on are few enough for one batch, and so for any backlog.
+pub spec fn Backlog.has_in_one_batch(self, wanted: Int) -> Bool {
+  0 <= wanted <= @history.size
+    and @history[wanted..].sum(waiting => waiting.bytes.size) <= max_batch_size
+}
+
+// Returns all the frames from number `wanted` on.
+pub fn Backlog.all_from(self, wanted: Size) -> Batch {
+  proved require @has_in_one_batch(wanted)
+  claim @has_batch(result) and result.start == wanted and result.end == @end
+
+  proof sum_splits(@history, wanted, @oldest() - 1, @end)
+  @batch_from(wanted)
+}
+
 // A rover whose waiting frames fit in the queue has lost none, whatever other rovers have done.
 pub proof fn keeping_up_loses_nothing(backlog: Backlog, wanted: Size) {
   require wanted <= backlog.end
   require backlog.history[wanted..].sum(waiting => waiting.bytes.size) <= backlog.capacity
   claim backlog.batch_from(wanted).start == wanted
+}
+
+pub proof fn sum_splits(frames: [Frame], start: Int, middle: Int, end: Int) {
+  claim if 0 <= start <= middle <= end <= frames.size {
+    frames[start..end].sum(found => found.bytes.size)
+        == frames[start..middle].sum(found => found.bytes.size)
+          + frames[middle..end].sum(found => found.bytes.size)
+      and frames[start..middle].sum(found => found.bytes.size) >= 0
+      and frames[middle..end].sum(found => found.bytes.size) >= 0
+  }
 }
 
 // Returns the oldest frames that are left, from number `wanted` on, and before number `until`.
@@ -74,10 +106,24 @@ pub fn Backlog.batch_from(self, wanted: Size, until: Int = Int.max_value()) -> B
   claim if wanted < @history.size and result.start < until { result.start < result.end }
   claim result.bytes.size <= max_batch_size
 
+  // It stops only where it was asked to, or where the next frame wouldn't fit.
+  spec stop = min(until, @end)
+  claim if result.start <= stop { result.end <= stop }
+  claim if result.start <= stop
+      and @history[result.start..stop].sum(asked => asked.bytes.size) <= max_batch_size {
+    result.end == stop
+  }
+
   oldest = @oldest()
   start = max(wanted, oldest)
   var end = start, bytes = List<u8>()
   while end < until and @frames.get(end - oldest) is some(next) {
+    invariant if start <= stop {
+      start <= end <= stop and bytes.size == @history[start..end].sum(asked => asked.bytes.size)
+    }
+
+    proof sum_splits(@history, start, end, end + 1)
+    proof sum_splits(@history, start, end + 1, stop)
     if bytes.size + next.bytes.size > max_batch_size { break }
     bytes.extend(next.bytes)
     end += 1

@@ -13,8 +13,9 @@ fn Stream.new() -> Stream {
 fn Stream.add(edit self, delay: Duration, size: Size = 336, station: StationId = 1) -> Bool {
   @now += delay
   :whole(found) = frame.read(numbered(@backlog.end, size)) else panic("not a frame")
-  is_first = @epochs.add(@backlog, size, station, @now)
+  is_first = @epochs.add(@backlog, found, station, @now)
   @backlog.add(found)
+  @epochs.trim(@backlog)
   is_first
 }
 

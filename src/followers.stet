@@ -9,10 +9,16 @@ pub type RoverId = Size
 
 pub type Followers {
   // The rovers that are in the present epoch, and the number of the next frame for each.
-  places: Map<RoverId, Size> = Map(),
+  pub readonly places: Map<RoverId, Size> = Map(),
 
   // What's left for the rovers that are in an earlier one.
-  rests: Map<RoverId, Batch> = Map(),
+  pub readonly rests: Map<RoverId, Batch> = Map(),
+}
+  claim every rover, _ in @places { not @rests.has(rover) }
+
+// The number of the next frame of a rover's epoch, or none if it's between epochs.
+pub spec fn Followers.place_of(self, rover: RoverId) -> Size? {
+  @places.get(rover) else @rests.get(rover)?.start
 }
 
 pub fn Followers.new() -> Followers { Followers {} }
@@ -30,8 +36,21 @@ pub fn Followers.leave(edit self, rover: RoverId) {
 
 // Call this just before the first frame of a new epoch is added to the backlog.
 pub fn Followers.end_epoch(edit self, backlog: Backlog) {
+  proved require every _, wanted in @places { backlog.has_in_one_batch(wanted) }
+  claim @places.is_empty()
+  claim every rover: RoverId {
+    if (old @places).get(rover) is some(wanted) and wanted < backlog.end {
+      @rests.get(rover) is some(rest)
+        and backlog.has_batch(rest)
+        and rest.start == wanted
+        and rest.end == backlog.end
+    } else {
+      @rests.get(rover) == (old @rests).get(rover)
+    }
+  }
+
   for rover, wanted in @places {
-    if wanted < backlog.end { @rests[rover] = backlog.batch_from(wanted) }
+    if wanted < backlog.end { @rests[rover] = backlog.all_from(wanted) }
   }
 
   @places.clear()
@@ -39,5 +58,15 @@ pub fn Followers.end_epoch(edit self, backlog: Backlog) {
 
 // Returns all that has come of a rover's epoch since it last took any, or none if it has finished.
 pub fn Followers.rest(self, backlog: Backlog, rover: RoverId) -> Batch? {
-  if @places.get(rover) is some(wanted) { backlog.batch_from(wanted) } else { @rests.get(rover) }
+  proved require if @places.get(rover) is some(wanted) { backlog.has_in_one_batch(wanted) }
+  claim if @places.get(rover) is some(wanted) {
+    result is some(rest)
+      and backlog.has_batch(rest)
+      and rest.start == wanted
+      and rest.end == backlog.end
+  } else {
+    result == @rests.get(rover)
+  }
+
+  if @places.get(rover) is some(wanted) { backlog.all_from(wanted) } else { @rests.get(rover) }
 }

@@ -4,8 +4,8 @@ must only panic explicitly
 
 import net
 import tasks
-import ./backlog { Backlog, Batch, Capacity }
-import ./epochs { Epochs, Timing }
+import ./backlog { Backlog, Batch, Capacity, still_has_batch }
+import ./epochs { Epochs, Timing, rest_fits }
 import ./followers { Followers, RoverId }
 import ./frame { Frame }
 import ./line { Line, Stage }
@@ -81,6 +81,17 @@ pub type State {
       and not @line.stages.has(station)
       and every other, number in @arrivals { other == socket or number != station }
   }
+
+  // Each rover that's partway through an epoch can still get all the rest of it, and nothing more.
+  claim if @epochs is some(epochs) { has_every_rest(@backlog, epochs, @followers) }
+
+spec fn has_every_rest(backlog: Backlog, epochs: Epochs, followers: Followers) -> Bool {
+  epochs.describes(backlog)
+    and (every _, wanted in followers.places { epochs.is_rest(wanted, backlog.end) })
+    and every _, rest in followers.rests {
+      backlog.has_batch(rest) and rest.end < backlog.end and epochs.is_rest(rest.start, rest.end)
+    }
+}
 
 pub fn State.new(capacity: Capacity, timing: Timing? = none) -> State {
   State { backlog: Backlog(capacity), epochs: timing.map(Epochs.new) }
@@ -172,21 +183,91 @@ pub fn State.publish(
   // Only taking the seat overtakes anyone, so an idle connection isn't hurt by its later noise.
   claim if (old self).holder() == station { identical(@line, old @line) }
 
+  // Epochs go by when the hub accepts each frame, and from whom.
+  claim before Epochs.add(_, _, _, sender, time) { sender == station and time == now }
+
+  // A rover keeps its place in an epoch, unless it has had the last frame of it.
+  claim if @epochs is some(epochs) {
+    keeps_places(old @followers, @followers, epochs, old @backlog.end)
+  }
+
   if frames.is_empty() { return true }
   is_new_holder = @holder() != station
   if not @line.may_send(station) or not @seat.request(station, now) { return false }
   if is_new_holder { @line.seat(station) }
   @origins = proof_only(@origins + frames.map(_ => Origin { station, time: now }))
-  for found in take frames {
-    if edit @epochs is some(epochs) and epochs.add(@backlog, found.bytes.size, station, now) {
-      @followers.end_epoch(@backlog)
-    }
-
-    @backlog.add(found)
+  if edit @epochs is some(epochs) {
+    add_in_epochs(edit @backlog, edit epochs, edit @followers, frames, station, now)
+  } else {
+    for found in take frames { @backlog.add(found) }
   }
 
   frames_added.wake_all()
   true
+}
+
+// Whether each rover is where it was, unless it had come to `end` and a new epoch begins there.
+spec fn keeps_places(before: Followers, after: Followers, epochs: Epochs, end: Int) -> Bool {
+  every rover: RoverId {
+    after.place_of(rover) == before.place_of(rover)
+      or (before.place_of(rover) == end
+        and after.place_of(rover) is none
+        and epochs.is_first.get(end) == true)
+  }
+}
+
+fn add_in_epochs(
+  edit backlog: Backlog,
+  edit epochs: Epochs,
+  edit followers: Followers,
+  take frames: List<Frame>,
+  station: StationId,
+  now: MonotonicTime,
+) {
+  proved require has_every_rest(backlog, epochs, followers)
+  claim has_every_rest(backlog, epochs, followers)
+  claim backlog.history == old backlog.history + frames
+  claim keeps_places(old followers, followers, epochs, old backlog.end)
+
+  for at, found in take frames {
+    invariant has_every_rest(backlog, epochs, followers)
+    invariant backlog.history == old backlog.history + (old frames)[..at]
+    invariant keeps_places(old followers, followers, epochs, old backlog.end)
+    invariant every rover: RoverId {
+      (old followers).place_of(rover) is not some(place) or place <= old backlog.end
+    }
+
+    add_frame(edit backlog, edit epochs, edit followers, found, station, now)
+  }
+
+  epochs.trim(backlog)
+}
+
+fn add_frame(
+  edit backlog: Backlog,
+  edit epochs: Epochs,
+  edit followers: Followers,
+  take found: Frame,
+  station: StationId,
+  now: MonotonicTime,
+) {
+  proved require has_every_rest(backlog, epochs, followers)
+  claim has_every_rest(backlog, epochs, followers)
+  claim backlog.history == old backlog.history + [found]
+  claim (old epochs.is_first).is_prefix_of(epochs.is_first)
+  claim keeps_places(old followers, followers, epochs, old backlog.end)
+
+  prove every _, wanted in followers.places { backlog.has_in_one_batch(wanted) } by {
+    rest_fits(epochs, backlog, wanted)
+  }
+
+  if epochs.add(backlog, found, station, now) { followers.end_epoch(backlog) }
+  spec before = backlog
+  prove every _, rest in followers.rests { before.has_batch(rest) }
+  backlog.add(found)
+  prove every _, rest in followers.rests { backlog.has_batch(rest) } by {
+    still_has_batch(before, backlog, rest)
+  }
 }
 
 pub fn State.remove_station(edit self, station: StationId) {
@@ -217,14 +298,47 @@ pub fn State.batch_from(self, wanted: Size) -> Batch {
 pub fn State.has_age_limit(self) -> Bool { @epochs is not none }
 
 pub fn State.next_epoch(self, wanted: Size, now: MonotonicTime) -> Batch {
+  claim @backlog.has_batch(result)
+  claim @epochs is some(known) and known.is_choice(result, @backlog, wanted, now)
+
   epochs = @epochs else panic("there are no epochs without an age limit")
   epochs.next(@backlog, wanted, now)
 }
 
-pub fn State.rest_of_epoch(self, rover: RoverId) -> Batch? { @followers.rest(@backlog, rover) }
+pub fn State.rest_of_epoch(self, rover: RoverId) -> Batch? {
+  claim if @epochs is some(known) {
+    result?.start == @followers.place_of(rover)
+      and if result is some(rest) {
+        @backlog.has_batch(rest) and known.is_rest(rest.start, rest.end)
+      }
+  }
+
+  epochs = try @epochs
+  prove every _, wanted in @followers.places { @backlog.has_in_one_batch(wanted) } by {
+    rest_fits(epochs, @backlog, wanted)
+  }
+
+  @followers.rest(@backlog, rover)
+}
 
 pub fn State.follow(edit self, rover: RoverId, wanted: Size) {
+  claim @followers.place_of(rover) == if wanted == @backlog.end { wanted } else { none }
+  claim every other: RoverId {
+    other == rover or @followers.place_of(other) == (old @followers).place_of(other)
+  }
+
+  claim identical(self, State { ..old self, followers: @followers })
+
   @followers.follow(@backlog, rover, wanted)
 }
 
-pub fn State.remove_rover(edit self, rover: RoverId) { @followers.leave(rover) }
+pub fn State.remove_rover(edit self, rover: RoverId) {
+  claim every other: RoverId {
+    @followers.place_of(other)
+      == if other == rover { none } else { (old @followers).place_of(other) }
+  }
+
+  claim identical(self, State { ..old self, followers: @followers })
+
+  @followers.leave(rover)
+}

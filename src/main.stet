@@ -39,6 +39,8 @@ fn Options.timing(self) -> Timing? {
 claim never uses Hub.publish except [base.handle_connection]
 claim never uses Hub.remove_station except [base.handle_connection]
 claim never uses Hub.set_stage except [base.handle_connection]
+claim never uses Hub.follow except [rover.handle_connection]
+claim never uses Hub.remove_rover except [rover.handle_connection]
 claim never uses Connection.send except [rover.handle_connection]
 
 // The exit code is 2 for a bad option, and 1 for any other failure.

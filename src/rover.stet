@@ -47,14 +47,23 @@ unique type Rover {
 } cleanup Hub.remove_rover(id)
 
 pub fn handle_connection(edit connection: Connection) fails EndReason {
-  // A rover is only ever sent a whole batch from the hub.
+  // A rover is only ever sent a whole batch from the hub. With an age limit that takes two writes.
   claim before Connection.send(_, bytes) {
-    last Hub.batch_from returned batch and bytes == batch.bytes
+    if Hub.has_age_limit returned true {
+      last Net.write_some(_, whole) returned :sent(count) and bytes == whole[count..]
+    } else {
+      last Hub.batch_from returned batch and bytes == batch.bytes
+    }
   }
 
   // It starts at the end of the stream, with nothing from before it connected.
   claim before Rover.serve(joined, _) {
-    last Hub.end returned end and joined.wanted == end and Hub.batch_from never called
+    last Hub.end returned end
+      and joined.wanted == end
+      and Hub.batch_from never called
+      and not joined.has_begun
+      and Hub.has_age_limit returned joined.has_age_limit
+      and if joined.has_age_limit { last Hub.follow(joined.id, end) returned _ }
   }
 
   claim Rover.serve.calls.size <= 1
@@ -104,22 +113,51 @@ spec fn is_next(wanted: Int, first: Int) -> Bool {
   }
 }
 
+// Whether a rover is where its last turn left it, or is where `first` is if it has had none.
+spec fn is_unchanged(rover: Rover, first: Rover) -> Bool {
+  if Rover.send_from_epoch called {
+    last Rover.send_from_epoch(previous) returned _ and is_at_same_place(rover, previous)
+  } else {
+    is_at_same_place(rover, first)
+  }
+}
+
+spec fn is_at_same_place(a: Rover, b: Rover) -> Bool {
+  a.id == b.id and a.wanted == b.wanted and a.has_begun == b.has_begun
+}
+
 fn Rover.serve(edit self, edit connection: Connection) fails EndReason {
   claim before Hub.batch_from(wanted) { is_next(wanted, old @wanted) }
 
   // No batch is sent twice or passed over, and nothing follows one that couldn't be written.
   claim before Connection.send(_, _) {
-    Hub.batch_from.calls.size == Connection.send.calls.size + 1
+    (old @has_age_limit or Hub.batch_from.calls.size == Connection.send.calls.size + 1)
       and Connection.send never failed
       and Rover.send_batch never failed
+  }
+
+  // With an age limit, each turn starts where the last one ended, once the socket is ready for
+  // more.
+  claim before Rover.send_batch(_, _) { not old @has_age_limit }
+  claim before Rover.send_from_epoch(rover, _) {
+    old @has_age_limit
+      and is_unchanged(rover, old self)
+      and last Net.wait_for_any returned :ready(_)
+      and Net.wait_for_any.calls.size > Rover.send_from_epoch.calls.size
+      and Rover.send_from_epoch never failed
   }
 
   claim never uses Connection.send except [Rover.send_batch, Rover.send_from_epoch]
 
   var is_half_closed = false, last_active = Clock.monotonic()
   loop {
-    invariant is_next(@wanted, old @wanted)
-    invariant Hub.batch_from.calls.size == Connection.send.calls.size
+    invariant @has_age_limit == old @has_age_limit
+    invariant if @has_age_limit {
+      is_unchanged(self, old self)
+        and Net.wait_for_any.calls.size >= Rover.send_from_epoch.calls.size
+    } else {
+      is_next(@wanted, old @wanted) and Hub.batch_from.calls.size == Connection.send.calls.size
+    }
 
     // Rovers that wait in `connection.wait_for` wake slowly enough for the base station to outrun a
     // crowd of them. So the wait is on the hub itself, and `wait_for` only looks.
@@ -197,8 +235,60 @@ fn Rover.move_past(edit self, batch: Batch) {
   Hub.follow(@id, batch.end)
 }
 
+spec fn has_written() -> Bool { last Net.write_some returned :sent(count) and count > 0 }
+
 // Sends what has come of the rover's epoch, or else of the next that it may begin.
 fn Rover.send_from_epoch(edit self, edit connection: Connection) fails EndReason {
+  // Another epoch is chosen only once the last is finished, and by the time just before the write.
+  claim before Hub.next_epoch(wanted, now) {
+    last Hub.rest_of_epoch(old @id) returned none
+      and wanted == old @wanted
+      and last Clock.monotonic returned now
+  }
+
+  // It writes just what the hub offered, and nothing of the epoch that the rover joined during.
+  claim before Net.write_some(_, bytes) {
+    Net.write_some never called
+      and if last Hub.rest_of_epoch returned some(rest) {
+        old @has_begun and bytes == rest.bytes
+      } else {
+        last Hub.next_epoch returned next and bytes == next.bytes
+      }
+  }
+
+  // Once a byte has gone, the rover's place is kept before any wait, and the batch is finished.
+  claim before Connection.send(_, bytes) {
+    last Net.write_some(_, whole) returned :sent(count)
+      and bytes == whole[count..]
+      and Hub.follow called
+      and Connection.send never called
+  }
+
+  claim if succeeds {
+    after Net.write_some returned :sent(count) { count == 0 or Connection.send returned _ }
+  }
+
+  claim if succeeds {
+    after Connection.send returned _ { Connection.flush returned _ }
+  }
+
+  // Each frame that the rover moves past is counted once, as lost or as sent, unless it came before
+  // the rover's first epoch.
+  claim @has_begun == (old @has_begun or has_written())
+  claim if last Hub.rest_of_epoch returned some(rest) {
+    @wanted == (if has_written() or not old @has_begun { rest.end } else { old @wanted })
+      and @lost == old @lost
+      and @sent == old @sent + if has_written() and succeeds { rest.end - rest.start } else { 0 }
+  } else {
+    last Hub.next_epoch returned next
+      and @wanted == (if has_written() { next.end } else { next.start })
+      and @lost == old @lost + next.start - old @wanted
+      and @sent == old @sent + if has_written() and succeeds { next.end - next.start } else { 0 }
+  }
+
+  claim every Hub.follow(id, wanted) returned _ { id == @id and wanted == @wanted }
+  claim never uses Net.write except [Net.write_some, Connection.send, Connection.flush]
+
   rest = Hub.rest_of_epoch(@id)
   if not @has_begun and rest is some(passed_over) { return @move_past(passed_over) }
   batch = rest else @choose_epoch()
