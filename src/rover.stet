@@ -1,6 +1,5 @@
 // Handles one rover's connection. Only this task writes to it, and it finishes each write before
 // it takes more frames, so a frame that's begun is never cut short or mixed with another.
-import net
 import sockets { Sockets }
 import tasks
 import server/listener { Connection, EndReason }
@@ -22,6 +21,9 @@ const max_unsent_bytes = 4096
 
 // With this limit, a socket is writable only once the system has sent everything.
 const nothing_unsent = 1
+
+// A system that's short of memory may take nothing from a writable socket.
+const retry_pause = 10ms
 
 pub const options: listener.Options = listener.Options {
   files_per_connection: 0,
@@ -136,15 +138,10 @@ fn Rover.serve(edit self, edit connection: Connection) fails EndReason {
       and Rover.send_batch never failed
   }
 
-  // With an age limit, each turn starts where the last one ended, once the socket is ready for
-  // more.
+  // With an age limit, each turn starts where the last one ended.
   claim before Rover.send_batch(_, _) { not old @has_age_limit }
   claim before Rover.send_from_epoch(rover, _) {
-    old @has_age_limit
-      and is_unchanged(rover, old self)
-      and last Net.wait_for_any returned :ready(_)
-      and Net.wait_for_any.calls.size > Rover.send_from_epoch.calls.size
-      and Rover.send_from_epoch never failed
+    old @has_age_limit and is_unchanged(rover, old self) and Rover.send_from_epoch never failed
   }
 
   claim never uses Connection.send except [Rover.send_batch, Rover.send_from_epoch]
@@ -154,7 +151,6 @@ fn Rover.serve(edit self, edit connection: Connection) fails EndReason {
     invariant @has_age_limit == old @has_age_limit
     invariant if @has_age_limit {
       is_unchanged(self, old self)
-        and Net.wait_for_any.calls.size >= Rover.send_from_epoch.calls.size
     } else {
       is_next(@wanted, old @wanted) and Hub.batch_from.calls.size == Connection.send.calls.size
     }
@@ -163,7 +159,6 @@ fn Rover.serve(edit self, edit connection: Connection) fails EndReason {
     // crowd of them. So the wait is on the hub itself, and `wait_for` only looks.
     wanted = @wanted
     has_frames = hub.frames_added.wait_until(check_interval, () => Hub.end() > wanted)
-    is_ready = has_frames and (not @has_age_limit or wait_until_sent(connection.socket))
     if listener.is_draining() or tasks.is_canceled() { fail :draining }
 
     // `wait_for` reads nothing if its test is already true.
@@ -176,12 +171,7 @@ fn Rover.serve(edit self, edit connection: Connection) fails EndReason {
     connection.skip(connection.buffered_size())
 
     if has_frames {
-      if not @has_age_limit {
-        @send_batch(edit connection)
-      } else if is_ready {
-        @send_from_epoch(edit connection)
-      }
-
+      if @has_age_limit { @send_from_epoch(edit connection) } else { @send_batch(edit connection) }
       last_active = Clock.monotonic()
     } else if is_half_closed and Clock.monotonic() - last_active >= half_closed_timeout {
       fail :closed
@@ -215,11 +205,6 @@ fn Rover.send_batch(edit self, edit connection: Connection) fails EndReason {
   connection.send(batch.bytes)
   connection.flush()
   @sent += batch.end - batch.start
-}
-
-// Returns false if the system still has bytes to send when it's time for the next check.
-fn wait_until_sent(socket: net.ConnId) -> Bool {
-  tasks.limit_waits(check_interval, () => Net.wait_for_any([], [socket])) is :ready(_)
 }
 
 // Skips the epochs that the rover can no longer begin, and returns what has come of the next.
@@ -272,18 +257,26 @@ fn Rover.send_from_epoch(edit self, edit connection: Connection) fails EndReason
     after Connection.send returned _ { Connection.flush returned _ }
   }
 
+  claim if succeeds {
+    after Connection.flush returned _ { Net.wait_for_any returned :ready(_) }
+  }
+
+  claim before Net.wait_for_any(_, _) {
+    Connection.send returned _ and last Connection.flush returned _
+  }
+
   // Each frame that the rover moves past is counted once, as lost or as sent, unless it came before
   // the rover's first epoch.
   claim @has_begun == (old @has_begun or has_written())
   claim if last Hub.rest_of_epoch returned some(rest) {
     @wanted == (if has_written() or not old @has_begun { rest.end } else { old @wanted })
       and @lost == old @lost
-      and @sent == old @sent + if has_written() and succeeds { rest.end - rest.start } else { 0 }
+      and @sent == old @sent + if Net.wait_for_any called { rest.end - rest.start } else { 0 }
   } else {
     last Hub.next_epoch returned next
       and @wanted == (if has_written() { next.end } else { next.start })
       and @lost == old @lost + next.start - old @wanted
-      and @sent == old @sent + if has_written() and succeeds { next.end - next.start } else { 0 }
+      and @sent == old @sent + if Net.wait_for_any called { next.end - next.start } else { 0 }
   }
 
   claim every Hub.follow(id, wanted) returned _ { id == @id and wanted == @wanted }
@@ -296,11 +289,19 @@ fn Rover.send_from_epoch(edit self, edit connection: Connection) fails EndReason
 
   // This never waits, as `send` may, so the epoch can't grow too old before its first byte goes.
   :sent(count) = Net.write_some(connection.socket, batch.bytes) else fail :aborted
-  if count == 0 { return }
+  if count == 0 {
+    _ = tasks.sleep(retry_pause)
+    return
+  }
+
   @has_begun = true
   @move_past(batch)
 
   connection.send(batch.bytes[count..])
   connection.flush()
   @sent += batch.end - batch.start
+
+  // This waits until the system has sent it all. Being part of the write, it gets as long as a
+  // write does in a shutdown.
+  if Net.wait_for_any([], [connection.socket]) is not :ready(_) { fail :draining }
 }

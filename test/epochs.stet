@@ -169,6 +169,27 @@ fn check_full_queue() {
   relay.stop()
 }
 
+// Part of the rover's second epoch is unsent. If the relay closed the connection early, the rover's
+// next report would reset it.
+fn check_shutdown() {
+  var relay = start_relay()
+  slow = relay.join(is_slow: true)
+  relay.send_epochs(3)
+  _ = tasks.sleep(800ms)
+  if Exec.signal(relay.process, :term, false) is not :done {
+    panic("the relay couldn't be stopped")
+  }
+
+  start = Clock.monotonic()
+  for tick in 1..=26 {
+    sleep_until(start + 100ms * tick)
+    if Net.write(slow, "$GPGGA,120000\r\n") is not :sent { panic("a rover was cut off early") }
+  }
+
+  if epochs_in(read_all(slow)).is_empty() { panic("a rover got nothing") }
+  relay.stop()
+}
+
 // The link carries 70% of the stream.
 fn check_slow_link() {
   var relay = start_relay()
@@ -243,6 +264,10 @@ fn check_crowd() {
 
 fn main() {
   // These spend most of their time waiting.
-  _ = tasks.all(check_slow_link, check_short_stall, check_long_stall, check_full_queue)
+  _ = tasks.all(check_slow_link, check_short_stall, check_long_stall, () => {
+    check_full_queue()
+    check_shutdown()
+  })
+
   check_crowd()
 }
