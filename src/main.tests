@@ -1498,6 +1498,21 @@ test "with an age limit too, a fast rover loses none of a long burst, though ano
   })
 }
 
+test "an epoch isn't begun while the system takes none of it" {
+  (refusals, expected) = each((3, [0, 1][..]), (12, [1][..]))
+  with_age_limit("--max-age-ms 100", () => {
+    rover = connect_rover()
+    station = connect_station()
+    for _ in 0..refusals { Net.write_some.answer_next(:sent(0)) }
+    for number in 0..2 {
+      station.add(epochs_numbered([number]))
+      sleep(1s)
+    }
+
+    expect take_input(rover) == epochs_numbered(expected)
+  })
+}
+
 // A plain model of the relay with `--max-age-ms 1500 --queue-bytes 5000`. It forgets nothing.
 data ModelEpoch { frames: List<List<u8>>, first_ms: Int, last_ms: Int, connection: Int }
 
