@@ -63,8 +63,6 @@ pub spec fn Backlog.has_batch(self, batch: Batch) -> Bool {
 pub proof fn still_has_batch(before: Backlog, after: Backlog, batch: Batch) {
   require before.has_batch(batch) and before.history.is_prefix_of(after.history)
   claim after.has_batch(batch)
-
-  prove before.history[batch.start..batch.end] == after.history[batch.start..batch.end]
 }
 
 // Whether the frames from number `wanted` on are few enough for one batch, and so for any backlog.

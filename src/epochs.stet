@@ -52,11 +52,6 @@ spec fn Epoch.matches(self, frames: [Frame], is_first: [Bool]) -> Bool {
     and @size <= 4096
 }
 
-proof fn still_matches(epoch: Epoch, frames: [Frame], is_first: [Bool], newest: Frame, flag: Bool) {
-  require epoch.matches(frames, is_first)
-  claim epoch.matches(frames + [newest], is_first + [flag])
-}
-
 // Whether these are the epochs of all the frames in a backlog.
 pub spec fn Epochs.describes(self, backlog: Backlog) -> Bool {
   @frames == backlog.history and (@queued.first()?.start else 0) <= backlog.oldest()
@@ -112,8 +107,7 @@ pub spec fn Epochs.is_choice(
 
 pub fn Epochs.new(timing: Timing) -> Epochs { Epochs { timing } }
 
-// Call this just before a frame is added to the backlog. It returns whether the frame
-// begins an epoch.
+// Call this just before a frame is added to the backlog. It returns whether that begins an epoch.
 pub fn Epochs.add(
   edit self,
   backlog: Backlog,
@@ -153,10 +147,9 @@ pub fn Epochs.add(
     or station != present.station
     or present.size + size > max_size
 
+  // The new frame changes nothing about the epochs that are already there.
   prove every at in 0..@queued.size {
     @queued[at].matches(@frames + [newest], @is_first + [begins])
-  } by {
-    still_matches(@queued[at], @frames, @is_first, newest, begins)
   }
 
   var grown = if begins {
@@ -222,10 +215,7 @@ pub fn Epochs.next(self, backlog: Backlog, wanted: Size, now: MonotonicTime) -> 
   }
 
   epoch = @queued.get(low) else return backlog.batch_from(backlog.end)
-  batch = backlog.batch_from(epoch.start, until: epoch.end)
-  prove @queued[low].matches(@frames, @is_first)
-  prove batch.start == @queued[low].start and batch.end == @queued[low].end
-  batch
+  backlog.batch_from(epoch.start, until: epoch.end)
 }
 
 // What's left of the present epoch fits in the backlog, and in one batch.
@@ -234,8 +224,6 @@ pub proof fn rest_fits(epochs: Epochs, backlog: Backlog, wanted: Size) {
   claim backlog.has_in_one_batch(wanted)
 
   if epochs.queued.last() is some(present) {
-    prove epochs.queued[epochs.queued.size - 1].matches(epochs.frames, epochs.is_first)
-    prove present.start < wanted
     sum_splits(epochs.frames, present.start, wanted, present.end)
   }
 }

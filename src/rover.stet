@@ -148,7 +148,6 @@ fn Rover.serve(edit self, edit connection: Connection) fails EndReason {
 
   var is_half_closed = false, last_active = Clock.monotonic()
   loop {
-    invariant @has_age_limit == old @has_age_limit
     invariant if @has_age_limit {
       is_unchanged(self, old self)
     } else {
