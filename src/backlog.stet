@@ -49,7 +49,13 @@ pub fn Backlog.add(edit self, take newest: Frame) {
 }
 
 // The number of the oldest frame that's left.
-pub fn Backlog.oldest(self) -> Int { @end - @frames.size }
+pub spec fn Backlog.oldest(self) -> Int { @end - @frames.size }
+
+pub fn Backlog.start(self) -> Int {
+  claim result == @oldest()
+
+  @end - @frames.size
+}
 
 // The frames numbered `start..end`, joined together.
 pub data Batch { start: Size, end: Size, bytes: List<u8> }
@@ -112,7 +118,7 @@ pub fn Backlog.batch_from(self, wanted: Size, until: Int = Int.max_value()) -> B
     result.end == stop
   }
 
-  oldest = @oldest()
+  oldest = @start()
   start = max(wanted, oldest)
   var end = start, bytes = List<u8>()
   while end < until and @frames.get(end - oldest) is some(next) {

@@ -182,7 +182,7 @@ pub fn Epochs.trim(edit self, backlog: Backlog) {
   claim identical(self, Epochs { ..old self, queued: @queued })
   claim @queued.stand_in() == (old @queued).stand_in().last_items(@queued.size)
 
-  while @queued.first() is some(first) and first.end <= backlog.oldest() {
+  while @queued.first() is some(first) and first.end <= backlog.start() {
     invariant @describes(backlog) and @queued.size <= (old @queued).size
     invariant @queued.stand_in() == (old @queued).stand_in()[(old @queued).size - @queued.size..]
     invariant (@queued.last()?.end else 0) == @frames.size
@@ -198,7 +198,7 @@ pub fn Epochs.next(self, backlog: Backlog, wanted: Size, now: MonotonicTime) -> 
   claim backlog.has_batch(result) and @is_choice(result, backlog, wanted, now)
 
   // A large queue holds hours of epochs, so this is a binary search.
-  from = max(wanted, backlog.oldest())
+  from = max(wanted, backlog.start())
   var low = 0, high = @queued.size
   while low < high {
     invariant 0 <= low <= high <= @queued.size

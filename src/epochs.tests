@@ -63,7 +63,7 @@ test "the next epoch is the oldest whole one that's young enough" {
 test "an epoch whose first frame no longer fits is skipped whole, and is then forgotten" {
   var stream = Stream()
   for number in 0..48 { _ = stream.add(0s, station: number / 4) }
-  expect stream.backlog.oldest() == 34
+  expect stream.backlog.start() == 34
   expect stream.next(0) == (36, 40)
   expect stream.epochs.queued.size == 4
 }
