@@ -1,7 +1,7 @@
 # Notes
 
 ## Open questions
-- **What if the relay itself is too late for an epoch?** If it's held up, or has more rovers than it can write to within the age limit, rules 7 and 8 can't both hold. It keeps rule 7, so even a rover that keeps up skips that epoch. That takes a small limit and thousands of rovers, or a pause.
+- **What if the relay itself is too late for an epoch?** If it's held up, or has more rovers than it can write to within the age limit, rules 7 and 8 can't both hold. It keeps rule 7, so even a rover that keeps up skips that epoch. With a limit of 100 ms, that was seen with 10,000 rovers, and when the largest queue paused to grow past eight million tiny frames.
 
 ## Rules that must always hold
 1. My rover only ever gets whole frames with a good checksum, exactly as the base station sent them.
