@@ -1,7 +1,7 @@
 # Notes
 
 ## Open questions
-- **What if the relay itself is too late for an epoch?** If it's held up, or has more rovers than it can write to within the age limit, rules 7 and 8 can't both hold. It keeps rule 7, so even a rover that keeps up skips that epoch. With a limit of 100 ms, that was seen with 10,000 rovers, and when the largest queue paused to grow past eight million tiny frames.
+- **Should a rover be greeted with one station's position while another is sending?** The ticket asks for the latest position that was forwarded, but that would break rule 6, and a rover could survey from the wrong place. So it keeps rule 6, and gives no greeting then. The relay can't tell a station that has reconnected from a different one, so after a reconnection too, rovers that join go ungreeted from the new connection's first frame until its first position frame.
 
 ## Rules that must always hold
 1. My rover only ever gets whole frames with a good checksum, exactly as the base station sent them.
@@ -11,7 +11,9 @@
 5. Someone else's slow rover never delays mine, or costs me a frame.
 6. While my base station is sending, no other station's frames get mixed into the stream.
 7. With an age limit, my rover gets each epoch whole or not at all, for as long as it stays connected and the relay runs. It never begins one that's older than the limit.
-8. With an age limit, a rover that keeps up gets every frame from its first epoch on, as soon as it would without one, whatever other rovers do.
+8. With an age limit, a rover that keeps up gets every frame from its first epoch on, as soon as it would without one, whatever other rovers do. But rule 7 comes first: when the relay itself is too late for an epoch, even that rover skips it.
+9. My rover gets at most one frame from before it joined, and only with `--greet`. That's a position frame, and it comes first, and whole.
+10. Greeting one rover changes nothing that another gets.
 
 ## Other rules
 ### Frames
@@ -42,9 +44,18 @@ These apply only with `--max-age-ms`.
 - When a rover leaves, the epochs that it could no longer have begun count as lost. Those that it could have, and the rest of the one that it had begun, count as neither lost nor sent.
 - A shutdown may end an epoch early, between frames.
 
+### Greetings
+These apply only with `--greet`.
+- A position frame is a good frame with at least two bytes of payload, whose first twelve bits are 1005 or 1006. The two rank alike, and nothing else in a payload is decoded.
+- As soon as a rover is accepted, it's sent the latest position frame that was forwarded, however old it is, and even if it has left the queue, no rover got it, or its station has gone. A frame that was refused or left out wasn't forwarded.
+- That frame is withheld while a different connection is the base station and has sent a good frame in the last ten seconds (rule 6).
+- A rover that has no greeting when it's accepted gets none later.
+- A greeting counts as one frame in `sent` once it has been written. The frames between it and the rover's start don't count as lost.
+- With an age limit, a greeting belongs to no epoch, so it's sent alone and whatever its age. The rover's first epoch is chosen only once the system has sent it.
+
 ### Connections
 - There's no sign-in on either port, and no limit of the relay's own for each address. Whoever can reach the base port may be the base station, and one address on a private network can hold every rover's place.
-- A rover starts with the next frame to be forwarded once it has been accepted, or with an age limit the next epoch, and gets none from before it connected.
+- A rover starts with the next frame to be forwarded once it has been accepted, or with an age limit the next epoch, and apart from a greeting gets none from before it connected.
 - A rover stays connected while there's no base station. But one that has closed its sending side is disconnected after a minute with nothing to send it.
 - A rover is never disconnected for being slow. One that has stopped reading keeps its place for as long as its system still answers.
 - Whatever a rover sends is discarded, even an NTRIP request. Nothing is ever sent to the base station.

@@ -39,9 +39,10 @@ A base station sends a burst of frames for each measurement, called an epoch. A 
 
 No frame is held back until its epoch is complete. A rover that joins partway through an epoch starts with the next.
 
-**This has two limits.**
+**This has three limits.**
 - Epochs are a guess from timing, since payloads aren't decoded. A pause inside a measurement can split it, and measurements that arrive close together can be joined, or cut in the wrong place.
 - The age leaves out time spent before the relay, in the network and in the rover's own buffer. It's counted from when the relay accepts an epoch's first frame for forwarding.
+- When the relay itself is too late for an epoch, even a rover that keeps up skips it. That happens if the relay is held up, or has more rovers than it can write to within the age limit. With a limit of 100 ms, it was seen with 10,000 rovers, and when the largest queue paused to grow past eight million tiny frames.
 
 NOTES.md has the remaining rules, such as when a second base station may take over.
 
