@@ -35,6 +35,12 @@ pub spec fn is_unfinished(bytes: [u8]) -> Bool {
 pub type Frame { pub readonly bytes: List<u8> } where min_size <= bytes.size <= max_size
   claim is_frame(@bytes)
 
+// Whether this is message 1005 or 1006, either of which gives the base station's position.
+pub fn Frame.is_position(self) -> Bool {
+  payload = @bytes[header_size..@bytes.size - checksum_size]
+  payload.be16(0) is some(opening) and (opening >> 4) is 1005 | 1006
+}
+
 // What some bytes begin with. `unfinished` means that it takes more bytes to tell.
 pub type Start = whole(Frame) | noise | unfinished
 

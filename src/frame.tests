@@ -31,3 +31,23 @@ test "a frame with any bit flipped is noise" {
   bytes.grow_by(max_size, 0)
   expect read(bytes) is :noise
 }
+
+fn is_read_as_position(bytes: [u8]) -> Bool {
+  :whole(found) = read(bytes) else panic("that isn't a frame")
+  found.is_position()
+}
+
+expect is_read_as_position(station_position())
+
+test "a position frame is known by the first twelve bits of its payload" {
+  for opening in 0..=0xffff {
+    expect is_read_as_position(framed(u16(opening).be_bytes())) == (0x3ed0 <= opening <= 0x3eef)
+  }
+}
+
+test "a payload of under two bytes is no position, whatever its checksum begins with" {
+  for reserved in 0..64 {
+    expect not is_read_as_position(framed([], reserved))
+    expect not is_read_as_position(framed([0x3e], reserved))
+  }
+}
