@@ -27,6 +27,7 @@ pub shared port Hub = State {
   publish,
   remove_station,
   end,
+  opening,
   batch_from,
   has_age_limit,
   next_epoch,
@@ -38,9 +39,14 @@ pub shared port Hub = State {
 // Who sent a frame, and when.
 data Origin { station: StationId, time: MonotonicTime }
 
+// What a joining rover is sent first, and the number of the frame that its stream starts with.
+pub data Opening { greeting: Frame?, start: Size }
+
 pub type State {
   backlog: Backlog,
   epochs: Epochs?,  // None if there's no age limit.
+  greets: Bool,
+  position: Frame? = none,  // The latest that was forwarded, if rovers are greeted.
   followers: Followers = Followers(),
   seat: Seat = Seat(),
   line: Line = Line(),
@@ -93,8 +99,8 @@ spec fn has_every_rest(backlog: Backlog, epochs: Epochs, followers: Followers) -
     }
 }
 
-pub fn State.new(capacity: Capacity, timing: Timing? = none) -> State {
-  State { backlog: Backlog(capacity), epochs: timing.map(Epochs.new) }
+pub fn State.new(capacity: Capacity, timing: Timing? = none, greets: Bool = false) -> State {
+  State { backlog: Backlog(capacity), epochs: timing.map(Epochs.new), greets }
 }
 
 pub fn State.new_connection_number(edit self) -> Size {
@@ -196,6 +202,10 @@ pub fn State.publish(
   if not @line.may_send(station) or not @seat.request(station, now) { return false }
   if is_new_holder { @line.seat(station) }
   @origins = proof_only(@origins + frames.map(_ => Origin { station, time: now }))
+  if @greets and frames.last_where(found => found.is_position()) is some(latest) {
+    @position = latest
+  }
+
   if edit @epochs is some(epochs) {
     add_in_epochs(edit @backlog, edit epochs, edit @followers, frames, station, now)
   } else {
@@ -286,6 +296,8 @@ pub fn State.end(self) -> Size {
 
   @backlog.end
 }
+
+pub fn State.opening(self) -> Opening { Opening { greeting: @position, start: @backlog.end } }
 
 pub fn State.batch_from(self, wanted: Size) -> Batch {
   claim result.start == max(wanted, @backlog.oldest())

@@ -21,6 +21,7 @@ data Options is cli.Cli {
   queue_bytes: Capacity = 32_768,  // how much may wait for a rover before it loses frames
   max_age_ms: MaxAgeMs?,           // send whole epochs, and skip those older than this
   epoch_gap_ms: EpochGapMs?,       // the pause that ends an epoch, 200 by default
+  greet: Bool = false,             // send each rover the station's latest position as it joins
 }
 
 // This is none if there's no age limit.
@@ -46,7 +47,7 @@ claim never uses Connection.send except [rover.handle_connection]
 // The exit code is 2 for a bad option, and 1 for any other failure.
 fn main() {
   options = cli.read<Options>("relay")
-  with Hub = hub.State(options.queue_bytes, options.timing()) {
+  with Hub = hub.State(options.queue_bytes, options.timing(), options.greet) {
     _ = tasks.all(() => serve_base(options.base), () => serve_rovers(options.rovers, rover.options))
   }
 }

@@ -1230,7 +1230,9 @@ test "whatever stations and rovers do, each rover gets what a plain model says" 
 }
 
 // Starts the relay with these options, which include an age limit.
-fn with_age_limit(flags: Str = "--max-age-ms 1500", scenario: fn()) {
+fn with_age_limit(flags: Str = "--max-age-ms 1500", scenario: fn()) { with_flags(flags, scenario) }
+
+fn with_flags(flags: Str, scenario: fn()) {
   scenarios.run(main, settings: addresses.map(word => word[..]) + flags.words().list(), () => {
     for station in ["base", "other base"] { connect_to(station, 7000) }
     outlast_probes()
@@ -1634,5 +1636,159 @@ test "whatever the pace of the station and the rovers, each gets the epochs that
       expect since.log_lines().count(line => line.contains(total))
         == totals.count(other => other == total)
     }
+  })
+}
+
+// A frame whose 19 bytes of payload are two for its kind, one for its number, and zeros.
+fn message(kind: u16, number: Int) -> List<u8> {
+  framed(concat([kind.be_bytes(), [u8(number)], List.filled(16, u8(0))]))
+}
+
+fn position(number: Int) -> List<u8> { message(0x3ed0, number) }  // 1005
+
+fn position_with_height(number: Int) -> List<u8> { message(0x3eef, number) }  // 1006
+
+fn measurement(number: Int) -> List<u8> { message(0x4350, number) }  // 1077
+
+// Runs a scenario with `--greet`, both without an age limit and with one.
+fn with_greetings(scenario: fn()) {
+  with_flags(each("--greet", "--greet --max-age-ms 1500"), scenario)
+}
+
+// The base station sends these in one write, and then pauses for long enough to end an epoch.
+fn send_burst(frames: [List<u8>]) {
+  send("base", frames.join([]))
+  wait(300ms)
+}
+
+// Disconnects a rover, and returns whether it was logged as leaving with these totals.
+fn leaves_with(take rover: net.Conn, totals: Str) -> Bool {
+  since = checkpoint()
+  net.reset(rover)
+  wait(2s)
+  since.was_logged("left: {totals} ")
+}
+
+test "a rover is greeted at once with the station's position, but only with --greet" {
+  (flags, greeting, sent) = each(("--greet", position(1), 2), ("", List<u8>(), 1))
+  with_flags(flags, () => {
+    send_burst([position(1), measurement(2), measurement(3)])
+    rover = connect_rover()
+    expect take_input(rover) == greeting
+    send_burst([measurement(4)])
+    expect take_input(rover) == measurement(4)
+    expect leaves_with(rover, "sent={sent} lost=0")
+  })
+}
+
+test "each rover is greeted with the latest position of either kind, and no other rover is" {
+  with_greetings(() => {
+    join("first")
+    burst = [position(1), position_with_height(2), measurement(3)]
+    send_burst(burst)
+    second = connect_rover()
+    send_burst([position(4)])
+    third = connect_rover()
+    send_burst([measurement(5)])
+    expect receive("first") == burst.join([]) + position(4) + measurement(5)
+    expect take_input(second) == position_with_height(2) + position(4) + measurement(5)
+    expect take_input(third) == position(4) + measurement(5)
+  })
+}
+
+test "a rover that joins before any position isn't greeted, then or later" {
+  with_greetings(() => {
+    send_burst([measurement(1)])
+    rover = connect_rover()
+    wait(300ms)
+    expect take_input(rover).is_empty()
+    send_burst([measurement(2), position(3), measurement(4)])
+    expect take_input(rover) == measurement(2) + position(3) + measurement(4)
+  })
+}
+
+test "only a good frame whose payload has two bytes and begins with 1005 or 1006 is a greeting" {
+  with_greetings(() => {
+    var damaged = position(2)
+    damaged[damaged.size - 1] ^= 1
+    send_burst([position(1), damaged])
+    one_byte: List<u8> = [0xd3, 0x20, 0x01, 0x3e, 0xdf, 0x41, 0x51]
+    expect good_frames(one_byte) == [one_byte]
+    send_burst([framed([0x3e, 0xcf]), framed([0x3e, 0xf0]), framed([]), one_byte])
+    first = connect_rover()
+    wait(300ms)
+    expect take_input(first) == position(1)
+
+    shortest = framed([0x3e, 0xd0])
+    send_burst([shortest])
+    second = connect_rover()
+    wait(300ms)
+    expect take_input(first) == shortest
+    expect take_input(second) == shortest
+  })
+}
+
+test "a position outlasts the queue, and the frames since it don't count as lost" {
+  with_flags("--greet --queue-bytes 4096 {each("", "--max-age-ms 1500")}", () => {
+    send_burst([position(1)])
+    send_burst(List.filled_by(249, at => measurement(at + 2)))
+    rover = connect_rover()
+    send_burst([measurement(251)])
+    expect take_input(rover) == position(1) + measurement(251)
+    expect leaves_with(rover, "sent=2 lost=0")
+  })
+}
+
+test "a greeting is sent without the rest of its epoch, and whatever its age" {
+  with_age_limit("--greet --max-age-ms 1500", () => {
+    send("base", position(1) + measurement(2))
+    wait(each(2s, 300ms))
+    rover = connect_rover()
+    wait(300ms)
+    expect take_input(rover) == position(1)
+    send_burst([measurement(3)])
+    expect take_input(rover) == measurement(3)
+  })
+}
+
+test "a rover that's greeted partway through an epoch still starts with the next" {
+  with_age_limit("--greet --max-age-ms 1500", () => {
+    station = connect_station()
+    station.add(measurement(1))
+    sleep(50ms)
+    station.add(position(2))
+    sleep(70ms)
+    rover = connect_rover()
+    sleep(70ms)
+    station.add(measurement(3))
+    sleep(500ms)
+    station.add(measurement(4))
+    sleep(10ms)
+    expect take_input(rover) == position(2) + measurement(4)
+    expect leaves_with(rover, "sent=2 lost=0")
+  })
+}
+
+test "a rover is greeted at once, whatever it opens with and even if it closes its sending side" {
+  with_greetings(() => {
+    send_burst([position(1)])
+    rover = net.connect("127.0.0.1", 8090)
+    rover.add(each("", "GET /MOUNT HTTP/1.0\r\n\r\n"))
+    if each(false, true) { Net.shutdown(rover) }
+    sleep(10ms)
+    expect take_input(rover) == position(1)
+  })
+}
+
+test "a shutdown doesn't reset a rover that has had only its greeting" {
+  with_greetings(() => {
+    send_burst([position(1)])
+    rover = connect_rover()
+    since = checkpoint()
+    send_sigterm()
+    expect since.was_logged("left: sent=1 lost=0 ")
+    var bytes = List<u8>()
+    expect Net.read(rover, edit bytes, 100) is :ok(_) and bytes == position(1)
+    expect Net.read(rover, edit bytes, 100) is :closed
   })
 }

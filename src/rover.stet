@@ -5,6 +5,7 @@ import tasks
 import server/listener { Connection, EndReason }
 import ./backlog { Batch }
 import ./followers { RoverId }
+import ./frame { Frame }
 import ./hub { Hub }
 import ./pacer { Pacer }
 
@@ -69,7 +70,7 @@ pub fn handle_connection(edit connection: Connection) fails EndReason {
   }
 
   claim Rover.serve.calls.size <= 1
-  claim never uses Connection.send except [Rover.serve]
+  claim never uses Connection.send except [Rover.greet, Rover.serve]
   claim never uses Net.write except [
     Connection.send,
     Connection.flush,
@@ -77,10 +78,11 @@ pub fn handle_connection(edit connection: Connection) fails EndReason {
     Rover.send_from_epoch,
   ]
 
+  opening = Hub.opening()
   var rover = Rover {
     id: Hub.new_connection_number(),
     has_age_limit: Hub.has_age_limit(),
-    wanted: Hub.end(),
+    wanted: opening.start,
   }
 
   // It follows the present epoch only to learn where that ends.
@@ -92,7 +94,10 @@ pub fn handle_connection(edit connection: Connection) fails EndReason {
     Log.line("rover {rover.id} may get stale frames, since its send buffer can't be limited")
   }
 
-  rover.serve(edit connection) catch reason {
+  {
+    if opening.greeting is some(position) { rover.greet(edit connection, position) }
+    rover.serve(edit connection)
+  } catch reason {
     // This counts what the rover lost during its last write.
     if rover.has_age_limit {
       if Hub.rest_of_epoch(rover.id) is some(rest) { rover.wanted = rest.end }
@@ -104,6 +109,25 @@ pub fn handle_connection(edit connection: Connection) fails EndReason {
     Log.line("rover {rover.id} left: sent={rover.sent} lost={rover.lost} reason={reason.text()}")
     fail reason
   }
+}
+
+fn Rover.greet(edit self, edit connection: Connection, position: Frame) fails EndReason {
+  if is_stopping() { fail :draining }
+  connection.send(position.bytes)
+  connection.flush()
+  @sent += 1
+
+  // An epoch that was begun behind an unsent greeting would grow old there.
+  if @has_age_limit { wait_until_sent(connection) }
+  connection.mark_idle()
+}
+
+fn is_stopping() -> Bool { listener.is_draining() or tasks.is_canceled() }
+
+// With an age limit, this waits until the system has sent all that was written. Being part of the
+// write, it gets as long as a write does in a shutdown.
+fn wait_until_sent(connection: Connection) fails EndReason {
+  if Net.wait_for_any([], [connection.socket]) is not :ready(_) { fail :draining }
 }
 
 // Whether `wanted` is where the last batch ended, or is `first` if there has been none.
@@ -158,7 +182,7 @@ fn Rover.serve(edit self, edit connection: Connection) fails EndReason {
     // crowd of them. So the wait is on the hub itself, and `wait_for` only looks.
     wanted = @wanted
     has_frames = hub.frames_added.wait_until(check_interval, () => Hub.end() > wanted)
-    if listener.is_draining() or tasks.is_canceled() { fail :draining }
+    if is_stopping() { fail :draining }
 
     // `wait_for` reads nothing if its test is already true.
     if connection.wait_for(hub.frames_added, 0s, () => false) is :peer_closed {
@@ -299,8 +323,5 @@ fn Rover.send_from_epoch(edit self, edit connection: Connection) fails EndReason
   connection.send(batch.bytes[count..])
   connection.flush()
   @sent += batch.end - batch.start
-
-  // This waits until the system has sent it all. Being part of the write, it gets as long as a
-  // write does in a shutdown.
-  if Net.wait_for_any([], [connection.socket]) is not :ready(_) { fail :draining }
+  wait_until_sent(connection)
 }

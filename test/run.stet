@@ -25,7 +25,7 @@ fn stream_of(count: Int) -> List<u8> { List.filled_by(count, numbered).join([]) 
 
 fn connect(port: net.Port) -> net.Conn { net.connect("127.0.0.1", port) }
 
-// The relay doesn't greet a rover, so only its log tells when one has joined.
+// Without `--greet`, only the relay's log tells when a rover has joined.
 fn wait_for_joins(log: net.Conn, edit lines: streams.LineReader, count: Int) {
   var joined = 0
   while joined < count {
