@@ -39,6 +39,9 @@ pub shared port Hub = State {
 // Who sent a frame, and when.
 data Origin { station: StationId, time: MonotonicTime }
 
+// A position frame, and who sent it.
+data Position { frame: Frame, station: StationId }
+
 // What a joining rover is sent first, and the number of the frame that its stream starts with.
 pub data Opening { greeting: Frame?, start: Size }
 
@@ -46,7 +49,7 @@ pub type State {
   backlog: Backlog,
   epochs: Epochs?,  // None if there's no age limit.
   greets: Bool,
-  position: Frame? = none,  // The latest that was forwarded, if rovers are greeted.
+  position: Position? = none,  // The latest that was forwarded, if rovers are greeted.
   followers: Followers = Followers(),
   seat: Seat = Seat(),
   line: Line = Line(),
@@ -203,7 +206,7 @@ pub fn State.publish(
   if is_new_holder { @line.seat(station) }
   @origins = proof_only(@origins + frames.map(_ => Origin { station, time: now }))
   if @greets and frames.last_where(found => found.is_position()) is some(latest) {
-    @position = latest
+    @position = Position { frame: latest, station }
   }
 
   if edit @epochs is some(epochs) {
@@ -297,7 +300,16 @@ pub fn State.end(self) -> Size {
   @backlog.end
 }
 
-pub fn State.opening(self) -> Opening { Opening { greeting: @position, start: @backlog.end } }
+pub fn State.opening(self, now: MonotonicTime) -> Opening {
+  // One station's position mustn't go out with another's corrections.
+  greeting = if @position is some(latest) and @seat.would_admit(latest.station, now) {
+    latest.frame
+  } else {
+    none
+  }
+
+  Opening { greeting, start: @backlog.end }
+}
 
 pub fn State.batch_from(self, wanted: Size) -> Batch {
   claim result.start == max(wanted, @backlog.oldest())

@@ -1670,11 +1670,11 @@ fn leaves_with(take rover: net.Conn, totals: Str) -> Bool {
 }
 
 test "a rover is greeted at once with the station's position, but only with --greet" {
-  (flags, greeting, sent) = each(("--greet", position(1), 2), ("", List<u8>(), 1))
+  (flags, expected, sent) = each(("--greet", position(1), 2), ("", List<u8>(), 1))
   with_flags(flags, () => {
     send_burst([position(1), measurement(2), measurement(3)])
     rover = connect_rover()
-    expect take_input(rover) == greeting
+    expect take_input(rover) == expected
     send_burst([measurement(4)])
     expect take_input(rover) == measurement(4)
     expect leaves_with(rover, "sent={sent} lost=0")
@@ -1790,5 +1790,57 @@ test "a shutdown doesn't reset a rover that has had only its greeting" {
     var bytes = List<u8>()
     expect Net.read(rover, edit bytes, 100) is :ok(_) and bytes == position(1)
     expect Net.read(rover, edit bytes, 100) is :closed
+  })
+}
+
+// What a rover that joins now is sent at once.
+fn greeting() -> List<u8> { take_input(connect_rover()) }
+
+test "a position outlasts its station, however long there's no other" {
+  with_greetings(() => {
+    visit(header(each(0, 1023)) + position(1))
+    wait(each(10ms, 48h))
+    send("other base", "noise")
+    expect greeting() == position(1)
+  })
+}
+
+test "a position that's refused, or is still behind a false start, is no greeting" {
+  with_greetings(() => {
+    send_burst([position(1)])
+    expect write_bytes("other base", position(2), 310ms).is_closed()
+    send("base", header(1023) + position(3))
+    expect greeting() == position(1)
+    wait(1s)
+    expect greeting() == position(3)
+  })
+}
+
+test "a rover isn't greeted with one station's position while another is sending" {
+  has_left = each(false, true)
+  with_greetings(() => {
+    send("other base", position(1))
+    if has_left { close("other base") } else { wait(10s) }
+    send_burst([measurement(2)])
+    rover = connect_rover()
+    send_burst([measurement(3), position(4)])
+    expect take_input(rover) == measurement(3) + position(4)
+    expect greeting() == position(4)
+  })
+}
+
+test "a position is withheld only until the other station leaves, or is quiet for ten seconds" {
+  leaves = each(false, true)
+  with_greetings(() => {
+    send("base", position(1))
+    wait(10s)
+    send("other base", measurement(2))
+    wait(9s)
+    expect greeting().is_empty()
+    if leaves { close("other base") }
+    wait(if leaves { 10ms } else { 1s })
+    expect greeting() == position(1)
+    send_burst([measurement(3)])
+    expect greeting() == position(1)
   })
 }
