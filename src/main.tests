@@ -1,7 +1,7 @@
 // These tests run the real main on a simulated network and clock.
 import tasks
 import server/scenarios { checkpoint, close, connect_to, send_sigterm, wait, write_bytes }
-import ./samples { framed, good_frames, header, numbered, station_position }
+import ./samples { framed, good_frames, header, numbered, numbered_position, station_position }
 
 with scenarios
 
@@ -1166,7 +1166,7 @@ type FrameCount = Int where 1 <= it <= 150
 type Damage = nothing | noise | bad_checksum | false_start
 
 type Action =
-  | send_frames(station: Side, count: FrameCount, behind: Damage)
+  | send_frames(station: Side, count: FrameCount, behind: Damage, has_position: Bool)
   | station_leaves(Side)
   | rover_joins_or_leaves(Side)
   | pause
@@ -1184,10 +1184,14 @@ fn Damage.bytes(self) -> List<u8> {
 }
 
 test "whatever stations and rovers do, each rover gets what a plain model says" (actions: Actions) {
-  with_relay(() => {
+  greets = each(false, true)
+  with_flags(if greets { "--greet" } else { "" }, () => {
     stations = ["base", "other base"]
     rovers = ["ann", "bob"]
     var holder: Side? = none, last_frame_second = 0, number = 0, is_listening = [true, false]
+
+    // The latest position, and its station if that's still on the same connection.
+    var latest = List<u8>(), latest_from: Side? = none
     join("ann")
     start = checkpoint().at
     for step, action in actions {
@@ -1195,8 +1199,9 @@ test "whatever stations and rovers do, each rover gets what a plain model says" 
       wait(Duration.from_ms(start + second * 1000 - checkpoint().at))
       var expected = List<u8>()
       match action {
-        :send_frames(station, count, damage) => {
-          frames = List.filled_by(count, at => numbered(number + at, 10 + at % 7)).join([])
+        :send_frames(station, count, damage, has_position) => {
+          var frames = if has_position { position(step) } else { List<u8>() }
+          for at in 0..count { frames.extend(numbered(number + at, 10 + at % 7)) }
           number += count
           reply = write_bytes(stations[station], damage.bytes() + frames, 1s)
           is_refused =
@@ -1204,19 +1209,33 @@ test "whatever stations and rovers do, each rover gets what a plain model says" 
           expect reply.is_closed() == is_refused and reply.bytes().is_empty()
           if is_refused {
             close(stations[station])
+            if latest_from == station { latest_from = none }
           } else {
             holder = station
             last_frame_second = second
             expected = frames
+            if has_position {
+              latest = position(step)
+              latest_from = station
+            }
           }
         }
         :station_leaves(station) => {
           send(stations[station], station_position()[..10])
           close(stations[station])
           if holder == station { holder = none }
+          if latest_from == station { latest_from = none }
         }
         :rover_joins_or_leaves(rover) => {
-          if is_listening[rover] { close(rovers[rover]) } else { join(rovers[rover]) }
+          if is_listening[rover] {
+            close(rovers[rover])
+          } else {
+            is_another_sending =
+              holder is not none and holder != latest_from and second - last_frame_second < 10
+            is_greeted = greets and not is_another_sending
+            expect receive(rovers[rover]) == if is_greeted { latest } else { List<u8>() }
+          }
+
           is_listening[rover] = not is_listening[rover]
         }
         :pause => {}
@@ -1519,6 +1538,7 @@ test "an epoch isn't begun while the system takes none of it" {
 data ModelEpoch { frames: List<List<u8>>, first_ms: Int, last_ms: Int, connection: Int }
 
 data ModelRover {
+  greeting: List<u8> = [],
   next: Int,  // The first epoch that it has neither begun nor skipped.
   begun: List<Int> = [],
   lost: Int = 0,
@@ -1542,7 +1562,7 @@ fn model_add(edit all: List<ModelEpoch>, bytes: [u8], connection: Int, now_ms: I
 }
 
 fn ModelRover.advance(edit self, all: [ModelEpoch], now_ms: Int) {
-  while @next < all.size and @begun.sum(at => all[at].size()) < @room {
+  while @next < all.size and @greeting.size + @begun.sum(at => all[at].size()) < @room {
     if now_ms - all[@next].first_ms <= 1500 and all[@next..].sum(epoch => epoch.size()) <= 5000 {
       @begun.push(@next)
     } else {
@@ -1575,13 +1595,15 @@ test "whatever the pace of the station and the rovers, each gets the epochs that
   actions: EpochActions,
 ) {
   set_time_limit(120s)
-  with_age_limit("--max-age-ms 1500 --queue-bytes 5000", () => {
+  (flag, greets) = each(("", false), ("--greet", true))
+  with_age_limit("--max-age-ms 1500 --queue-bytes 5000 {flag}", () => {
     // Three rovers begin with little room, and any that join later have plenty.
     room = 100
     var station = connect_station(), sockets = List.filled_by(2, _ => connect_rover())
     sockets.push(connect_stalled_rover(station, room))
     var rovers = List.filled(3, ModelRover { next: 0, room }), got = List.filled(3, List<u8>())
     var all = List<ModelEpoch>(), connection = 0, number = 0, now_ms = 0
+    var latest = List<u8>(), latest_from = 0
 
     // No multiple of a 70 ms tick is close enough to a limit for a late task to matter.
     start = Clock.monotonic()
@@ -1599,7 +1621,16 @@ test "whatever the pace of the station and the rovers, each gets the epochs that
           :pass(_) => {}
           :join => {
             sockets.push(connect_rover())
-            rovers.push(ModelRover { next: all.size, room: 64 << 10 })
+            is_another_sending = latest_from != connection
+              and all.last() is some(present)
+              and present.connection == connection
+              and now_ms - present.last_ms < 10_000
+            rovers.push(ModelRover {
+              greeting: if greets and not is_another_sending { latest } else { [] },
+              next: all.size,
+              room: 64 << 10,
+            })
+
             got.push([])
           }
           :rover_reads(at, size) => if at < sockets.size {
@@ -1609,8 +1640,19 @@ test "whatever the pace of the station and the rovers, each gets the epochs that
           }
         }
 
-        frames = List.filled_by(sizes.size, at => numbered(number + at, sizes[at]))
-        number += frames.size
+        var frames = List<List<u8>>()
+        for size in sizes {
+          if number % 5 == 1 {
+            latest = numbered_position(number, size)
+            latest_from = connection
+            frames.push(latest)
+          } else {
+            frames.push(numbered(number, size))
+          }
+
+          number += 1
+        }
+
         station.add(frames.join([]))
         for bytes in frames { model_add(edit all, bytes, connection, now_ms) }
         for edit rover in rovers { rover.advance(all, now_ms) }
@@ -1626,7 +1668,8 @@ test "whatever the pace of the station and the rovers, each gets the epochs that
       rover.advance(all, now_ms)
       while read_from(sockets[at]) is some(piece) and not piece.is_empty() { got[at].extend(piece) }
       filler = if at < 3 { (64 << 10) - room } else { 0 }
-      expect got[at][filler..] == rover.begun.flat_map(begun => all[begun].frames.join([]))
+      expect got[at][filler..]
+        == rover.greeting + rover.begun.flat_map(begun => all[begun].frames.join([]))
     }
 
     send_sigterm()
@@ -1842,5 +1885,51 @@ test "a position is withheld only until the other station leaves, or is quiet fo
     expect greeting() == position(1)
     send_burst([measurement(3)])
     expect greeting() == position(1)
+  })
+}
+
+test "rovers that join as frames come get the last position before their first frame, just once" {
+  gap = each(250us, 330us, 1ms)
+  frames = List.filled_by(120, at => if at % 3 == 0 { position(at) } else { measurement(at) })
+  with_flags("--greet", () => {
+    early = connect_rover()
+    station = connect_station()
+    station.add(frames[0])
+    sleep(10ms)
+    (_, joiners) = tasks.all(
+      () => {
+        for bytes in frames[1..] {
+          station.add(bytes)
+          sleep(1ms)
+        }
+      },
+      () => tasks.map_index(100, at => {
+        sleep(gap * at)
+        connect_rover()
+      }),
+    )
+
+    sleep(10ms)
+    expect take_input(early) == frames.join([])
+    for joiner in joiners {
+      got = take_input(joiner)
+      start = frames.find(good_frames(got)[1]) else panic("that frame was never sent")
+      expect got == frames[(start - 1) / 3 * 3] + frames[start..].join([])
+    }
+  })
+}
+
+test "a greeting that can't be written isn't counted, and costs other rovers nothing" {
+  with_greetings(() => {
+    ann = connect_rover()
+    send_burst([position(1)])
+    since = checkpoint()
+    Net.write.answer_next(:closed)
+    reply = write_bytes("bob", [], 100ms)
+    expect reply.is_closed() and reply.bytes().is_empty()
+    expect since.was_logged("left: sent=0 lost=0 ")
+    expect greeting() == position(1)
+    send_burst([measurement(2)])
+    expect take_input(ann) == position(1) + measurement(2)
   })
 }

@@ -38,6 +38,11 @@ pub fn numbered(number: Int, size: Int) -> List<u8> {
   framed(payload)
 }
 
+// The same, as message 1005. The number has the twenty bits after that.
+pub fn numbered_position(number: Int, size: Int) -> List<u8> {
+  numbered((1005 << 20) + number, size)
+}
+
 // The good frames in a stream that has ended.
 pub fn good_frames(stream: [u8]) -> List<List<u8>> {
   var frames = List<List<u8>>(), at = 0
