@@ -35,8 +35,15 @@ pub spec fn is_unfinished(bytes: [u8]) -> Bool {
 pub type Frame { pub readonly bytes: List<u8> } where min_size <= bytes.size <= max_size
   claim is_frame(@bytes)
 
+// Whether a frame has two bytes of payload or more, whose first twelve bits are 1005 or 1006.
+pub spec fn gives_position(bytes: [u8]) -> Bool {
+  bytes.size >= 8 and 1005 <= Int(bytes[3]) * 16 + Int(bytes[4]) / 16 <= 1006
+}
+
 // Whether this is message 1005 or 1006, either of which gives the base station's position.
 pub fn Frame.is_position(self) -> Bool {
+  claim result == gives_position(@bytes)
+
   payload = @bytes[header_size..@bytes.size - checksum_size]
   payload.be16(0) is some(opening) and (opening >> 4) is 1005 | 1006
 }

@@ -7,7 +7,7 @@ import tasks
 import ./backlog { Backlog, Batch, Capacity, still_has_batch }
 import ./epochs { Epochs, Timing, rest_fits }
 import ./followers { Followers, RoverId }
-import ./frame { Frame }
+import ./frame { Frame, gives_position }
 import ./line { Line, Stage }
 import ./seat { Holder, Seat, StationId }
 
@@ -39,8 +39,8 @@ pub shared port Hub = State {
 // Who sent a frame, and when.
 data Origin { station: StationId, time: MonotonicTime }
 
-// A position frame, and who sent it.
-data Position { frame: Frame, station: StationId }
+// A position frame, who sent it, and its number in the stream.
+data Position { frame: Frame, station: StationId, number: ProofOnly<Int> }
 
 // What a joining rover is sent first, and the number of the frame that its stream starts with.
 pub data Opening { greeting: Frame?, start: Size }
@@ -93,6 +93,30 @@ pub type State {
 
   // Each rover that's partway through an epoch can still get all the rest of it, and nothing more.
   claim if @epochs is some(epochs) { has_every_rest(@backlog, epochs, @followers) }
+
+  // If rovers are greeted, it has the latest position frame that was ever forwarded.
+  claim if @greets {
+    is_up_to_date(@position, @backlog.history, @origins)
+  } else {
+    @position is none
+  }
+
+spec fn is_up_to_date(position: Position?, frames: [Frame], origins: [Origin]) -> Bool {
+  kept = position else return has_no_position_from(frames, 0)
+  is_latest_position(frames, kept.number)
+    and kept.frame == frames[kept.number]
+    and origins.get(kept.number)?.station == kept.station
+}
+
+spec fn has_no_position_from(frames: [Frame], start: Int) -> Bool {
+  every at in 0..frames.size { at < start or not gives_position(frames[at].bytes) }
+}
+
+spec fn is_latest_position(frames: [Frame], at: Int) -> Bool {
+  0 <= at < frames.size
+    and gives_position(frames[at].bytes)
+    and has_no_position_from(frames, at + 1)
+}
 
 spec fn has_every_rest(backlog: Backlog, epochs: Epochs, followers: Followers) -> Bool {
   epochs.describes(backlog)
@@ -182,6 +206,7 @@ pub fn State.publish(
       or ((old @line).may_send(station) and (old @seat).is_open_to(station, now)))
   claim @backlog.history == old @backlog.history + if result { frames } else { [] }
   claim @departed == old @departed and @connection_count == old @connection_count
+  claim @greets == old @greets
   claim if result and not frames.is_empty() {
     @seat.holder == Holder { station, last_frame: now }
       and @origins == old @origins + frames.map(_ => Origin { station, time: now })
@@ -205,8 +230,12 @@ pub fn State.publish(
   if not @line.may_send(station) or not @seat.request(station, now) { return false }
   if is_new_holder { @line.seat(station) }
   @origins = proof_only(@origins + frames.map(_ => Origin { station, time: now }))
-  if @greets and frames.last_where(found => found.is_position()) is some(latest) {
-    @position = Position { frame: latest, station }
+  if @greets and frames.find_last_where(found => found.is_position()) is some(at) {
+    @position = Position { frame: frames[at], station, number: proof_only(@backlog.end + at) }
+  }
+
+  prove if @greets {
+    is_up_to_date(@position, @backlog.history + frames, @origins)
   }
 
   if edit @epochs is some(epochs) {
@@ -301,6 +330,30 @@ pub fn State.end(self) -> Size {
 }
 
 pub fn State.opening(self, now: MonotonicTime) -> Opening {
+  claim result.start == @backlog.history.size
+
+  // The greeting is the latest position from before the start, unless another station is sending.
+  claim if result.greeting is not none {
+    any at in 0..result.start { is_latest_position(@backlog.history, at) }
+  }
+
+  claim every at in 0..result.start {
+    if is_latest_position(@backlog.history, at) {
+      is_due = @greets and @seat.is_open_to(@origins[at].station, now)
+      result.greeting == if is_due { @backlog.history[at] } else { none }
+    }
+  }
+
+  // While a station is sending, nobody is greeted with a frame that it didn't send.
+  claim if result.greeting is some(given)
+      and @origins.last() is some(newest)
+      and not @departed.has(newest.station)
+      and now - newest.time < 10s {
+    any at in 0..result.start {
+      @backlog.history[at] == given and @origins[at].station == newest.station
+    }
+  }
+
   // One station's position mustn't go out with another's corrections.
   greeting = if @position is some(latest) and @seat.would_admit(latest.station, now) {
     latest.frame

@@ -50,23 +50,41 @@ unique type Rover {
 } cleanup Hub.remove_rover(id)
 
 pub fn handle_connection(edit connection: Connection) fails EndReason {
-  // A rover is only ever sent a whole batch from the hub. With an age limit that takes two writes.
+  // A rover is sent the hub's greeting, if any, and then only whole batches from the hub. With an
+  // age limit a batch takes two writes.
   claim before Connection.send(_, bytes) {
-    if Hub.has_age_limit returned true {
+    if last Hub.opening returned given
+        and given.greeting is some(first)
+        and Connection.send never called {
+      bytes == first.bytes
+    } else if Hub.has_age_limit returned true {
       last Net.write_some(_, whole) returned :sent(count) and bytes == whole[count..]
     } else {
       last Hub.batch_from returned batch and bytes == batch.bytes
     }
   }
 
-  // It starts at the end of the stream, with nothing from before it connected.
+  // A greeting is written in full, and counted, before anything else. The hub is asked just once.
+  claim Hub.opening.calls.size == 1
   claim before Rover.serve(joined, _) {
-    last Hub.end returned end
-      and joined.wanted == end
+    last Hub.opening returned given
+      and joined.lost == 0
+      and joined.sent == Connection.send.calls.size
+      and if given.greeting is none {
+        joined.sent == 0
+      } else {
+        joined.sent == 1 and Rover.greet returned _
+      }
+  }
+
+  // It then starts at the end of the stream, with nothing more from before it connected.
+  claim before Rover.serve(joined, _) {
+    last Hub.opening returned given
+      and joined.wanted == given.start
       and Hub.batch_from never called
       and not joined.has_begun
       and Hub.has_age_limit returned joined.has_age_limit
-      and if joined.has_age_limit { last Hub.follow(joined.id, end) returned _ }
+      and if joined.has_age_limit { last Hub.follow(joined.id, given.start) returned _ }
   }
 
   claim Rover.serve.calls.size <= 1
@@ -112,6 +130,20 @@ pub fn handle_connection(edit connection: Connection) fails EndReason {
 }
 
 fn Rover.greet(edit self, edit connection: Connection, position: Frame) fails EndReason {
+  claim if succeeds {
+    after Connection.send returned _ { Connection.flush returned _ }
+  }
+
+  claim if succeeds and @has_age_limit {
+    after Connection.flush returned _ { Net.wait_for_any returned :ready(_) }
+  }
+
+  // None is begun in a shutdown.
+  claim before Connection.send(_, _) { last listener.is_draining returned false }
+
+  // It touches nothing that rovers share.
+  claim never uses Hub
+
   if is_stopping() { fail :draining }
   connection.send(position.bytes)
   connection.flush()
