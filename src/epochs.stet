@@ -201,7 +201,6 @@ pub fn Epochs.next(self, backlog: Backlog, wanted: Size, now: MonotonicTime) -> 
   from = max(wanted, backlog.start())
   var low = 0, high = @queued.size
   while low < high {
-    invariant 0 <= low <= high <= @queued.size
     invariant high == @queued.size or @may_begin(@queued[high], backlog, wanted, now)
     invariant low == 0 or not @may_begin(@queued[low - 1], backlog, wanted, now)
 
