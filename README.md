@@ -44,27 +44,41 @@ No frame is held back until its epoch is complete. A rover that joins partway th
 - The age leaves out time spent before the relay, in the network and in the rover's own buffer. It's counted from when the relay accepts an epoch's first frame for forwarding.
 - When the relay itself is too late for an epoch, even a rover that keeps up skips it. That happens if the relay is held up, or has more rovers than it can write to within the age limit. With a limit of 100 ms, it was seen with 10,000 rovers, and when the largest queue paused to grow past eight million tiny frames.
 
+### Greeting a rover with the station's position
+A rover can't use corrections until it has the base station's position, which may come only every ten seconds. With `--greet`, it needn't wait.
+
+    tmp/main --base 127.0.0.1:2102 --rovers 0.0.0.0:2101 --greet
+
+As soon as a rover is accepted, it's sent the latest position frame (message 1005 or 1006) that the relay has forwarded, however old that is. If there's none, it gets no greeting. Its stream then starts as usual. A greeting counts as one frame in `sent`, and with an age limit it belongs to no epoch.
+
+**This has one limit.** A rover isn't greeted with one connection's position while another connection is sending, since that may be a different station in a different place. So after your station reconnects, rovers that join go ungreeted from its first frame until it next sends its position.
+
 NOTES.md has the remaining rules, such as when a second base station may take over.
 
 ## What's proved
 The numbers are those of the rules in NOTES.md.
 
-1. **Only good frames.** Only a whole frame with a matching checksum can enter the queue. The checksum is CRC-24Q as defined a bit at a time, and one damaged byte in a payload or a checksum always makes it fail. A batch is whole, consecutive frames from the queue, and a rover's handler sends nothing but batches.
+1. **Only good frames.** Only a whole frame with a matching checksum can enter the queue. The checksum is CRC-24Q as defined a bit at a time, and one damaged byte in a payload or a checksum always makes it fail. A batch is whole, consecutive frames from the queue, and a rover's handler sends nothing but its greeting and batches.
 2. **Recovery.**
    - Until it gives up on an unfinished frame, the scanner finds exactly the good frames, in order, however the stream is cut into pieces. It passes over a good frame only if that starts inside another good one.
    - It gives up only when good frames have waited for half a second, plus a millisecond for each byte since, and the connection has just been found to have no input, or else when the connection ends. Input doesn't restart that wait while a frame that began it is still held. Every frame that was waiting when it began then goes out, unless it starts inside another that does. An unfinished frame is kept if it neither covers one of those nor starts inside a good frame.
    - Each byte that the scanner takes goes out in a frame, is still waiting, or is counted as corrupt.
-3. **In order, and once.** Each piece that's read is scanned once, and what's found is handed to the hub once, as it is. Frames keep the numbers that they get there. A rover starts at the end of the stream. Without an age limit, it asks for each batch from where its last one ended, and is sent each batch once. With one, see 7.
+3. **In order, and once.** Each piece that's read is scanned once, and what's found is handed to the hub once, as it is. Frames keep the numbers that they get there. After any greeting, a rover starts at the end of the stream. Without an age limit, it asks for each batch from where its last one ended, and is sent each batch once. With one, see 7.
    - A connection never gets the seat after one with a higher number, unless it was marked idle when that one got it. Taking the seat overtakes exactly the older connections that aren't marked idle.
    - A handler marks its connection idle only when it holds no good frame and has just found no input, and takes the mark off after each read. That numbers follow the order of connecting, and that the mark comes off in time when input arrives, are only tested.
 4. **Falling behind.** The queue holds the newest frames, as many as fit its limit. Without an age limit, a batch starts with the oldest that's left at or after the one that was asked for. The next isn't sent until that one has been written. Each batch adds the frames that it skipped to the rover's count of lost ones, and those that it wrote to its count of sent ones.
 5. **Other rovers.** Without an age limit, a rover whose waiting frames fit the queue has lost none, whatever the others do. No single read brings more frames than the smallest queue holds.
-6. **One station.** The hub refuses a station's frames exactly when it has been overtaken, or another holds the seat and has used it in the last ten seconds, and then nothing changes. So the stream passes from one station to another only if the first has left, or after a gap of ten seconds in what was forwarded. No two open connections to the base port have the same number, and a handler publishes and frees the seat only under its own. Refused frames aren't counted as forwarded, and a line is logged for them.
+6. **One station.** The hub refuses a station's frames exactly when it has been overtaken, or another holds the seat and has used it in the last ten seconds, and then nothing changes. So the stream passes from one station to another only if the first has left, or after a gap of ten seconds in what was forwarded. No two open connections to the base port have the same number, and a handler publishes and frees the seat only under its own. Refused frames aren't counted as forwarded, and a line is logged for them. While a station holds the seat and has used it in the last ten seconds, the hub gives no greeting that it didn't send.
 7. **Whole, fresh epochs.**
    - A frame begins an epoch exactly when the rules in NOTES.md say so, and an epoch's age is counted from its first frame.
    - When the hub chooses an epoch for a rover, it gives all that has come of one that's young enough, still has its first frame in the queue, and starts no earlier than the rover asked. That's the oldest such epoch, so long as the clock hasn't gone back.
    - The hub keeps a rover's place in its epoch, whatever frames come and whatever other rovers do. It can always give all the rest from there, and nothing of the next epoch.
    - A rover's handler has another epoch chosen only when the hub has no more of the last, and asks from where it left off. It writes just what the hub gave, has its place kept once a byte has gone, finishes the write, and waits for the socket before it goes on. While it's connected, each frame that it skips is counted once as lost, apart from the rest of the epoch that it joined during.
+8. **Keeping up** is only tested.
+9. **One greeting, first.**
+   - If it's told to greet, the hub gives exactly the latest position frame from before the rover's start, unless another station is sending, as in 6. Otherwise it gives none.
+   - A rover's handler asks for its greeting once. It writes all of it before anything else, and counts it as one frame sent and none lost. With an age limit, it then waits for the socket. It begins no greeting once it has seen a shutdown.
+10. **Other rovers' greetings.** Choosing a greeting only reads the hub, and writing one doesn't use the hub at all.
 
 **Where the proofs stop.** Each is about one part: the scanner, the hub, or one connection's handler. No single proof runs from the base station's socket to a rover's. They say what may be sent, and not how soon it is. They rely on the claims of std's `crc.Crc`, and on the listener and the system to deliver the bytes that they're given.
 
@@ -72,7 +86,8 @@ The numbers are those of the rules in NOTES.md.
 - That a rover is woken for new frames, and that a slow one delays no other. That's the first half of rule 5.
 - Rule 8, that an age limit costs a rover that keeps up no frames and no time.
 - That the handler and the hub together give a rover whole epochs, in order. That relies on the handler not waiting between choosing an epoch, writing its first byte and having its place kept.
-- That the system has sent one epoch before the next is chosen, and that the two options reach the hub.
+- That the system has sent one epoch before the next is chosen, and that the options reach the hub.
+- That a greeting goes out at once, is chosen by the time when the rover joins, and changes nothing on another rover's socket.
 - That a station's handler keeps one scanner for its whole connection, and wakes when the wait is over.
 - That a frame that holds another survives a 9600 baud link.
 - That the relay catches up on the base station and on older connections before it decides about a new one, how much that covers, and how long it takes. So it's only tested that frames are left out no more often than NOTES.md allows.
@@ -83,12 +98,12 @@ The numbers are those of the rules in NOTES.md.
 - What's logged and how often, and the count of what a rover lost during its last write or wait.
 - That a rover's input is discarded, and that HTTP, TLS and STUN are turned away from the base port.
 
-src/main.tests runs the real program on a simulated network, where it's also compared with a plain model. test/run.stet runs it on real sockets with 800 rovers, half of them stalled, test/reconnect.stet with a station that reconnects, and test/epochs.stet with an age limit and slow rovers. Nothing tests that TCP drops a rover that has vanished without closing its connection.
+src/main.tests runs the real program on a simulated network, where it's also compared with a plain model. test/run.stet runs it on real sockets with 800 rovers, half of them stalled, test/reconnect.stet with a station that reconnects, test/epochs.stet with an age limit and slow rovers, and test/greeting.stet with 800 rovers that are greeted. Nothing tests that TCP drops a rover that has vanished without closing its connection.
 
-Measured by hand over loopback, one second's corrections (1,200 bytes) reached 10,000 rovers in 0.13 s, and the relay used 110 MB. With an age limit it took 0.15 s. When they all connected at once, it took seven seconds for the last to join.
+Measured by hand over loopback, one second's corrections (1,200 bytes) reached 10,000 rovers in 0.13 s, and the relay used 110 MB. With an age limit it took 0.15 s. When they all connected at once, it took seven seconds for the last to join. Joining one after another, each had its greeting within 0.03 s, even with the largest queue full.
 
 ## What's checked at run time
-The ranges of the options are checked at startup, and counters are checked for overflow. None of the eight rules rests on such a check.
+The ranges of the options are checked at startup, and counters are checked for overflow. None of the ten rules rests on such a check.
 
 ## The code
-A frame passes through `base` (its connection), `timed_scanner`, `scanner`, `frame` and `checksum` (finding it), `hub`, `line` and `seat` (who may send), `backlog` (the queue that rovers share), with an age limit `epochs` (which to begin) and `followers` (the rest of those begun), and `rover` (writing it), all in src/.
+A frame passes through `base` (its connection), `timed_scanner`, `scanner`, `frame` and `checksum` (finding it), `hub`, `line` and `seat` (who may send, and the latest position), `backlog` (the queue that rovers share), with an age limit `epochs` (which to begin) and `followers` (the rest of those begun), and `rover` (writing it), all in src/.
