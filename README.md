@@ -68,7 +68,7 @@ The numbers are those of the rules in NOTES.md.
    - A handler marks its connection idle only when it holds no good frame and has just found no input, and takes the mark off after each read. That numbers follow the order of connecting, and that the mark comes off in time when input arrives, are only tested.
 4. **Falling behind.** The queue holds the newest frames, as many as fit its limit. Without an age limit, a batch starts with the oldest that's left at or after the one that was asked for. The next isn't sent until that one has been written. Each batch adds the frames that it skipped to the rover's count of lost ones, and those that it wrote to its count of sent ones.
 5. **Other rovers.** Without an age limit, a rover whose waiting frames fit the queue has lost none, whatever the others do. No single read brings more frames than the smallest queue holds.
-6. **One station.** The hub refuses a station's frames exactly when it has been overtaken, or another holds the seat and has used it in the last ten seconds, and then nothing changes. So the stream passes from one station to another only if the first has left, or after a gap of ten seconds in what was forwarded. No two open connections to the base port have the same number, and a handler publishes and frees the seat only under its own. Refused frames aren't counted as forwarded, and a line is logged for them. While a station holds the seat and has used it in the last ten seconds, the hub gives no greeting that it didn't send.
+6. **One station.** The hub refuses a station's frames exactly when it has been overtaken, or another holds the seat and has used it in the last ten seconds, and then nothing changes. So the stream passes from one station to another only if the first has left, or after a gap of ten seconds in what was forwarded. No two open connections to the base port have the same number, and a handler publishes and frees the seat only under its own. Refused frames aren't counted as forwarded, and a line is logged for them. While a station holds the seat and has used it in the last ten seconds, the hub greets nobody with another station's frame.
 7. **Whole, fresh epochs.**
    - A frame begins an epoch exactly when the rules in NOTES.md say so, and an epoch's age is counted from its first frame.
    - When the hub chooses an epoch for a rover, it gives all that has come of one that's young enough, still has its first frame in the queue, and starts no earlier than the rover asked. That's the oldest such epoch, so long as the clock hasn't gone back.
