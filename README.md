@@ -56,31 +56,41 @@ As soon as a rover is accepted, it's sent the latest position frame (message 100
 NOTES.md has the remaining rules, such as when a second base station may take over.
 
 ## What's proved
-The numbers are those of the rules in NOTES.md.
+The numbers are those of the rules in NOTES.md. Each proof is about one of three parts:
+- The *scanner* finds the frames in a station's bytes.
+- The *hub* decides which connection is the base station, and keeps the queue that rovers share.
+- A *handler* serves one connection. A rover's takes frames from the hub in *batches* of up to 4 KB.
 
-1. **Only good frames.** Only a whole frame with a matching checksum can enter the queue. The checksum is CRC-24Q as defined a bit at a time, and one damaged byte in a payload or a checksum always makes it fail. A batch is whole, consecutive frames from the queue, and a rover's handler sends nothing but its greeting and batches.
+**Where the proofs stop.** None runs all the way from the base station's socket to a rover's. They say what may be sent to a rover. That it's sent at all, and how soon, is only tested. They rely on the claims of std's `crc.Crc`, and on the server library and the system to deliver the bytes that they're given.
+
+1. **Only good frames.** Only a whole frame with a matching CRC-24Q can enter the queue. One damaged byte in a payload or a checksum always makes that check fail. A rover is sent nothing but its greeting and batches of whole, consecutive frames from the queue.
 2. **Recovery.**
    - Until it gives up on an unfinished frame, the scanner finds exactly the good frames, in order, however the stream is cut into pieces. It passes over a good frame only if that starts inside another good one.
-   - It gives up only when good frames have waited for half a second, plus a millisecond for each byte since, and the connection has just been found to have no input, or else when the connection ends. Input doesn't restart that wait while a frame that began it is still held. Every frame that was waiting when it began then goes out, unless it starts inside another that does. An unfinished frame is kept if it neither covers one of those nor starts inside a good frame.
+   - While the connection lasts, it gives up only when there's no input left to read, and good frames have waited behind the unfinished one for half a second, plus a millisecond for each byte since. More input doesn't restart that wait while a frame that began it is still held.
+   - Giving up releases every frame that began the wait, except one that starts inside another. Any other unfinished frame is kept, unless it covers one of those or starts inside a good frame.
    - Each byte that the scanner takes goes out in a frame, is still waiting, or is counted as corrupt.
-3. **In order, and once.** Each piece that's read is scanned once, and what's found is handed to the hub once, as it is. Frames keep the numbers that they get there. After any greeting, a rover starts at the end of the stream. Without an age limit, it asks for each batch from where its last one ended, and is sent each batch once. With one, see 7.
-   - A connection never gets the seat after one with a higher number, unless it was marked idle when that one got it. Taking the seat overtakes exactly the older connections that aren't marked idle.
+3. **In order, and once.**
+   - Each piece that's read is scanned once, and its frames go to the hub once, unchanged, before the next is read. That a connection's last frames go exactly once when it ends is only tested.
+   - The queue keeps frames in order. After any greeting, a rover starts with the next frame to be queued. Without an age limit, it asks for each batch from where its last one ended, and is sent none twice. With one, see 7.
+   - Connections are numbered. One never becomes the base station after one with a higher number, unless it was marked idle when that one took over. All the other lower numbers are *overtaken*, and can send no more frames.
    - A handler marks its connection idle only when it holds no good frame and has just found no input, and takes the mark off after each read. That numbers follow the order of connecting, and that the mark comes off in time when input arrives, are only tested.
-4. **Falling behind.** The queue holds the newest frames, as many as fit its limit. Without an age limit, a batch starts with the oldest that's left at or after the one that was asked for. The next isn't sent until that one has been written. Each batch adds the frames that it skipped to the rover's count of lost ones, and those that it wrote to its count of sent ones.
+4. **Falling behind.** The queue holds the newest frames, as many as fit its limit. Without an age limit, a rover goes on with the oldest of its waiting frames that's left. Each batch is written in full before the next, and adds the frames that it skipped to `lost` and those that it wrote to `sent`.
 5. **Other rovers.** Without an age limit, a rover whose waiting frames fit the queue has lost none, whatever the others do. No single read brings more frames than the smallest queue holds.
-6. **One station.** The hub refuses a station's frames exactly when it has been overtaken, or another holds the seat and has used it in the last ten seconds, and then nothing changes. So the stream passes from one station to another only if the first has left, or after a gap of ten seconds in what was forwarded. No two open connections to the base port have the same number, and a handler publishes and frees the seat only under its own. Refused frames aren't counted as forwarded, and a line is logged for them. While a station holds the seat and has used it in the last ten seconds, the hub greets nobody with another station's frame.
+6. **One station.**
+   - The hub refuses a connection's frames exactly when it has been overtaken, or another is the base station and has had a frame forwarded in the last ten seconds. So the queue passes from one connection's frames to another's only if the first has left, or after a gap of ten seconds.
+   - Refused frames change nothing in the hub, aren't counted as forwarded, and are logged. No connection can send frames, or leave, in another's name.
+   - While the base station is connected and has had a frame forwarded in the last ten seconds, nobody is greeted with another connection's position. **A rover that joins at any other time can get one station's position, and then another's corrections.**
 7. **Whole, fresh epochs.**
    - A frame begins an epoch exactly when the rules in NOTES.md say so, and an epoch's age is counted from its first frame.
-   - When the hub chooses an epoch for a rover, it gives all that has come of one that's young enough, still has its first frame in the queue, and starts no earlier than the rover asked. That's the oldest such epoch, so long as the clock hasn't gone back.
+   - The hub chooses for a rover only an epoch that's young enough, still has its first frame in the queue, and starts no earlier than the rover asked. It gives all that has come of the oldest such epoch, so long as the clock hasn't gone back.
    - The hub keeps a rover's place in its epoch, whatever frames come and whatever other rovers do. It can always give all the rest from there, and nothing of the next epoch.
-   - A rover's handler has another epoch chosen only when the hub has no more of the last, and asks from where it left off. It writes just what the hub gave, has its place kept once a byte has gone, finishes the write, and waits for the socket before it goes on. While it's connected, each frame that it skips is counted once as lost, apart from the rest of the epoch that it joined during.
+   - A rover's handler asks for another epoch only when the hub has no more of the last, and from where it left off. It writes just what the hub gave. Once a byte has gone, it has the hub keep its place, finishes the write, and waits for the socket.
+   - While a rover is connected, each frame that it skips is added once to `lost`, apart from the rest of the epoch that it joined during.
 8. **Keeping up** is only tested.
 9. **One greeting, first.**
-   - If it's told to greet, the hub gives exactly the latest position frame from before the rover's start, unless another station is sending, as in 6. Otherwise it gives none.
+   - With greetings on, the hub gives exactly the latest position frame from before the rover's start, unless another station is sending, as in 6. Otherwise it gives none.
    - A rover's handler asks for its greeting once. It writes all of it before anything else, and counts it as one frame sent and none lost. With an age limit, it then waits for the socket. It begins no greeting once it has seen a shutdown.
-10. **Other rovers' greetings.** Choosing a greeting only reads the hub, and writing one doesn't use the hub at all.
-
-**Where the proofs stop.** Each is about one part: the scanner, the hub, or one connection's handler. No single proof runs from the base station's socket to a rover's. They say what may be sent, and not how soon it is. They rely on the claims of std's `crc.Crc`, and on the listener and the system to deliver the bytes that they're given.
+10. **Other rovers' greetings.** Choosing and writing a greeting changes nothing in the hub.
 
 ## What's only tested
 - That a rover is woken for new frames, and that a slow one delays no other. That's the first half of rule 5.
@@ -95,7 +105,7 @@ The numbers are those of the rules in NOTES.md.
 - That a write that has begun is finished however slow the rover is, and that the system doesn't buffer many stale frames.
 - The pace of reading, the default size of the queue, and who gets a place when either port is full.
 - The timeouts, including a half-closed rover's minute, and shutdown.
-- What's logged and how often, and the count of what a rover lost during its last write or wait.
+- What's logged and how often. That includes the totals of `sent` and `lost`, and what a rover lost during its last write or wait.
 - That a rover's input is discarded, and that HTTP, TLS and STUN are turned away from the base port.
 
 src/main.tests runs the real program on a simulated network, where it's also compared with a plain model. test/run.stet runs it on real sockets with 800 rovers, half of them stalled, test/reconnect.stet with a station that reconnects, test/epochs.stet with an age limit and slow rovers, and test/greeting.stet with 800 rovers that are greeted. Nothing tests that TCP drops a rover that has vanished without closing its connection.
