@@ -30,3 +30,32 @@ All of it ran on the built program, over loopback, and showed nothing wrong.
 - Twelve million empty frames through the largest queue. That took 29 s, and the 64 MB queue used about 570 MB of memory.
 - 5,000 rovers at once, 20,000 that came and went, low limits on files, a log that nobody read, and bad options.
 - A run of 17 minutes with stalled, slow, talking and half-closed rovers, with and without an age limit.
+
+## 2027-01-07, at 34ec446
+One more small bug, which takes a crowd of rovers. The code hasn't changed since the review above, so its bug and its eight gaps still stand.
+
+### Bug: with many rovers, a station that reconnects is refused as a second station
+- **Input.** Use the default options, with 800 rovers that don't read and one that does. The station sends a frame. Half a second later it sends 1,000 good frames of 200 bytes in one write and closes. It reconnects at once, and sends one more frame.
+- **Right answer.** The new connection becomes the base station, and its frame is forwarded after the others. The first connection had closed, and NOTES.md says that the catching up "covers most of a megabyte on each, or about 800 KB as measured", with no word on rovers. With no rovers but the reader, or with 100 more, 600 KB works.
+- **What it did.** In five runs of five, with and without an age limit, the last frame reached nobody, and the station was disconnected. The log said `refused, since another is sending`, though there was only one station. The earlier frames all came, in order.
+- **More rovers need less input.** It took 60 KB with 3,000, and 30 KB with 10,000. With 10,000, a station that sent one second's corrections as eight 150-byte frames, each on its own connection, lost the last one or two in five tries of five. With 5,000 it lost none.
+
+### For the owner to decide
+As above, these follow from README.md or NOTES.md, and each was seen. The worst are first, and the numbers go on from the last review's.
+
+9. **The age limit lets old corrections through after a hold-up, with no warning.** With `--max-age-ms 1500`, the relay was paused for 65 s while the station sent a frame each second. A rover then got all 65, and no loss was logged. README.md says that the age counts from when a frame is accepted, but also that epochs are skipped "if the relay is held up", which could be read as covering this. In a pause of 10 s, a rover that connected after the last frame was sent still got six of them, without `--greet`. A backlog that the station sends in one burst counts as fresh too.
+10. **A second station can take over during a quick reconnection.** Station A is sending. B connects and sends a frame, and 0.1 s later A closes, reconnects at once and sends. B became the base station, and A was refused. A connected rover went from A's corrections straight to B's. This needs only a spare station that keeps retrying.
+11. **With an age limit, a rover can get half a measurement as a whole epoch.** One write held four frames, with a three-byte false start after the second. A rover that joined 0.3 s later got just the last two. It needs no corruption on a 9600 baud link, where a 250-byte frame takes longer than the default gap. There, a rover that joined after the first of three such frames got the other two.
+12. **A station that opens its new connection before it closes the old one is refused.** It sent a frame on the new one, and closed the old one 0.5 s later. That frame was lost, and the station was left with no connection.
+13. **A rover that has closed its sending side is dropped in a station's outage,** after 61 s. One that's still open both ways stays.
+14. **Fifteen silent connections can cost a starting station its place.** As the sixteenth, it sent only NMEA lines at first, and was disconnected after five seconds, though no newcomer was waiting.
+
+### What else was tried
+All of it ran on the built program, over loopback, and showed nothing wrong.
+- Bursts of 50 KB to as many as 2,000 rovers, at three sizes of frame and of queue, with and without an age limit.
+- Stations that reset with frames unread or behind a false start, waited 57 s before their first frame, sent only NMEA for 70 s, or opened with an NTRIP `SOURCE` line.
+- HTTP, TLS and STUN openings in the middle of a stream, and TCP urgent data on both ports.
+- A station that connected while 200 strays kept refilling the base port, or while thousands of callers flooded a full rovers' port with only 256 files allowed.
+- A memory limit of 32 MB with a full port of stalled, talking rovers. Memory also stayed level through 54,000 false starts and 10,000 rovers that came and went.
+- SIGTERM and SIGINT with 10,000 stalled rovers, which took 3.8 to 4.0 s. Twenty restarts on the same ports, half of them after a kill.
+- A second copy on the same ports, one address for both ports, IPv6, and a log on a full disk.
