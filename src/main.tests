@@ -1682,9 +1682,10 @@ test "whatever the pace of the station and the rovers, each gets the epochs that
   })
 }
 
-// A frame whose 19 bytes of payload are two for its kind, one for its number, and zeros.
-fn message(kind: u16, number: Int) -> List<u8> {
-  framed(concat([kind.be_bytes(), [u8(number)], List.filled(16, u8(0))]))
+// A frame of this size in all, whose payload is two bytes for its kind, two for its number, and
+// zeros.
+fn message(kind: u16, number: Int, size: Int = 25) -> List<u8> {
+  numbered((Int(kind) << 16) + number, size)
 }
 
 fn position(number: Int) -> List<u8> { message(0x3ed0, number) }  // 1005
@@ -1885,6 +1886,59 @@ test "a position is withheld only until the other station leaves, or is quiet fo
     expect greeting() == position(1)
     send_burst([measurement(3)])
     expect greeting() == position(1)
+  })
+}
+
+// Sends these in one write, and lets half a second pass.
+fn say(station: net.Conn, frames: [List<u8>]) {
+  station.add(frames.join([]))
+  sleep(500ms)
+}
+
+// Opens a new connection to the base port, and sends these on it.
+fn start_station(frames: [List<u8>]) -> net.Conn {
+  station = connect_station()
+  say(station, frames)
+  station
+}
+
+fn hang_up(take station: net.Conn) {
+  Net.close(station)
+  sleep(500ms)
+}
+
+test "a replaced station's position is no greeting, even once its successor has left" {
+  with_greetings(() => {
+    hang_up(start_station([position(1)]))
+    hang_up(start_station([measurement(3), measurement(4)]))
+    first = connect_rover()
+    sleep(500ms)
+    expect take_input(first).is_empty()
+    _station = start_station([measurement(5), position(6)])
+    expect take_input(first) == measurement(5) + position(6)
+    expect greeting() == position(6)
+  })
+}
+
+test "nor is it once its successor has been quiet for ten seconds" {
+  with_greetings(() => {
+    hang_up(start_station([position(1)]))
+    station = start_station([measurement(3)])
+    sleep(10s)
+    rover = connect_rover()
+    say(station, [measurement(4)])
+    expect take_input(rover) == measurement(4)
+  })
+}
+
+test "a refused frame doesn't replace a position, so it's a greeting until the next station sends" {
+  with_greetings(() => {
+    first = start_station([position(1)])
+    expect read_from(start_station([measurement(2)])) is none
+    hang_up(first)
+    rover = connect_rover()
+    _next = start_station([measurement(3)])
+    expect take_input(rover) == position(1) + measurement(3)
   })
 }
 
