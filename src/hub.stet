@@ -118,6 +118,11 @@ spec fn is_latest_position(frames: [Frame], at: Int) -> Bool {
     and has_no_position_from(frames, at + 1)
 }
 
+// Whether this frame and all the later ones came on the same connection.
+spec fn is_one_station_from(origins: [Origin], start: Int) -> Bool {
+  0 <= start and every at in start..origins.size { origins[at].station == origins[start].station }
+}
+
 spec fn has_every_rest(backlog: Backlog, epochs: Epochs, followers: Followers) -> Bool {
   epochs.describes(backlog)
     and (every _, wanted in followers.places { epochs.is_rest(wanted, backlog.end) })
@@ -344,13 +349,10 @@ pub fn State.opening(self, now: MonotonicTime) -> Opening {
     }
   }
 
-  // While a station is sending, nobody is greeted with a frame that it didn't send.
-  claim if result.greeting is some(given)
-      and @origins.last() is some(newest)
-      and not @departed.has(newest.station)
-      and now - newest.time < 10s {
+  // Nobody is greeted with a frame once another connection's have been forwarded after it.
+  claim if result.greeting is some(given) {
     any at in 0..result.start {
-      @backlog.history[at] == given and @origins[at].station == newest.station
+      @backlog.history[at] == given and is_one_station_from(@origins, at)
     }
   }
 

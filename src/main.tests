@@ -1190,8 +1190,9 @@ test "whatever stations and rovers do, each rover gets what a plain model says" 
     rovers = ["ann", "bob"]
     var holder: Side? = none, last_frame_second = 0, number = 0, is_listening = [true, false]
 
-    // The latest position, and its station if that's still on the same connection.
-    var latest = List<u8>(), latest_from: Side? = none
+    // The latest position among the frames that the last connection to be forwarded has sent since
+    // any other's.
+    var latest = List<u8>()
     join("ann")
     start = checkpoint().at
     for step, action in actions {
@@ -1209,31 +1210,24 @@ test "whatever stations and rovers do, each rover gets what a plain model says" 
           expect reply.is_closed() == is_refused and reply.bytes().is_empty()
           if is_refused {
             close(stations[station])
-            if latest_from == station { latest_from = none }
           } else {
+            if holder != station { latest = [] }
             holder = station
             last_frame_second = second
             expected = frames
-            if has_position {
-              latest = position(step)
-              latest_from = station
-            }
+            if has_position { latest = position(step) }
           }
         }
         :station_leaves(station) => {
           send(stations[station], station_position()[..10])
           close(stations[station])
           if holder == station { holder = none }
-          if latest_from == station { latest_from = none }
         }
         :rover_joins_or_leaves(rover) => {
           if is_listening[rover] {
             close(rovers[rover])
           } else {
-            is_another_sending =
-              holder is not none and holder != latest_from and second - last_frame_second < 10
-            is_greeted = greets and not is_another_sending
-            expect receive(rovers[rover]) == if is_greeted { latest } else { List<u8>() }
+            expect receive(rovers[rover]) == if greets { latest } else { List<u8>() }
           }
 
           is_listening[rover] = not is_listening[rover]
@@ -1621,12 +1615,9 @@ test "whatever the pace of the station and the rovers, each gets the epochs that
           :pass(_) => {}
           :join => {
             sockets.push(connect_rover())
-            is_another_sending = latest_from != connection
-              and all.last() is some(present)
-              and present.connection == connection
-              and now_ms - present.last_ms < 10_000
+            is_replaced = all.last()?.connection != latest_from
             rovers.push(ModelRover {
-              greeting: if greets and not is_another_sending { latest } else { [] },
+              greeting: if greets and not is_replaced { latest } else { [] },
               next: all.size,
               room: 64 << 10,
             })
