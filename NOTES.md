@@ -1,8 +1,5 @@
 # Notes
 
-## Open questions
-- **Should a rover be greeted with one station's position while another is sending?** The ticket asks for the latest position that was forwarded, but that would break rule 6, and a rover could survey from the wrong place. So it keeps rule 6, and gives no greeting then. The relay can't tell a station that has reconnected from a different one, so after a reconnection too, rovers that join go ungreeted from the new connection's first frame until its first position frame.
-
 ## Rules that must always hold
 1. My rover only ever gets whole frames with a good checksum, exactly as the base station sent them.
 2. Corrupt bytes cost me only the frames that they damaged, even if a false start byte claims the good frames behind it. That holds within the limits below.
@@ -12,7 +9,7 @@
 6. While my base station is sending, no other station's frames get mixed into the stream.
 7. With an age limit, my rover gets each epoch whole or not at all, for as long as it stays connected and the relay runs. It never begins one that's older than the limit.
 8. With an age limit, a rover that keeps up gets every frame from its first epoch on, as soon as it would without one, whatever other rovers do. But rule 7 comes first: when the relay itself is too late for an epoch, even that rover skips it.
-9. My rover gets at most one frame from before it joined, and only with `--greet`. That's a position frame, and it comes first, and whole.
+9. My rover gets at most one frame from before it joined, and only with `--greet`. That's a position frame, and it comes first, and whole. It's never one that another connection's frames have been forwarded after.
 10. Greeting one rover changes nothing that another gets.
 
 ## Other rules
@@ -48,7 +45,7 @@ These apply only with `--max-age-ms`.
 These apply only with `--greet`.
 - A position frame is a good frame with at least two bytes of payload, whose first twelve bits are 1005 or 1006. The two rank alike, and nothing else in a payload is decoded.
 - As soon as a rover is accepted, it's sent the latest position frame that was forwarded, however old it is, and even if it has left the queue, no rover got it, or its station has gone. A frame that was refused or left out wasn't forwarded.
-- That frame is withheld while a different connection is the base station and has sent a good frame in the last ten seconds (rule 6).
+- Once a frame from any other connection has been forwarded, that position is never a greeting again. That goes for a reconnection too. A frame that's refused or left out changes nothing.
 - A rover that has no greeting when it's accepted gets none later.
 - A greeting counts as one frame in `sent` once it has been written. The frames between it and the rover's start don't count as lost.
 - With an age limit, a greeting belongs to no epoch, so it's sent alone and whatever its age. The rover's first epoch is chosen only once the system has sent it.

@@ -51,7 +51,9 @@ A rover can't use corrections until it has the base station's position, which ma
 
 As soon as a rover is accepted, it's sent the latest position frame (message 1005 or 1006) that the relay has forwarded, however old that is. If there's none, it gets no greeting. Its stream then starts as usual. A greeting counts as one frame in `sent`, and with an age limit it belongs to no epoch.
 
-**This has one limit.** A rover isn't greeted with one connection's position while another connection is sending, since that may be a different station in a different place. So after your station reconnects, rovers that join go ungreeted from its first frame until it next sends its position.
+Once a frame from any other connection has been forwarded, that position is never a greeting again, since the other may be a different station in a different place. So after your station reconnects, rovers that join go ungreeted from its first frame until it next sends its position.
+
+**This has one limit.** A rover that joins before the next station's first frame still gets the last one's position, and then the new one's corrections.
 
 NOTES.md has the remaining rules, such as when a second base station may take over.
 
@@ -79,7 +81,6 @@ The numbers are those of the rules in NOTES.md. Each proof is about one of three
 6. **One station.**
    - The hub refuses a connection's frames exactly when it has been overtaken, or another is the base station and has had a frame forwarded in the last ten seconds. So the queue passes from one connection's frames to another's only if the first has left, or after a gap of ten seconds.
    - Refused frames change nothing in the hub, aren't counted as forwarded, and are logged. No connection can send frames, or leave, in another's name.
-   - While the base station is connected and has had a frame forwarded in the last ten seconds, nobody is greeted with another connection's position. **A rover that joins at any other time can get one station's position, and then another's corrections.**
 7. **Whole, fresh epochs.**
    - A frame begins an epoch exactly when the rules in NOTES.md say so, and an epoch's age is counted from its first frame.
    - The hub chooses for a rover only an epoch that's young enough, still has its first frame in the queue, and starts no earlier than the rover asked. It gives all that has come of the oldest such epoch, so long as the clock hasn't gone back.
@@ -88,7 +89,7 @@ The numbers are those of the rules in NOTES.md. Each proof is about one of three
    - While a rover is connected, each frame that it skips is added once to `lost`, apart from the rest of the epoch that it joined during.
 8. **Keeping up** is only tested.
 9. **One greeting, first.**
-   - With greetings on, the hub gives exactly the latest position frame from before the rover's start, unless another station is sending, as in 6. Otherwise it gives none.
+   - With greetings on, the hub gives exactly the latest position frame from before the rover's start, unless another connection's frames have been forwarded after it. Otherwise it gives none.
    - A rover's handler asks for its greeting once. It writes all of it before anything else, and counts it as one frame sent and none lost. With an age limit, it then waits for the socket. It begins no greeting once it has seen a shutdown.
 10. **Other rovers' greetings.** Choosing and writing a greeting changes nothing in the hub.
 

@@ -49,7 +49,7 @@ pub type State {
   backlog: Backlog,
   epochs: Epochs?,  // None if there's no age limit.
   greets: Bool,
-  position: Position? = none,  // The latest that was forwarded, if rovers are greeted.
+  position: Position? = none,  // What a rover that joins now is greeted with.
   followers: Followers = Followers(),
   seat: Seat = Seat(),
   line: Line = Line(),
@@ -94,7 +94,8 @@ pub type State {
   // Each rover that's partway through an epoch can still get all the rest of it, and nothing more.
   claim if @epochs is some(epochs) { has_every_rest(@backlog, epochs, @followers) }
 
-  // If rovers are greeted, it has the latest position frame that was ever forwarded.
+  // If rovers are greeted, it has the latest position frame that was forwarded, unless another
+  // connection's frames have followed that.
   claim if @greets {
     is_up_to_date(@position, @backlog.history, @origins)
   } else {
@@ -102,8 +103,12 @@ pub type State {
   }
 
 spec fn is_up_to_date(position: Position?, frames: [Frame], origins: [Origin]) -> Bool {
-  kept = position else return has_no_position_from(frames, 0)
+  kept = position else return every at in 0..frames.size {
+    not (is_latest_position(frames, at) and is_one_station_from(origins, at))
+  }
+
   is_latest_position(frames, kept.number)
+    and is_one_station_from(origins, kept.number)
     and kept.frame == frames[kept.number]
     and origins.get(kept.number)?.station == kept.station
 }
@@ -235,6 +240,9 @@ pub fn State.publish(
   if not @line.may_send(station) or not @seat.request(station, now) { return false }
   if is_new_holder { @line.seat(station) }
   @origins = proof_only(@origins + frames.map(_ => Origin { station, time: now }))
+
+  // One station's position mustn't go out with another's corrections.
+  if @position?.station != station { @position = none }
   if @greets and frames.find_last_where(found => found.is_position()) is some(at) {
     @position = Position { frame: frames[at], station, number: proof_only(@backlog.end + at) }
   }
@@ -334,17 +342,17 @@ pub fn State.end(self) -> Size {
   @backlog.end
 }
 
-pub fn State.opening(self, now: MonotonicTime) -> Opening {
+pub fn State.opening(self) -> Opening {
   claim result.start == @backlog.history.size
 
-  // The greeting is the latest position from before the start, unless another station is sending.
+  // The greeting is the latest position from before the start, unless it has been replaced.
   claim if result.greeting is not none {
     any at in 0..result.start { is_latest_position(@backlog.history, at) }
   }
 
   claim every at in 0..result.start {
     if is_latest_position(@backlog.history, at) {
-      is_due = @greets and @seat.is_open_to(@origins[at].station, now)
+      is_due = @greets and is_one_station_from(@origins, at)
       result.greeting == if is_due { @backlog.history[at] } else { none }
     }
   }
@@ -356,14 +364,7 @@ pub fn State.opening(self, now: MonotonicTime) -> Opening {
     }
   }
 
-  // One station's position mustn't go out with another's corrections.
-  greeting = if @position is some(latest) and @seat.would_admit(latest.station, now) {
-    latest.frame
-  } else {
-    none
-  }
-
-  Opening { greeting, start: @backlog.end }
+  Opening { greeting: @position?.frame, start: @backlog.end }
 }
 
 pub fn State.batch_from(self, wanted: Size) -> Batch {

@@ -1864,19 +1864,20 @@ test "a rover isn't greeted with one station's position while another is sending
   })
 }
 
-test "a position is withheld only until the other station leaves, or is quiet for ten seconds" {
-  leaves = each(false, true)
+test "a replaced position is never a greeting again, even if its station gets the seat back" {
   with_greetings(() => {
     send("base", position(1))
     wait(10s)
     send("other base", measurement(2))
     wait(9s)
     expect greeting().is_empty()
-    if leaves { close("other base") }
-    wait(if leaves { 10ms } else { 1s })
-    expect greeting() == position(1)
+    close("other base")
+    wait(10ms)
+    expect greeting().is_empty()
+    rover = connect_rover()
     send_burst([measurement(3)])
-    expect greeting() == position(1)
+    expect take_input(rover) == measurement(3)
+    expect greeting().is_empty()
   })
 }
 

@@ -96,7 +96,7 @@ pub fn handle_connection(edit connection: Connection) fails EndReason {
     Rover.send_from_epoch,
   ]
 
-  opening = Hub.opening(Clock.monotonic())
+  opening = Hub.opening()
   var rover = Rover {
     id: Hub.new_connection_number(),
     has_age_limit: Hub.has_age_limit(),
