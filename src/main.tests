@@ -1934,6 +1934,52 @@ test "a refused frame doesn't replace a position, so it's a greeting until the n
   })
 }
 
+test "late bytes on an old connection are refused while a newer base station is connected" {
+  with_greetings(() => {
+    first = connect_rover()
+    older = start_station([measurement(1)])
+    sleep(10s)
+    newer = start_station([position(3)])
+    sleep(10s)
+    since = checkpoint()
+    say(older, [position(2)])
+    expect read_from(older) is none
+    expect since.was_logged("refused, since a newer one has overtaken it: frames=1")
+
+    second = connect_rover()
+    say(newer, [measurement(4)])
+    expect take_input(first) == measurement(1) + position(3) + measurement(4)
+    expect take_input(second) == position(3) + measurement(4)
+  })
+}
+
+test "an old connection may be the base station again once the newer has left, however lately" {
+  pause = each(500ms, 0s)
+  with_greetings(() => {
+    rover = connect_rover()
+    older = start_station([measurement(1)])
+    sleep(10s)
+    newer = start_station([position(3)])
+    sleep(10s)
+    Net.close(newer)
+    sleep(pause)
+    say(older, [position(2)])
+    expect take_input(rover) == measurement(1) + position(3) + position(2)
+  })
+}
+
+test "a quiet base station can still be replaced by a newer connection" {
+  with_greetings(() => {
+    rover = connect_rover()
+    _older = start_station([measurement(1)])
+    sleep(10s)
+    _newer = start_station([position(3)])
+    sleep(10s)
+    _newest = start_station([position(2)])
+    expect take_input(rover) == measurement(1) + position(3) + position(2)
+  })
+}
+
 test "rovers that join as frames come get the last position before their first frame, just once" {
   gap = each(250us, 330us, 1ms)
   frames = List.filled_by(120, at => if at % 3 == 0 { position(at) } else { measurement(at) })
