@@ -224,6 +224,11 @@ pub fn State.publish(
     identical(self, old self)
   }
 
+  // No frame goes out after one from a newer connection that's still there.
+  claim if result and not frames.is_empty() {
+    every earlier in old @origins { earlier.station <= station or @departed.has(earlier.station) }
+  }
+
   // Only taking the seat overtakes anyone, so an idle connection isn't hurt by its later noise.
   claim if (old self).holder() == station { identical(@line, old @line) }
 

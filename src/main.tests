@@ -1193,6 +1193,9 @@ test "whatever stations and rovers do, each rover gets what a plain model says" 
     // The latest position among the frames that the last connection to be forwarded has sent since
     // any other's.
     var latest = List<u8>()
+
+    // The step at which each station's connection was opened, and whether it has been forwarded.
+    var opened: List<Int?> = [none, none], has_been_base = [false, false]
     join("ann")
     start = checkpoint().at
     for step, action in actions {
@@ -1205,12 +1208,19 @@ test "whatever stations and rovers do, each rover gets what a plain model says" 
           for at in 0..count { frames.extend(numbered(number + at, 10 + at % 7)) }
           number += count
           reply = write_bytes(stations[station], damage.bytes() + frames, 1s)
-          is_refused =
-            holder is some(other) and other != station and second - last_frame_second < 10
+          own_step = opened[station] else step
+          opened[station] = own_step
+          is_late =
+            has_been_base[1 - station] and opened[1 - station] is some(newer) and newer > own_step
+          is_refused = is_late
+            or (holder is some(other) and other != station and second - last_frame_second < 10)
           expect reply.is_closed() == is_refused and reply.bytes().is_empty()
           if is_refused {
             close(stations[station])
+            opened[station] = none
+            has_been_base[station] = false
           } else {
+            has_been_base[station] = true
             if holder != station { latest = [] }
             holder = station
             last_frame_second = second
@@ -1222,6 +1232,8 @@ test "whatever stations and rovers do, each rover gets what a plain model says" 
           send(stations[station], station_position()[..10])
           close(stations[station])
           if holder == station { holder = none }
+          opened[station] = none
+          has_been_base[station] = false
         }
         :rover_joins_or_leaves(rover) => {
           if is_listening[rover] {
@@ -1977,6 +1989,58 @@ test "a quiet base station can still be replaced by a newer connection" {
     sleep(10s)
     _newest = start_station([position(2)])
     expect take_input(rover) == measurement(1) + position(3) + position(2)
+  })
+}
+
+// One of four connections, of which 0 is the oldest, sends a frame or leaves.
+data Turn { connection: Int, act: TurnAct, is_after_lull: Bool } where 0 <= connection <= 3
+
+type TurnAct = sends_position | sends_measurement | leaves
+
+// Without a lull, these take less than the ten seconds that a base station may be quiet.
+type Turns = List<Turn> where it.size <= 16
+
+test "whichever connections send and leave, none follows a newer one that's still there" (
+  turns: Turns,
+) {
+  with_flags("--greet", () => {
+    rover = connect_rover()
+    stations = connect_strays(4)
+    var connected = Set.of([0, 1, 2, 3]), forwarded = Set<Int>()
+    var last: Int? = none, has_had_lull = false, latest = List<u8>()
+    for number, turn in turns {
+      if turn.is_after_lull {
+        for station in stations { _ = Net.write(station, "still here") }
+        sleep(10s)
+        has_had_lull = true
+      }
+
+      at = turn.connection
+      if not connected.has(at) { continue }
+      if turn.act is :leaves {
+        Net.shutdown(stations[at])
+        connected.swap_remove(at)
+        sleep(500ms)
+        continue
+      }
+
+      bytes = if turn.act is :sends_position { position(number) } else { measurement(number) }
+      say(stations[at], [bytes])
+      is_late = forwarded.any(other => other > at and connected.has(other))
+      is_second = last is some(other) and other != at and connected.has(other) and not has_had_lull
+      if is_late or is_second {
+        expect read_from(stations[at]) is none and take_input(rover).is_empty()
+        connected.swap_remove(at)
+      } else {
+        expect read_from(stations[at]) is some([]) and take_input(rover) == bytes
+        if turn.act is :sends_position { latest = bytes } else if last != at { latest = [] }
+        forwarded.add(at)
+        last = at
+        has_had_lull = false
+      }
+
+      expect greeting() == latest
+    }
   })
 }
 
