@@ -23,9 +23,10 @@
 - If a station closes one connection before it opens the next, no frame from the first follows one from the second, at any rate and however long the relay was held up. README.md gives the one limit, which is bytes that the network holds back.
 - Before a connection becomes the base station, the relay spends up to 0.3 s catching up on the present one and on every older connection. That covers most of a megabyte on each, or about 800 KB as measured. If the relay is held up until 0.3 s or more past the end of that time, it starts the time again, once.
 - Order comes before delivery. An older connection that still has input after that, or a good frame behind a false start, is overtaken. So is one that was still waiting for a place in the port. Its frames are left out from then on, and it's disconnected at the first.
-- Frames are left out for the sake of order only when more than 16 connections are open or waiting, or when the 0.3 s wasn't enough. A connection whose frames were read and left out is logged as refused.
+- Frames are left out for the sake of order only when more than 16 connections are open or waiting, when the 0.3 s wasn't enough, or when a newer base station is still connected. A connection whose frames were read and left out is logged as refused.
 - Noise on older connections delays a new station's first frame by 0.3 s at most, and its later frames not at all. Idle connections delay nothing.
 - Of several connections that are waiting, the oldest goes first. If they've used up the 0.3 s, those behind it get up to 0.05 s more for it to send and leave.
+- An older connection never becomes the base station while a newer one that has been the base station is still connected, however quiet that is. It's disconnected at its next good frame, as soon as the relay has caught up on the newer one, and logged as refused.
 - An older connection that was idle may still become the base station once the newer has left.
 
 ### Epochs
@@ -60,6 +61,6 @@ These apply only with `--greet`.
 - The base station is read at up to about 3 MB a second, so that rovers can keep up with a burst.
 - On SIGTERM, no more frames are begun, and rovers get a little over three seconds to take the rest of those that have been. One that can't is reset. The relay has stopped within four.
 - A connection to the base port that begins as HTTP, TLS or STUN is closed, so that a web page can't post frames.
-- A connection becomes the base station with its first good frame. Any other that sends a good frame is then disconnected, unless the first has left or has sent no good frame for ten seconds, in which case it takes over.
+- A connection becomes the base station with its first good frame. Any other that sends a good frame is then disconnected, unless the first has left or has sent no good frame for ten seconds, in which case it takes over, as far as the rules on reconnecting allow.
 - The base port takes 16 connections at a time. When it's full, one that isn't the base station is dropped to make room, normally once it has had five seconds. That happens with exactly 16 too, even if it costs frames that the connection had still to send.
 - The rovers' port takes as many as fit in the machine's memory and files.

@@ -27,6 +27,8 @@ Frames stay in order when the base station reconnects. Any that can't go out in 
 
     base 2 refused, since a newer one has overtaken it: frames=0 corrupt_bytes=2000000
 
+An older connection is refused for as long as a newer one that has been the base station is still connected, however quiet that is.
+
 **There's one limit to that.** An older connection that was idle may still become the base station once the newer has left. The relay can't tell its new bytes from ones that the network held back, so they count as new. In the same way, connections count as opened in the order that they reach the relay.
 
 ### Fresh, whole epochs
@@ -75,11 +77,12 @@ The numbers are those of the rules in NOTES.md. Each proof is about one of three
    - Each piece that's read is scanned once, and its frames go to the hub once, unchanged, before the next is read. That a connection's last frames go exactly once when it ends is only tested.
    - The queue keeps frames in order. After any greeting, a rover starts with the next frame to be queued. Without an age limit, it asks for each batch from where its last one ended, and is sent none twice. With one, see 7.
    - Connections are numbered. One never becomes the base station after one with a higher number, unless it was marked idle when that one took over. All the other lower numbers are *overtaken*, and can send no more frames.
+   - No frame is queued after one from a higher number, unless that connection has left.
    - A handler marks its connection idle only when it holds no good frame and has just found no input, and takes the mark off after each read. That numbers follow the order of connecting, and that the mark comes off in time when input arrives, are only tested.
 4. **Falling behind.** The queue holds the newest frames, as many as fit its limit. Without an age limit, a rover goes on with the oldest of its waiting frames that's left. Each batch is written in full before the next, and adds the frames that it skipped to `lost` and those that it wrote to `sent`.
 5. **Other rovers.** Without an age limit, a rover whose waiting frames fit the queue has lost none, whatever the others do. No single read brings more frames than the smallest queue holds.
 6. **One station.**
-   - The hub refuses a connection's frames exactly when it has been overtaken, or another is the base station and has had a frame forwarded in the last ten seconds. So the queue passes from one connection's frames to another's only if the first has left, or after a gap of ten seconds.
+   - The hub refuses a connection's frames exactly when it has been overtaken, or a higher number is on its list of base stations that haven't left, or another is the base station and has had a frame forwarded in the last ten seconds. So the queue passes from one connection's frames to another's only if the first has left, or after a gap of ten seconds.
    - Refused frames change nothing in the hub, aren't counted as forwarded, and are logged. No connection can send frames, or leave, in another's name.
 7. **Whole, fresh epochs.**
    - A frame begins an epoch exactly when the rules in NOTES.md say so, and an epoch's age is counted from its first frame.

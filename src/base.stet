@@ -221,10 +221,11 @@ fn Station.forward(edit self, take frames: List<Frame>) -> Bool {
   if not frames.is_empty() and Hub.holder() != @id { wait_for_turn(@id) }
 
   count = frames.size
-  is_accepted = Hub.publish(@id, frames, Clock.monotonic())
+  now = Clock.monotonic()
+  is_accepted = Hub.publish(@id, frames, now)
   if is_accepted {
     @forwarded += count
-  } else if Hub.may_send(@id) {
+  } else if Hub.is_kept_out_by_holder(@id, now) {
     Log.line("base {@id} refused, since another is sending: {@totals()}")
   } else {
     Log.line("base {@id} refused, since a newer one has overtaken it: {@totals()}")
@@ -256,9 +257,7 @@ fn catch_up(station: StationId, stage: Stage, timeout: Duration) -> Bool {
 fn wait_in_line(station: StationId, stage: Stage, timeout: Duration) -> Bool {
   Hub.set_stage(station, stage)
   notice_input()
-  hub.line_moved.wait_until(timeout, () => {
-    not Hub.may_send(station) or Hub.is_turn_of(station, Clock.monotonic())
-  })
+  hub.line_moved.wait_until(timeout, () => Hub.is_wait_over(station, Clock.monotonic()))
 }
 
 // A connection may be marked idle only because its task hasn't run since its input came. That input

@@ -22,8 +22,8 @@ pub shared port Hub = State {
   holder,
   set_stage,
   idle_stations,
-  may_send,
-  is_turn_of,
+  is_kept_out_by_holder,
+  is_wait_over,
   publish,
   remove_station,
   end,
@@ -82,6 +82,13 @@ pub type State {
   claim if @seat.holder is some(holder) {
     @line.history.last() is some(seating) and seating.station == holder.station
   }
+
+  // The line remembers each connection that has had a frame forwarded, until it leaves.
+  claim every origin in @origins {
+    @departed.has(origin.station) or @line.seated.has(origin.station)
+  }
+
+  claim if @seat.holder is some(holder) { @line.seated.has(holder.station) }
 
   // No two connections to the base port have the same number.
   claim every station, _ in @line.stages { station <= @connection_count }
@@ -196,15 +203,21 @@ pub fn State.idle_stations(self) -> List<(StationId, net.ConnId)> {
   })
 }
 
-pub fn State.may_send(self, station: StationId) -> Bool { @line.may_send(station) }
-
-// Whether this station can have the seat without overtaking anyone.
-pub fn State.is_turn_of(self, station: StationId, now: MonotonicTime) -> Bool {
-  @seat.would_admit(station, now) and @line.is_next(station, @holder())
+// Whether this station is in line, and another that's still sending has the seat.
+pub fn State.is_kept_out_by_holder(self, station: StationId, now: MonotonicTime) -> Bool {
+  @line.may_send(station) and not @seat.would_admit(station, now)
 }
 
-// Hands frames to the rovers. Returns false, and forwards nothing, if another station has the seat
-// or has overtaken this one.
+// Whether this station can have the seat without overtaking anyone, or is sure to be refused.
+pub fn State.is_wait_over(self, station: StationId, now: MonotonicTime) -> Bool {
+  if @line.is_shut_out(station) { return true }
+  not @line.is_replaced(station)
+    and @seat.would_admit(station, now)
+    and @line.is_next(station, @holder())
+}
+
+// Hands frames to the rovers. Returns false, and forwards nothing, if another station has the seat,
+// or has overtaken or replaced this one.
 pub fn State.publish(
   edit self,
   station: StationId,
@@ -213,7 +226,9 @@ pub fn State.publish(
 ) -> Bool {
   claim result
     == (frames.is_empty()
-      or ((old @line).may_send(station) and (old @seat).is_open_to(station, now)))
+      or ((old @line).may_send(station)
+        and (old @seat).is_open_to(station, now)
+        and every other in old @line.seated { other <= station }))
   claim @backlog.history == old @backlog.history + if result { frames } else { [] }
   claim @departed == old @departed and @connection_count == old @connection_count
   claim @greets == old @greets
@@ -242,9 +257,13 @@ pub fn State.publish(
 
   if frames.is_empty() { return true }
   is_new_holder = @holder() != station
-  if not @line.may_send(station) or not @seat.request(station, now) { return false }
+  if not @line.may_send(station) or @line.is_replaced(station) { return false }
+  if not @seat.request(station, now) { return false }
   if is_new_holder { @line.seat(station) }
   @origins = proof_only(@origins + frames.map(_ => Origin { station, time: now }))
+  prove every origin in @origins {
+    @departed.has(origin.station) or @line.seated.has(origin.station)
+  }
 
   // One station's position mustn't go out with another's corrections.
   if @position?.station != station { @position = none }

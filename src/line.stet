@@ -20,6 +20,7 @@ spec fn Seating.found_idle(self, other: StationId) -> Bool { @stages.get(other) 
 pub type Line {
   pub readonly stages: Map<StationId, Stage> = Map(),  // An older connection has a lower number.
   pub readonly newest_seated: StationId = 0,
+  pub readonly seated: Set<StationId> = Set(),  // Those that have had the seat, and haven't left.
   pub readonly history: ProofOnly<List<Seating>> = proof_only([]),
 }
   // A connection never gets the seat after a newer one, unless it was idle when that one got it.
@@ -49,10 +50,23 @@ pub fn Line.join(edit self, station: StationId) {
   @stages[station] = if station < @newest_seated { :overtaken } else { :reading }
 }
 
-pub fn Line.leave(edit self, station: StationId) { @stages.swap_remove(station) }
+pub fn Line.leave(edit self, station: StationId) {
+  @stages.swap_remove(station)
+  @seated.swap_remove(station)
+}
 
 pub fn Line.may_send(self, station: StationId) -> Bool {
   @stages.get(station) is some(stage) and stage is not :overtaken
+}
+
+// Whether a newer connection has had the seat, and hasn't left.
+pub fn Line.is_replaced(self, station: StationId) -> Bool { @seated.any(other => other > station) }
+
+// Whether waiting can't help this station. If its replacement is still being read, that may yet
+// turn out to have left.
+pub fn Line.is_shut_out(self, station: StationId) -> Bool {
+  not @may_send(station)
+    or @seated.any(other => other > station and @stages.get(other) is not some(:reading))
 }
 
 // An overtaken connection stays so. A gap in its input doesn't show that the rest is any newer.
@@ -87,6 +101,10 @@ pub fn Line.seat(edit self, station: StationId) {
   proved require @may_send(station)
   claim identical(@history, old @history + [Seating { station, stages: old @stages }])
 
+  claim every other: StationId {
+    @seated.has(other) == (other == station or (old @seated).has(other))
+  }
+
   // It overtakes just the older connections that aren't idle.
   claim every other: StationId {
     @may_send(other)
@@ -100,5 +118,6 @@ pub fn Line.seat(edit self, station: StationId) {
   }
 
   @stages[station] = :reading
+  @seated.add(station)
   @newest_seated = max(@newest_seated, station)
 }

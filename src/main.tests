@@ -1980,6 +1980,21 @@ test "an old connection may be the base station again once the newer has left, h
   })
 }
 
+test "but not if the newer leaves only after the old one's frame has come" {
+  with_greetings(() => {
+    rover = connect_rover()
+    older = start_station([measurement(1)])
+    sleep(10s)
+    newer = start_station([position(3)])
+    sleep(each(0s, 10s))
+    older.add(position(2))
+    sleep(10ms)
+    hang_up(newer)
+    expect read_from(older) is none
+    expect take_input(rover) == measurement(1) + position(3)
+  })
+}
+
 test "a quiet base station can still be replaced by a newer connection" {
   with_greetings(() => {
     rover = connect_rover()
