@@ -2059,6 +2059,29 @@ test "whichever connections send and leave, none follows a newer one that's stil
   })
 }
 
+test "a second station is refused within half a second, though the first sends all that time" {
+  with_flags("", () => {
+    rover = connect_rover()
+    first = connect_station()
+    frames = List.filled_by(40, at => measurement(at + 1))
+    _ = tasks.all(
+      () => {
+        for bytes in frames {
+          first.add(bytes)
+          sleep(50ms)
+        }
+      },
+      () => {
+        sleep(451ms)
+        since = checkpoint()
+        expect read_from(start_station([measurement(99)])) is none
+        expect since.was_logged("refused, since another is sending")
+      },
+    )
+    expect take_input(rover) == frames.join([])
+  })
+}
+
 test "rovers that join as frames come get the last position before their first frame, just once" {
   gap = each(250us, 330us, 1ms)
   frames = List.filled_by(120, at => if at % 3 == 0 { position(at) } else { measurement(at) })
