@@ -2082,6 +2082,105 @@ test "a second station is refused within half a second, though the first sends a
   })
 }
 
+// How long it takes to write one read's frames to all the rovers. Ten thousand take 130 ms.
+type CrowdMs = Int where 0 <= it <= 500
+
+// Work takes no time in a scene, so this stands in for a crowd by holding the relay up whenever it
+// has sent frames. It returns all that they were.
+fn with_crowd(crowd: CrowdMs, scenario: concurrent fn()) -> List<u8> {
+  rover = connect_rover()
+  var got = List<u8>()
+  tasks.cancel_when_with(edit got, scenario, bytes => {
+    while Net.read(rover, edit bytes, 65_536) is :ok(_) { scenarios.main_host().pause(1ms * crowd) }
+  })
+
+  got
+}
+
+// What a connection holds when it closes: up to 600 KB of frames, with or without a little noise
+// after each. The last may be behind a false start.
+data Load { size: LoadSize, is_noisy: Bool, has_false_start: Bool }
+
+table LoadSize | count: Int {
+  one_frame    | 1
+  small        | 30
+  largest      | 600
+}
+
+type Loads = List<Load> where 2 <= it.size <= 5
+
+const numbered_kilobytes = List.filled_by(605, number => numbered(number, 1024))
+
+test "however many rovers there are, all that a station sent before it reconnected goes out" (
+  loads: Loads,
+  crowd: CrowdMs,
+) {
+  set_time_limit(120s)
+  var streams = List<List<u8>>(), expected = List<u8>()
+  for at, load in loads {
+    frames = numbered_kilobytes[at..at + load.size.count]
+    var stream = List<u8>()
+    for number, bytes in frames {
+      // This claims more than the one frame behind it.
+      if load.has_false_start and number == frames.size - 1 {
+        stream.extend(bytes + header(1023) + frame_of(at))
+        expected.extend(bytes + frame_of(at))
+      } else {
+        stream.extend(bytes + noise_of(if load.is_noisy { 80 } else { 0 }))
+        expected.extend(bytes)
+      }
+    }
+
+    streams.push(stream)
+  }
+
+  with_flags("", () => {
+    since = checkpoint()
+    got = with_crowd(crowd, () => {
+      visit_with_backlog(streams)
+      sleep(1s + 300ms * crowd)
+    })
+
+    expect not since.was_logged("refused")
+    expect got.size == expected.size and got == expected
+  })
+}
+
+test "however many rovers there are and whatever the base station sends, a second one is refused" (
+  crowd: CrowdMs,
+) {
+  set_time_limit(120s)
+
+  // The first sends these bytes over and over. The second is refused within half a second, and so
+  // many turns of the crowd.
+  (bytes, pause, turns) = each(
+    (frame_of(1), 50ms, 8),
+    (noise_of(1000), 0s, 0),
+    (noise_of(1000) + frame_of(1), 0s, 1000),
+    (numbered(1, 1000), 0s, 1000),
+  )
+  with_flags("", () => {
+    first = connect_station()
+    got = with_crowd(
+      crowd,
+      () => tasks.cancel_when(
+        () => {
+          sleep(1s)
+          second = connect_station()
+          second.add(frame_of(2))
+          expect tasks.limit_waits(500ms + 1ms * crowd * turns, () => Net.wait_for_close(second))
+            is :closed
+        },
+        () => {
+          first.add(frame_of(1))
+          while Net.write(first, bytes) is :sent { sleep(pause) }
+        },
+      ),
+    )
+    expect not got.is_empty() and not got.contains(frame_of(2))
+  })
+}
+
 test "rovers that join as frames come get the last position before their first frame, just once" {
   gap = each(250us, 330us, 1ms)
   frames = List.filled_by(120, at => if at % 3 == 0 { position(at) } else { measurement(at) })
