@@ -21,7 +21,9 @@
 
 ### Reconnecting
 - If a station closes one connection before it opens the next, no frame from the first follows one from the second, at any rate and however long the relay was held up. README.md gives the one limit, which is bytes that the network holds back.
-- Before a connection becomes the base station, the relay spends up to 0.3 s catching up on the present one and on every older connection. That covers most of a megabyte on each, or about 800 KB as measured. If the relay is held up until 0.3 s or more past the end of that time, it starts the time again, once.
+- Before a connection becomes the base station, the relay spends up to 0.3 s catching up on the present one and on every older connection. That covers most of a megabyte of noise on each, or about 800 KB as measured. If the relay is held up until 0.3 s or more past the end of that time, or the wait has taken ten seconds, it starts the time again, once.
+- That time leaves out the time for which the relay is behind on good frames, from forwarding some until it gets to the input that was waiting behind them. So however many rovers there are, a station that closes with up to 600 KB of good frames unread, and then reconnects, has all its frames forwarded in order. Reads that bring only noise, and gaps in which nothing has come, still count.
+- A base station that has been read 800 KB further gets no extra time, so a second station is refused even if the first sends faster than it's read.
 - Order comes before delivery. An older connection that still has input after that, or a good frame behind a false start, is overtaken. So is one that was still waiting for a place in the port. Its frames are left out from then on, and it's disconnected at the first.
 - Frames are left out for the sake of order only when more than 16 connections are open or waiting, when the 0.3 s wasn't enough, or when a newer base station is still connected. A connection whose frames were read and left out is logged as refused.
 - Noise on older connections delays a new station's first frame by 0.3 s at most, and its later frames not at all. Idle connections delay nothing.

@@ -23,7 +23,7 @@ Losses go to standard error, at most every ten seconds for each connection, with
     rover 1 fell behind: lost=5959
     rover 1 left: sent=41 lost=5959 reason="the server is stopping"
 
-Frames stay in order when the base station reconnects. Any that can't go out in order are left out, and their connection is logged as refused.
+Frames stay in order when the base station reconnects. The new connection waits while the relay forwards up to 600 KB that the old one left unread, however long the rovers make that take. It waits only about 0.3 s for noise, or for bytes that the network is holding back. Any frames that can't go out in order are left out, and their connection is logged as refused.
 
     base 2 refused, since a newer one has overtaken it: frames=0 corrupt_bytes=2000000
 
@@ -104,7 +104,7 @@ The numbers are those of the rules in NOTES.md. Each proof is about one of three
 - That a greeting goes out at once, is chosen by the time when the rover joins, and changes nothing on another rover's socket.
 - That a station's handler keeps one scanner for its whole connection, and wakes when the wait is over.
 - That a frame that holds another survives a 9600 baud link.
-- That the relay catches up on the base station and on older connections before it decides about a new one, how much that covers, and how long it takes. So it's only tested that frames are left out no more often than NOTES.md allows.
+- That the relay catches up on the base station and on older connections before it decides about a new one, how much that covers with and without a crowd of rovers, and how long it takes. So it's only tested that frames are left out no more often than NOTES.md allows.
 - That frames stay in order from socket to socket when a station reconnects, even if the base port overflows or the relay is paused.
 - That a write that has begun is finished however slow the rover is, and that the system doesn't buffer many stale frames.
 - The pace of reading, the default size of the queue, and who gets a place when either port is full.
@@ -112,7 +112,7 @@ The numbers are those of the rules in NOTES.md. Each proof is about one of three
 - What's logged and how often. That includes the totals of `sent` and `lost`, and what a rover lost during its last write or wait.
 - That a rover's input is discarded, and that HTTP, TLS and STUN are turned away from the base port.
 
-src/main.tests runs the real program on a simulated network, where it's also compared with a plain model. test/run.stet runs it on real sockets with 800 rovers, half of them stalled, test/reconnect.stet with a station that reconnects, test/epochs.stet with an age limit and slow rovers, and test/greeting.stet with 800 rovers that are greeted. Nothing tests that TCP drops a rover that has vanished without closing its connection.
+src/main.tests runs the real program on a simulated network, where it's also compared with a plain model. test/run.stet runs it on real sockets with 800 rovers, half of them stalled, test/reconnect.stet with a station that reconnects, test/crowd.stet with one that does so among 800 rovers, test/epochs.stet with an age limit and slow rovers, and test/greeting.stet with 800 rovers that are greeted. Nothing tests that TCP drops a rover that has vanished without closing its connection.
 
 Measured by hand over loopback, one second's corrections (1,200 bytes) reached 10,000 rovers in 0.13 s, and the relay used 110 MB. With an age limit it took 0.15 s. When they all connected at once, it took seven seconds for the last to join. Joining one after another, each had its greeting within 0.03 s, even with the largest queue full.
 
@@ -120,4 +120,4 @@ Measured by hand over loopback, one second's corrections (1,200 bytes) reached 1
 The ranges of the options are checked at startup, and counters are checked for overflow. None of the ten rules rests on such a check.
 
 ## The code
-A frame passes through `base` (its connection), `timed_scanner`, `scanner`, `frame` and `checksum` (finding it), `hub`, `line` and `seat` (who may send, and the latest position), `backlog` (the queue that rovers share), with an age limit `epochs` (which to begin) and `followers` (the rest of those begun), and `rover` (writing it), all in src/.
+A frame passes through `base` (its connection), `timed_scanner`, `scanner`, `frame` and `checksum` (finding it), `hub`, `line` and `seat` (who may send, and the latest position), `lag` (how long a new station waits), `backlog` (the queue that rovers share), with an age limit `epochs` (which to begin) and `followers` (the rest of those begun), and `rover` (writing it), all in src/.

@@ -8,7 +8,7 @@ import ./hub { Hub }
 import ./line { Stage }
 import ./pacer { Pacer }
 import ./scanner { size_of }
-import ./seat { StationId }
+import ./seat { StationId, takeover_time }
 import ./timed_scanner { TimedScanner }
 
 // The frames that one read completes fit in one batch, and so in the smallest backlog.
@@ -20,7 +20,7 @@ const read_pause = 1ms
 
 // An older connection may hold frames, and the seat's holder may have left, without the relay
 // having read that far yet. This is long enough to read most of a megabyte, or for a lost packet to
-// be sent again.
+// be sent again. The time that good frames take to reach the rovers comes on top.
 const catch_up_time = 300ms
 
 // When that's over, a whole line of stations that noise held up can send and leave in this time.
@@ -42,7 +42,7 @@ pub const options: listener.Options = listener.Options {
 }
 
 unique type Station { id: StationId, input: TimedScanner = TimedScanner(), forwarded: Size = 0 }
-  cleanup Hub.remove_station(id)
+  cleanup Hub.remove_station(id, Clock.monotonic())
 
 pub fn accept(port: net.Conn) -> Net.accept {
   claim (result is :ok(_)) == (Hub.add_arrival.calls.size == 1)
@@ -89,7 +89,10 @@ pub fn handle_connection(edit connection: Connection) fails EndReason {
   var station = Station { id }
   Log.line("base {station.id} connected from {connection.address()?.text() else "unknown"}")
   station.relay(edit connection) catch reason {
-    _ = station.forward(station.input.finish())
+    // Rovers get their turn at the last frames before it leaves, so that this counts as lag.
+    last_frames = station.input.finish()
+    has_frames = not last_frames.is_empty()
+    if station.forward(last_frames) and has_frames { _ = tasks.sleep(read_pause) }
     Log.line("base {station.id} left: {station.totals()} reason={reason.text()}")
     fail reason
   }
@@ -133,6 +136,8 @@ fn Station.relay(edit self, edit connection: Connection) fails EndReason {
       Log.line("base {@id} sent corrupt bytes: skipped={count}")
     }
 
+    // A station that the relay keeps up with mustn't make a second one wait any longer.
+    if is_caught_up(connection) { Hub.end_lag(@id, read_size: 0, now: Clock.monotonic()) }
     _ = tasks.sleep(read_pause)
   }
 }
@@ -181,13 +186,18 @@ fn Station.next_frames(edit self, edit connection: Connection) -> List<Frame> fa
     return @input.release(Clock.monotonic())
   }
 
-  if @input.hold is none and connection.buffered_size() == 0 and is_quiet(connection.socket) {
+  if @input.hold is none and is_caught_up(connection) {
     Hub.set_stage(@id, :idle(connection.socket))
   }
 
   piece = connection.read_some(read_size)
   Hub.set_stage(@id, :reading)
+  Hub.end_lag(@id, piece.size, Clock.monotonic())
   @input.feed(piece, Clock.monotonic())
+}
+
+fn is_caught_up(connection: Connection) -> Bool {
+  connection.buffered_size() == 0 and is_quiet(connection.socket)
 }
 
 // A socket whose peer has closed it is never quiet.
@@ -247,9 +257,13 @@ fn wait_for_turn(station: StationId) {
 // If the wait ends very late, the relay was held up and wasn't reading, so it gets its time again.
 // That's only once, or a relay that's just overloaded would never decide.
 fn catch_up(station: StationId, stage: Stage, timeout: Duration) -> Bool {
-  due = Clock.monotonic() + timeout
+  began = Clock.monotonic()
+  due = Hub.progress(began).time + timeout
   is_done = wait_in_line(station, stage, timeout)
-  if Clock.monotonic() - due < catch_up_time { return is_done }
+
+  // A hold-up can pass for lag. That only matters if it could have cost the holder its seat.
+  now = Clock.monotonic()
+  if Hub.progress(now).time - due < catch_up_time and now - began < takeover_time { return is_done }
   wait_in_line(station, :ready, catch_up_time)
 }
 
@@ -257,7 +271,17 @@ fn catch_up(station: StationId, stage: Stage, timeout: Duration) -> Bool {
 fn wait_in_line(station: StationId, stage: Stage, timeout: Duration) -> Bool {
   Hub.set_stage(station, stage)
   notice_input()
-  hub.line_moved.wait_until(timeout, () => Hub.is_wait_over(station, Clock.monotonic()))
+  start = Hub.progress(Clock.monotonic())
+  var pause = timeout
+  while not hub.line_moved.wait_until(pause, () => Hub.is_wait_over(station, Clock.monotonic())) {
+    if tasks.is_canceled() or Hub.progress(Clock.monotonic()).ends_wait(start, timeout) {
+      return false
+    }
+
+    pause = read_pause
+  }
+
+  true
 }
 
 // A connection may be marked idle only because its task hasn't run since its input came. That input

@@ -8,6 +8,7 @@ import ./backlog { Backlog, Batch, Capacity, still_has_batch }
 import ./epochs { Epochs, Timing, rest_fits }
 import ./followers { Followers, RoverId }
 import ./frame { Frame, gives_position }
+import ./lag { Lag, Progress }
 import ./line { Line, Stage }
 import ./seat { Holder, Seat, StationId }
 
@@ -24,6 +25,8 @@ pub shared port Hub = State {
   idle_stations,
   is_kept_out_by_holder,
   is_wait_over,
+  end_lag,
+  progress,
   publish,
   remove_station,
   end,
@@ -53,6 +56,7 @@ pub type State {
   followers: Followers = Followers(),
   seat: Seat = Seat(),
   line: Line = Line(),
+  lag: Lag = Lag(),
   connection_count: Size = 0,
 
   // The connections that the base port has accepted, and whose handlers haven't started.
@@ -216,6 +220,14 @@ pub fn State.is_wait_over(self, station: StationId, now: MonotonicTime) -> Bool 
     and @line.is_next(station, @holder())
 }
 
+pub fn State.end_lag(edit self, station: StationId, read_size: Size, now: MonotonicTime) {
+  claim identical(self, State { ..old self, lag: @lag })
+
+  @lag.end(station, read_size, now)
+}
+
+pub fn State.progress(self, now: MonotonicTime) -> Progress { @lag.progress(now) }
+
 // Hands frames to the rovers. Returns false, and forwards nothing, if another station has the seat,
 // or has overtaken or replaced this one.
 pub fn State.publish(
@@ -281,6 +293,7 @@ pub fn State.publish(
     for found in take frames { @backlog.add(found) }
   }
 
+  @lag.begin(station, now)
   frames_added.wake_all()
   true
 }
@@ -349,13 +362,20 @@ fn add_frame(
   }
 }
 
-pub fn State.remove_station(edit self, station: StationId) {
+pub fn State.remove_station(edit self, station: StationId, now: MonotonicTime) {
   claim @seat.holder == if old @seat.holder?.station == station { none } else { old @seat.holder }
   claim @departed == old @departed + [station]
-  claim identical(self, State { ..old self, seat: @seat, line: @line, departed: @departed })
+  claim identical(self, State {
+    ..old self,
+    seat: @seat,
+    line: @line,
+    lag: @lag,
+    departed: @departed,
+  })
 
   @seat.leave(station)
   @line.leave(station)
+  @lag.end(station, 0, now)
   @departed = proof_only(@departed + [station])
   line_moved.wake_all()
 }

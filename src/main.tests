@@ -408,7 +408,8 @@ fn is_rising(numbers: [Int]) -> Bool {
 fn visit_with_backlog(streams: [List<u8>]) {
   sockets = connect_strays(streams.size)
   tasks.each_index(streams.size, at => {
-    _ = Net.write(sockets[at], streams[at])
+    // A plain write would give up after 30 s in line.
+    _ = Net.write_counted(sockets[at], streams[at], forever)
     Net.shutdown(sockets[at])
   })
 }
@@ -2092,6 +2093,7 @@ fn with_crowd(crowd: CrowdMs, scenario: concurrent fn()) -> List<u8> {
   var got = List<u8>()
   tasks.cancel_when_with(edit got, scenario, bytes => {
     while Net.read(rover, edit bytes, 65_536) is :ok(_) { scenarios.main_host().pause(1ms * crowd) }
+    sleep(forever)
   })
 
   got
@@ -2178,6 +2180,49 @@ test "however many rovers there are and whatever the base station sends, a secon
       ),
     )
     expect not got.is_empty() and not got.contains(frame_of(2))
+  })
+}
+
+test "noise costs a reconnecting station no more than 0.3 s, on top of the good frames' time" {
+  frames = numbered_kilobytes[..30].join([])
+  with_flags("", () => {
+    got = with_crowd(100, () => with_flood(() => {
+      visit(frames)
+      visit(frame_of(1))
+
+      // There are eleven reads of frames, and a handover.
+      sleep(100ms * 11 + 350ms)
+    }))
+
+    expect got == frames + frame_of(1)
+  })
+}
+
+test "a base station keeps its seat if the relay is held up just as it has forwarded a frame" {
+  with_flags("", () => {
+    first = start_station([frame_of(1)])
+    rover = connect_rover()
+    visit(frame_of(9))
+    sleep(290ms)
+    first.add(concat([frame_of(2), noise_of(60_000), frame_of(3)]))
+    expect read_from(rover) == frame_of(2)
+    scenarios.main_host().pause(11s)
+    sleep(12s)
+    expect take_input(rover) == frame_of(3)
+  })
+}
+
+test "a shutdown doesn't wait for a station that's in line behind a long lag" {
+  with_flags("", () => {
+    _ = with_crowd(200, () => {
+      visit(numbered_kilobytes[..60].join([]))
+      visit(frame_of(1))
+      sleep(400ms)
+      since = checkpoint()
+      send_sigterm()
+      expect since.exit_codes() == [0]
+      expect checkpoint().at - since.at <= 4000
+    })
   })
 }
 

@@ -4,7 +4,7 @@ must only panic explicitly
 
 // A station whose link has dropped may leave a connection that looks open. This is how long it has
 // to go without a good frame before another may replace it.
-const takeover_time = 10s
+pub const takeover_time = 10s
 
 // A station is known by the number of its connection.
 pub type StationId = Size
