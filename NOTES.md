@@ -1,5 +1,8 @@
 # Notes
 
+## Open questions
+- **Should a shutdown wait for a rover whose system has its frames, but which hasn't read them?** The relay can't tell that from a rover that has read them, so it would make most shutdowns take three seconds. It closes that connection without waiting. On Linux the rover still reads every frame and then a clean close, though its later writes fail. Another system may drop the unread frames if the rover sends.
+
 ## Rules that must always hold
 1. My rover only ever gets whole frames with a good checksum, exactly as the base station sent them.
 2. Corrupt bytes cost me only the frames that they damaged, even if a false start byte claims the good frames behind it. That holds within the limits below.
@@ -61,7 +64,7 @@ These apply only with `--greet`.
 - Whatever a rover sends is discarded, even an NTRIP request. Nothing is ever sent to the base station.
 - A base station that sends nothing for a minute is disconnected.
 - The base station is read at up to about 3 MB a second, so that rovers can keep up with a burst.
-- On SIGTERM, no more frames are begun, and rovers get a little over three seconds to take the rest of those that have been. One that can't is reset. The relay has stopped within four.
+- On SIGTERM, no more frames are begun, and a rover has a little over three seconds to take every frame that was begun or counted as sent, whatever it sends meanwhile. One that can't may be reset. The relay has stopped within four, and sooner once every rover's system has acknowledged its frames.
 - A connection to the base port that begins as HTTP, TLS or STUN is closed, so that a web page can't post frames.
 - A connection becomes the base station with its first good frame. Any other that sends a good frame is then disconnected, unless the first has left or has sent no good frame for ten seconds, in which case it takes over, as far as the rules on reconnecting allow.
 - The base port takes 16 connections at a time. When it's full, one that isn't the base station is dropped to make room, normally once it has had five seconds. That happens with exactly 16 too, even if it costs frames that the connection had still to send.

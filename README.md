@@ -112,7 +112,7 @@ The numbers are those of the rules in NOTES.md. Each proof is about one of three
 - What's logged and how often. That includes the totals of `sent` and `lost`, and what a rover lost during its last write or wait.
 - That a rover's input is discarded, and that HTTP, TLS and STUN are turned away from the base port.
 
-src/main.tests runs the real program on a simulated network, where it's also compared with a plain model. test/run.stet runs it on real sockets with 800 rovers, half of them stalled, test/reconnect.stet with a station that reconnects, test/crowd.stet with one that does so among 800 rovers, test/epochs.stet with an age limit and slow rovers, and test/greeting.stet with 800 rovers that are greeted. Nothing tests that TCP drops a rover that has vanished without closing its connection.
+src/main.tests runs the real program on a simulated network, where it's also compared with a plain model. test/run.stet runs it on real sockets with 800 rovers, half of them stalled, test/reconnect.stet with a station that reconnects, test/crowd.stet with one that does so among 800 rovers, test/epochs.stet with an age limit and slow rovers, test/shutdown.stet with slow rovers in a shutdown, and test/greeting.stet with 800 rovers that are greeted. Nothing tests that TCP drops a rover that has vanished without closing its connection.
 
 Measured by hand over loopback, one second's corrections (1,200 bytes) reached 10,000 rovers in 0.13 s, and the relay used 110 MB. With an age limit it took 0.15 s. When they all connected at once, it took seven seconds for the last to join. Joining one after another, each had its greeting within 0.03 s, even with the largest queue full.
 

@@ -36,6 +36,8 @@ pub shared port Hub = State {
   next_epoch,
   rest_of_epoch,
   follow,
+  add_rover,
+  rover_sockets,
   remove_rover,
 }
 
@@ -54,6 +56,7 @@ pub type State {
   greets: Bool,
   position: Position? = none,  // What a rover that joins now is greeted with.
   followers: Followers = Followers(),
+  rovers: Map<RoverId, net.ConnId> = Map(),
   seat: Seat = Seat(),
   line: Line = Line(),
   lag: Lag = Lag(),
@@ -456,13 +459,22 @@ pub fn State.follow(edit self, rover: RoverId, wanted: Size) {
   @followers.follow(@backlog, rover, wanted)
 }
 
+pub fn State.add_rover(edit self, rover: RoverId, socket: net.ConnId) {
+  claim identical(self, State { ..old self, rovers: @rovers })
+
+  @rovers[rover] = socket
+}
+
+pub fn State.rover_sockets(self) -> List<net.ConnId> { @rovers.values() }
+
 pub fn State.remove_rover(edit self, rover: RoverId) {
   claim every other: RoverId {
     @followers.place_of(other)
       == if other == rover { none } else { (old @followers).place_of(other) }
   }
 
-  claim identical(self, State { ..old self, followers: @followers })
+  claim identical(self, State { ..old self, followers: @followers, rovers: @rovers })
 
   @followers.leave(rover)
+  @rovers.swap_remove(rover)
 }

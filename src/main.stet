@@ -85,6 +85,7 @@ fn serve_rovers(address: net.Address, options: listener.Options) {
     port => announce("rovers", address, port),
     rover.handle_connection,
     say_nothing,
+    background: rover.discard_input_in_shutdown,
   )
   if not has_listened { tasks.quit(1) }
 }

@@ -26,11 +26,18 @@ const nothing_unsent = 1
 // A system that's short of memory may take nothing from a writable socket.
 const retry_pause = 10ms
 
+// In a shutdown, this is how often to look for input once there has been none.
+const discard_interval = 50ms
+
 pub const options: listener.Options = listener.Options {
   files_per_connection: 0,
   memory_per_connection: 96 << 10,  // The listener buffers up to 64 KB of what a rover sends.
   evict_when_full: :never,          // It's normal for a rover to send nothing.
   shutdown_timeout: 4s,
+
+  // Once a socket is closed, any input resets it and loses what the system had yet to deliver. So
+  // the listener waits for that for as long as a shutdown lasts.
+  close_wait: 4s,
 
   // Any limit would cut a slow rover off partway through a frame. TCP drops one that has vanished.
   write_timeout: forever,
@@ -103,6 +110,8 @@ pub fn handle_connection(edit connection: Connection) fails EndReason {
     wanted: opening.start,
   }
 
+  Hub.add_rover(rover.id, connection.socket)
+
   // It follows the present epoch only to learn where that ends.
   if rover.has_age_limit { Hub.follow(rover.id, rover.wanted) }
 
@@ -126,6 +135,24 @@ pub fn handle_connection(edit connection: Connection) fails EndReason {
 
     Log.line("rover {rover.id} left: sent={rover.sent} lost={rover.lost} reason={reason.text()}")
     fail reason
+  }
+}
+
+// A handler reads nothing during a write, and a rover may not read until its own write is done. In
+// a shutdown that would cost it the rest of a frame, so this then reads for all of them.
+pub fn discard_input_in_shutdown() {
+  if Signal.wait_for_term() is not :stop { return }
+  var input = List<u8>()
+  loop {
+    var had_input = false
+    for socket in Hub.rover_sockets() {
+      if not tasks.may_wait() { return }
+      input.clear()
+      _ = Net.read_some(socket, edit input, 64 << 10)
+      if not input.is_empty() { had_input = true }
+    }
+
+    if not had_input and tasks.sleep(discard_interval) is not :woke { return }
   }
 }
 
