@@ -11,7 +11,7 @@
 5. Someone else's slow rover never delays mine, or costs me a frame.
 6. While my base station is sending, no other station's frames get mixed into the stream.
 7. With an age limit, my rover gets each epoch whole or not at all, for as long as it stays connected and the relay runs. It never begins one that's older than the limit.
-8. With an age limit, a rover that keeps up gets every frame from its first epoch on, as soon as it would without one, whatever other rovers do. But rule 7 comes first: when the relay itself is too late for an epoch, even that rover skips it.
+8. With an age limit, a rover that keeps up gets every frame from its first epoch on, as soon as it would without one, whatever other rovers do. But rule 7 comes first: when the relay itself is too late for an epoch that it has accepted, even that rover skips it.
 9. My rover gets at most one frame from before it joined, and only with `--greet`. That's a position frame, and it comes first, and whole. It's never one that another connection's frames have been forwarded after.
 10. Greeting one rover changes nothing that another gets.
 
@@ -36,7 +36,7 @@
 
 ### Epochs
 These apply only with `--max-age-ms`.
-- A frame's time is when the relay accepts it for forwarding, which is after any wait behind a false start or for another connection. An epoch's age is the time since its first frame's.
+- A frame's time is when the relay accepts it for forwarding, which is after any wait behind a false start or for another connection. An epoch's age is the time since its first frame's. So input that waited unread, or that a station sends late, counts as new.
 - The first frame begins an epoch. So does one that comes the epoch gap or more after the frame before it, or a second or more after the present epoch's first frame, or from a different connection than the frame before it, or that would take the present epoch past 4,096 bytes. Epochs are the same for every rover.
 - A rover begins an epoch when the relay hands its first byte to the system. It goes on with the oldest that's young enough, or waits for the next. One that's exactly as old as the limit is young enough.
 - Once it has begun an epoch it gets all of it, including frames that come later, however old the epoch grows and even if the queue overflows.

@@ -43,8 +43,8 @@ No frame is held back until its epoch is complete. A rover that joins partway th
 
 **This has three limits.**
 - Epochs are a guess from timing, since payloads aren't decoded. A pause inside a measurement can split it, and measurements that arrive close together can be joined, or cut in the wrong place.
-- The age leaves out time spent before the relay, in the network and in the rover's own buffer. It's counted from when the relay accepts an epoch's first frame for forwarding.
-- When the relay itself is too late for an epoch, even a rover that keeps up skips it. That happens if the relay is held up, or has more rovers than it can write to within the age limit. With a limit of 100 ms, it was seen with 10,000 rovers, and when the largest queue paused to grow past eight million tiny frames.
+- The age is counted from when the relay accepts an epoch's first frame for forwarding. It leaves out time spent before that, in the network and in the rover's own buffer. **So input that waited unread, or that a station sends late, counts as new.** If the relay is paused for ten seconds, rovers then get all ten seconds' epochs, and no loss is logged. Even a rover that connected after they were sent may get some.
+- When the relay is too late for an epoch that it has already accepted, even a rover that keeps up skips it. That happens if it has more rovers than it can write to within the age limit, or is held up between accepting an epoch and beginning it. With a limit of 100 ms, it was seen with 10,000 rovers, and when the largest queue paused to grow past eight million tiny frames.
 
 ### Greeting a rover with the station's position
 A rover can't use corrections until it has the base station's position, which may come only every ten seconds. With `--greet`, it needn't wait.

@@ -1475,6 +1475,23 @@ test "an epoch's age leaves out its wait behind a false start, or for another co
   })
 }
 
+test "input that waited unread while the relay was held up counts as new" {
+  with_age_limit(() => {
+    station = connect_station()
+    rover = connect_rover()
+    scenarios.main_host().pause(10s)
+    numbers = List.filled_by(10, number => number)
+    for number in numbers {
+      station.add(epochs_numbered([number]))
+      sleep(1s)
+    }
+
+    sleep(100ms)
+    expect take_input(rover) == epochs_numbered(numbers)
+    expect leaves_with(rover, "sent=40 lost=0")
+  })
+}
+
 test "a rover that's waiting for room is never disconnected, even if it has closed its sending side" {
   with_age_limit(() => {
     station = connect_station()
