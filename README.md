@@ -82,7 +82,7 @@ The numbers are those of the rules in NOTES.md. Each proof is about one of three
 4. **Falling behind.** The queue holds the newest frames, as many as fit its limit. Without an age limit, a rover goes on with the oldest of its waiting frames that's left. Each batch is written in full before the next, and adds the frames that it skipped to `lost` and those that it wrote to `sent`.
 5. **Other rovers.** Without an age limit, a rover whose waiting frames fit the queue has lost none, whatever the others do. No single read brings more frames than the smallest queue holds.
 6. **One station.**
-   - The hub refuses a connection's frames exactly when it has been overtaken, or a higher number is on its list of base stations that haven't left, or another is the base station and has had a frame forwarded in the last ten seconds. So the queue passes from one connection's frames to another's only if the first has left, or after a gap of ten seconds.
+   - The hub refuses a connection's frames exactly when it has been overtaken, or a higher number is on its list of base stations, or another is the base station and has had a frame forwarded in the last ten seconds. A connection is on that list once it has had a frame forwarded, and comes off when it leaves. So the queue passes from one connection's frames to another's only if the first has left, or after a gap of ten seconds.
    - Refused frames change nothing in the hub, aren't counted as forwarded, and are logged. No connection can send frames, or leave, in another's name.
 7. **Whole, fresh epochs.**
    - A frame begins an epoch exactly when the rules in NOTES.md say so, and an epoch's age is counted from its first frame.
@@ -114,7 +114,7 @@ The numbers are those of the rules in NOTES.md. Each proof is about one of three
 
 src/main.tests runs the real program on a simulated network, where it's also compared with a plain model. test/run.stet runs it on real sockets with 800 rovers, half of them stalled, test/reconnect.stet with a station that reconnects, test/crowd.stet with one that does so among 800 rovers, test/epochs.stet with an age limit and slow rovers, test/shutdown.stet with slow rovers in a shutdown, and test/greeting.stet with 800 rovers that are greeted. Nothing tests that TCP drops a rover that has vanished without closing its connection.
 
-Measured by hand over loopback, one second's corrections (1,200 bytes) reached 10,000 rovers in 0.13 s, and the relay used 110 MB. With an age limit it took 0.15 s. When they all connected at once, it took seven seconds for the last to join. Joining one after another, each had its greeting within 0.03 s, even with the largest queue full.
+Measured by hand over loopback, one second's corrections (1,200 bytes) reached 10,000 rovers in 0.13 s, and the relay used 110 MB. With an age limit it took 0.15 s. When they all connected at once, it took seven seconds for the last to join. Joining one after another, each had its greeting within 0.03 s, even with the largest queue full. A station that closed with 600 KB unread and reconnected lost nothing with 14,000 stalled rovers. It was refused only when the rovers' own buffers, on the same machine, left TCP so short of memory that the station's bytes stalled for more than 0.3 s.
 
 ## What's checked at run time
 The ranges of the options are checked at startup, and counters are checked for overflow. None of the ten rules rests on such a check.

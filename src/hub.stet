@@ -367,7 +367,7 @@ fn add_frame(
 
 pub fn State.remove_station(edit self, station: StationId, now: MonotonicTime) {
   claim @seat.holder == if old @seat.holder?.station == station { none } else { old @seat.holder }
-  claim @departed == old @departed + [station]
+  claim @departed == old @departed + [station] and not @line.seated.has(station)
   claim identical(self, State {
     ..old self,
     seat: @seat,
