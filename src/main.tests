@@ -1,7 +1,9 @@
 // These tests run the real main on a simulated network and clock.
 import tasks
 import server/scenarios { checkpoint, close, connect_to, send_sigterm, wait, write_bytes }
-import ./samples { framed, good_frames, header, numbered, numbered_position, station_position }
+import ./samples {
+  framed, good_frames, header, noise_of, numbered, numbers_in, stream_of, station_position,
+}
 
 with scenarios
 
@@ -347,26 +349,17 @@ test "however a base station reconnects, its frames all arrive in order" (visits
   })
 }
 
-fn frame_of(number: Int) -> List<u8> { numbered(number, 10) }
-
-fn noise_of(size: Int) -> List<u8> { List.filled(size, u8(7)) }
-
 // Connects to the base port, sends, and closes.
 fn visit(bytes: [u8]) { _ = Net.write(net.connect("127.0.0.1", 7000), bytes) }
-
-// The numbers of the frames that a rover has been sent since it last read.
-fn numbers_for(rover: Str) -> List<Int> {
-  good_frames(receive(rover)).map(got => Int(got.be32(3) else panic("a frame has no number")))
-}
 
 test "a frame behind noise goes out before one from the next connection" {
   stays_open = each(false, true)
   with_relay(() => {
     join("ann")
-    visit(noise_of(8000) + frame_of(1))
-    if stays_open { send("base", frame_of(2)) } else { visit(frame_of(2)) }
+    visit(noise_of(8000) + numbered(1))
+    if stays_open { send("base", numbered(2)) } else { visit(numbered(2)) }
     wait(1s)
-    expect numbers_for("ann") == [1, 2]
+    expect numbers_in(receive("ann")) == [1, 2]
   })
 }
 
@@ -376,7 +369,7 @@ data Visit { noise_kb: Int, has_false_start: Bool, trailing_kb: Int, gap: PauseM
 
 fn Visit.bytes(self, number: Int) -> List<u8> {
   false_start = if @has_false_start { header(1023) } else { List<u8>() }
-  concat([noise_of(@noise_kb << 10), false_start, frame_of(number), noise_of(@trailing_kb << 10)])
+  concat([noise_of(@noise_kb << 10), false_start, numbered(number), noise_of(@trailing_kb << 10)])
 }
 
 type NoisyVisits = List<Visit> where it.size <= 15
@@ -393,9 +386,9 @@ test "whatever noise a station's visits hold, their frames all arrive in order" 
       _ = tasks.sleep(1ms * drawn.gap)
     }
 
-    send("base", frame_of(visits.size))
+    send("base", numbered(visits.size))
     wait(if is_held_up { 121s } else { 1s })
-    expect numbers_for("ann") == List.filled_by(visits.size + 1, number => number)
+    expect numbers_in(receive("ann")) == List.filled_by(visits.size + 1, number => number)
   })
 }
 
@@ -419,10 +412,10 @@ test "catching up covers most of a megabyte, whether or not the older connection
   noise_size = each(300_000, 900_000)
   with_relay(() => {
     join("ann")
-    opening = if has_seat { frame_of(0) } else { List<u8>() }
-    visit_with_backlog([concat([opening, noise_of(noise_size), frame_of(1)]), frame_of(2)])
+    opening = if has_seat { numbered(0) } else { List<u8>() }
+    visit_with_backlog([concat([opening, noise_of(noise_size), numbered(1)]), numbered(2)])
     wait(1s)
-    expect numbers_for("ann") == if has_seat { [0, 1, 2] } else { [1, 2] }
+    expect numbers_in(receive("ann")) == if has_seat { [0, 1, 2] } else { [1, 2] }
   })
 }
 
@@ -446,11 +439,11 @@ test "frames that the relay can't catch up on never go out late" (visits: LongVi
     since = checkpoint()
     visit_with_backlog(List.filled_by(visits.size, number => {
       (before, after) = visits[number]
-      concat([before.bytes(), frame_of(number), after.bytes()])
+      concat([before.bytes(), numbered(number), after.bytes()])
     }))
 
     wait(1s)
-    got = numbers_for("ann")
+    got = numbers_in(receive("ann"))
     expect is_rising(got) and not got.is_empty()
     expect since.log_lines().count(line => line.contains("refused")) == visits.size - got.size
   })
@@ -462,22 +455,22 @@ test "an idle connection delays nothing, and may become the base station after a
     join("ann")
     send("base", opening)
     wait(200ms)
-    visit(frame_of(1))
-    expect numbers_for("ann") == [1]
+    visit(numbered(1))
+    expect numbers_in(receive("ann")) == [1]
     wait(1s)
-    send("base", frame_of(2) + noise_of(100))
-    expect numbers_for("ann") == [2]
+    send("base", numbered(2) + noise_of(100))
+    expect numbers_in(receive("ann")) == [2]
   })
 }
 
 test "nor does an idle base station, once it has had its ten seconds" {
   with_relay(() => {
     join("ann")
-    send("base", frame_of(1))
-    expect numbers_for("ann") == [1]
+    send("base", numbered(1))
+    expect numbers_in(receive("ann")) == [1]
     wait(10s)
-    visit(frame_of(2))
-    expect numbers_for("ann") == [2]
+    visit(numbered(2))
+    expect numbers_in(receive("ann")) == [2]
   })
 }
 
@@ -496,17 +489,17 @@ test "endless noise delays a new station's first frame by 0.3 s, and its later o
     with_flood(() => {
       wait(1s)
       station = net.connect("127.0.0.1", 7000)
-      station.add(frame_of(1))
+      station.add(numbered(1))
       wait(295ms)
-      expect numbers_for("ann") == [1]
+      expect numbers_in(receive("ann")) == [1]
       wait(1s)
-      station.add(frame_of(2))
-      expect numbers_for("ann") == [2]
+      station.add(numbered(2))
+      expect numbers_in(receive("ann")) == [2]
 
       // Nor does it delay that station when it reconnects.
       Net.close(station)
-      visit(frame_of(3))
-      expect numbers_for("ann") == [3]
+      visit(numbered(3))
+      expect numbers_in(receive("ann")) == [3]
     })
   })
 }
@@ -523,7 +516,7 @@ test "visits that wait together behind endless noise all go out, in order" (visi
       }
 
       wait(400ms)
-      expect numbers_for("ann") == List.filled_by(visits.size, number => number)
+      expect numbers_in(receive("ann")) == List.filled_by(visits.size, number => number)
     })
   })
 }
@@ -533,10 +526,10 @@ test "an overtaken connection stays out, even after a gap in its input" {
     join("ann")
     since = checkpoint()
     older = net.connect("127.0.0.1", 7000)
-    _ = tasks.all(() => older.add(noise_of(1_200_000)), () => visit(frame_of(2)))
+    _ = tasks.all(() => older.add(noise_of(1_200_000)), () => visit(numbered(2)))
     wait(20s)
-    older.add(frame_of(1))
-    expect numbers_for("ann") == [2]
+    older.add(numbered(1))
+    expect numbers_in(receive("ann")) == [2]
     expect read_from(older) is none
     expect since.was_logged(
       "refused, since a newer one has overtaken it: frames=0 corrupt_bytes=1200000"
@@ -549,12 +542,12 @@ test "a frame that's waiting behind a false start never follows a newer connecti
   with_relay(() => {
     join("ann")
     since = checkpoint()
-    send("base", header(1023) + frame_of(1))
-    visit(frame_of(2))
+    send("base", header(1023) + numbered(1))
+    visit(numbered(2))
     wait(400ms)
     if leaves { close("base") }
     wait(1s)
-    expect numbers_for("ann") == [2]
+    expect numbers_in(receive("ann")) == [2]
     expect since.was_logged("refused, since a newer one has overtaken it: frames=0")
   })
 }
@@ -564,15 +557,15 @@ test "twenty visits that waited for the relay come out in order, and the first 1
     join("ann")
     scenarios.main_host().pause(20s)
     for number in 1..=20 {
-      visit(frame_of(number))
+      visit(numbered(number))
       wait(1s)
     }
 
     wait(2s)
-    got = numbers_for("ann")
+    got = numbers_in(receive("ann"))
     expect is_rising(got) and got.first_items(16) == List.filled_by(16, at => at + 1)
-    visit(frame_of(21))
-    expect numbers_for("ann") == [21]
+    visit(numbered(21))
+    expect numbers_in(receive("ann")) == [21]
   })
 }
 
@@ -596,15 +589,15 @@ test "however full the base port gets, frames stay in order" (
     for round in rounds {
       scenarios.main_host().pause(1ms * round.held_up_ms)
       for at in 0..round.count {
-        visit(noise_of(at % 2 * (round.noise_kb << 10)) + frame_of(number))
+        visit(noise_of(at % 2 * (round.noise_kb << 10)) + numbered(number))
         number += 1
         _ = tasks.sleep(1us * round.gap_us)
       }
     }
 
     wait(2s)
-    visit(frame_of(number))
-    got = numbers_for("ann")
+    visit(numbered(number))
+    got = numbers_in(receive("ann"))
     expect is_rising(got) and got.last() == number
     if number + strays.size < 16 { expect got.size == number + 1 }
   })
@@ -1205,7 +1198,7 @@ test "whatever stations and rovers do, each rover gets what a plain model says" 
       var expected = List<u8>()
       match action {
         :send_frames(station, count, damage, has_position) => {
-          var frames = if has_position { position(step) } else { List<u8>() }
+          var frames = if has_position { numbered(step, kind: :position) } else { List<u8>() }
           for at in 0..count { frames.extend(numbered(number + at, 10 + at % 7)) }
           number += count
           reply = write_bytes(stations[station], damage.bytes() + frames, 1s)
@@ -1226,7 +1219,7 @@ test "whatever stations and rovers do, each rover gets what a plain model says" 
             holder = station
             last_frame_second = second
             expected = frames
-            if has_position { latest = position(step) }
+            if has_position { latest = numbered(step, kind: :position) }
           }
         }
         :station_leaves(station) => {
@@ -1264,10 +1257,6 @@ fn with_flags(flags: Str, scenario: fn()) {
     outlast_probes()
     scenario()
   })
-}
-
-fn frames_numbered(numbers: [Int], size: Int = 336) -> List<u8> {
-  numbers.map(number => numbered(number, size)).join([])
 }
 
 // Returns at once with all that a plain socket has been sent.
@@ -1326,7 +1315,7 @@ test "frames go out at once, and a rover that joins partway through an epoch sta
       sleep(pause - 10ms)
     }
 
-    expect take_input(joiners[0]) == frames_numbered(expected)
+    expect take_input(joiners[0]) == stream_of(expected, 336)
     since = checkpoint()
     send_sigterm()
     expect since.was_logged("left: sent={expected.size} lost=0 ")
@@ -1346,7 +1335,7 @@ test "a stream with no gaps has a new epoch each second" {
     }
 
     sleep(10ms)
-    expect take_input(joiner) == frames_numbered([8, 9, 10])
+    expect take_input(joiner) == stream_of([8, 9, 10], 336)
   })
 }
 
@@ -1359,10 +1348,10 @@ test "an epoch ends at 4,096 bytes, or when the station reconnects" {
     joiner = connect_rover()
     if reconnects { station = connect_station() }
     sleep(80ms)
-    station.add(frames_numbered([2, 3, 4, 5, 6], 1024))
+    station.add(stream_of([2, 3, 4, 5, 6], 1024))
     sleep(10ms)
     expected: List<Int> = if reconnects { [2, 3, 4, 5, 6] } else { [5, 6] }
-    expect take_input(joiner) == frames_numbered(expected, 1024)
+    expect take_input(joiner) == stream_of(expected, 1024)
   })
 }
 
@@ -1370,7 +1359,7 @@ test "an epoch ends at 4,096 bytes, or when the station reconnects" {
 // simulated connection holds. The next frame begins an epoch.
 fn connect_stalled_rover(station: net.Conn, room: Int) -> net.Conn {
   rover = connect_rover()
-  station.add(frames_numbered(List.filled(63, 999), 1024) + numbered(999, 1024 - room))
+  station.add(stream_of(List.filled(63, 999), 1024) + numbered(999, 1024 - room))
   sleep(1s)
   rover
 }
@@ -1383,7 +1372,7 @@ fn resume(rover: net.Conn, room: Int) -> List<u8> {
 }
 
 fn epochs_numbered(numbers: [Int]) -> List<u8> {
-  numbers.flat_map(number => frames_numbered(List.filled_by(4, at => 4 * number + at)))
+  numbers.flat_map(number => stream_of(List.filled_by(4, at => 4 * number + at), 336))
 }
 
 test "a stalled rover finishes its epoch, and goes on with the oldest that's young enough" {
@@ -1434,7 +1423,7 @@ test "the later frames of an epoch follow it, whether it was begun or skipped" {
     station.add(numbered(0, 336))
     sleep(150ms)
     got = resume(slow, room)
-    station.add(frames_numbered([1, 2, 3]))
+    station.add(stream_of([1, 2, 3], 336))
     sleep(1s)
     station.add(epochs_numbered([1]))
     sleep(10ms)
@@ -1468,9 +1457,9 @@ test "an epoch's age leaves out its wait behind a false start, or for another co
     join("ann")
     with_flood(() => {
       wait(10ms)
-      send("base", header(1023) + frame_of(1))
+      send("base", header(1023) + numbered(1))
       wait(1s)
-      expect numbers_for("ann") == [1]
+      expect numbers_in(receive("ann")) == [1]
     })
   })
 }
@@ -1664,7 +1653,7 @@ test "whatever the pace of the station and the rovers, each gets the epochs that
         var frames = List<List<u8>>()
         for size in sizes {
           if number % 5 == 1 {
-            latest = numbered_position(number, size)
+            latest = numbered(number, size, :position)
             latest_from = connection
             frames.push(latest)
           } else {
@@ -1703,18 +1692,6 @@ test "whatever the pace of the station and the rovers, each gets the epochs that
   })
 }
 
-// A frame of this size in all, whose payload is two bytes for its kind, two for its number, and
-// zeros.
-fn message(kind: u16, number: Int, size: Int = 25) -> List<u8> {
-  numbered((Int(kind) << 16) + number, size)
-}
-
-fn position(number: Int) -> List<u8> { message(0x3ed0, number) }  // 1005
-
-fn position_with_height(number: Int) -> List<u8> { message(0x3eef, number) }  // 1006
-
-fn measurement(number: Int) -> List<u8> { message(0x4350, number) }  // 1077
-
 // Runs a scenario with `--greet`, both without an age limit and with one.
 fn with_greetings(scenario: fn()) {
   with_flags(each("--greet", "--greet --max-age-ms 1500"), scenario)
@@ -1735,13 +1712,13 @@ fn leaves_with(take rover: net.Conn, totals: Str) -> Bool {
 }
 
 test "a rover is greeted at once with the station's position, but only with --greet" {
-  (flags, expected, sent) = each(("--greet", position(1), 2), ("", List<u8>(), 1))
+  (flags, expected, sent) = each(("--greet", numbered(1, kind: :position), 2), ("", List<u8>(), 1))
   with_flags(flags, () => {
-    send_burst([position(1), measurement(2), measurement(3)])
+    send_burst([numbered(1, kind: :position), numbered(2), numbered(3)])
     rover = connect_rover()
     expect take_input(rover) == expected
-    send_burst([measurement(4)])
-    expect take_input(rover) == measurement(4)
+    send_burst([numbered(4)])
+    expect take_input(rover) == numbered(4)
     expect leaves_with(rover, "sent={sent} lost=0")
   })
 }
@@ -1749,40 +1726,41 @@ test "a rover is greeted at once with the station's position, but only with --gr
 test "each rover is greeted with the latest position of either kind, and no other rover is" {
   with_greetings(() => {
     join("first")
-    burst = [position(1), position_with_height(2), measurement(3)]
+    burst = [numbered(1, kind: :position), numbered(2, kind: :position_with_height), numbered(3)]
     send_burst(burst)
     second = connect_rover()
-    send_burst([position(4)])
+    send_burst([numbered(4, kind: :position)])
     third = connect_rover()
-    send_burst([measurement(5)])
-    expect receive("first") == burst.join([]) + position(4) + measurement(5)
-    expect take_input(second) == position_with_height(2) + position(4) + measurement(5)
-    expect take_input(third) == position(4) + measurement(5)
+    send_burst([numbered(5)])
+    expect receive("first") == burst.join([]) + numbered(4, kind: :position) + numbered(5)
+    expect take_input(second)
+      == numbered(2, kind: :position_with_height) + numbered(4, kind: :position) + numbered(5)
+    expect take_input(third) == numbered(4, kind: :position) + numbered(5)
   })
 }
 
 test "a rover that joins before any position isn't greeted, then or later" {
   with_greetings(() => {
-    send_burst([measurement(1)])
+    send_burst([numbered(1)])
     rover = connect_rover()
     wait(300ms)
     expect take_input(rover).is_empty()
-    send_burst([measurement(2), position(3), measurement(4)])
-    expect take_input(rover) == measurement(2) + position(3) + measurement(4)
+    send_burst([numbered(2), numbered(3, kind: :position), numbered(4)])
+    expect take_input(rover) == numbered(2) + numbered(3, kind: :position) + numbered(4)
   })
 }
 
 test "only a good frame whose payload has two bytes and begins with 1005 or 1006 is a greeting" {
   with_greetings(() => {
-    var damaged = position(2)
+    var damaged = numbered(2, kind: :position)
     damaged[damaged.size - 1] ^= 1
-    send_burst([position(1), damaged])
+    send_burst([numbered(1, kind: :position), damaged])
     one_byte: List<u8> = [0xd3, 0x20, 0x01, 0x3e, 0xdf, 0x41, 0x51]
     expect good_frames(one_byte) == [one_byte]
     send_burst([framed([0x3e, 0xcf]), framed([0x3e, 0xf0]), framed([]), one_byte])
     first = connect_rover()
     wait(300ms)
-    expect take_input(first) == position(1)
+    expect take_input(first) == numbered(1, kind: :position)
 
     shortest = framed([0x3e, 0xd0])
     send_burst([shortest])
@@ -1795,65 +1773,65 @@ test "only a good frame whose payload has two bytes and begins with 1005 or 1006
 
 test "a position outlasts the queue, and the frames since it don't count as lost" {
   with_flags("--greet --queue-bytes 4096 {each("", "--max-age-ms 1500")}", () => {
-    send_burst([position(1)])
-    send_burst(List.filled_by(249, at => measurement(at + 2)))
+    send_burst([numbered(1, kind: :position)])
+    send_burst(List.filled_by(249, at => numbered(at + 2)))
     rover = connect_rover()
-    send_burst([measurement(251)])
-    expect take_input(rover) == position(1) + measurement(251)
+    send_burst([numbered(251)])
+    expect take_input(rover) == numbered(1, kind: :position) + numbered(251)
     expect leaves_with(rover, "sent=2 lost=0")
   })
 }
 
 test "a greeting is sent without the rest of its epoch, and whatever its age" {
   with_age_limit("--greet --max-age-ms 1500", () => {
-    send("base", position(1) + measurement(2))
+    send("base", numbered(1, kind: :position) + numbered(2))
     wait(each(2s, 300ms))
     rover = connect_rover()
     wait(300ms)
-    expect take_input(rover) == position(1)
-    send_burst([measurement(3)])
-    expect take_input(rover) == measurement(3)
+    expect take_input(rover) == numbered(1, kind: :position)
+    send_burst([numbered(3)])
+    expect take_input(rover) == numbered(3)
   })
 }
 
 test "a rover that's greeted partway through an epoch still starts with the next" {
   with_age_limit("--greet --max-age-ms 1500", () => {
     station = connect_station()
-    station.add(measurement(1))
+    station.add(numbered(1))
     sleep(50ms)
-    station.add(position(2))
+    station.add(numbered(2, kind: :position))
     sleep(70ms)
     rover = connect_rover()
     sleep(70ms)
-    station.add(measurement(3))
+    station.add(numbered(3))
     sleep(500ms)
-    station.add(measurement(4))
+    station.add(numbered(4))
     sleep(10ms)
-    expect take_input(rover) == position(2) + measurement(4)
+    expect take_input(rover) == numbered(2, kind: :position) + numbered(4)
     expect leaves_with(rover, "sent=2 lost=0")
   })
 }
 
 test "a rover is greeted at once, whatever it opens with and even if it closes its sending side" {
   with_greetings(() => {
-    send_burst([position(1)])
+    send_burst([numbered(1, kind: :position)])
     rover = net.connect("127.0.0.1", 8090)
     rover.add(each("", "GET /MOUNT HTTP/1.0\r\n\r\n"))
     if each(false, true) { Net.shutdown(rover) }
     sleep(10ms)
-    expect take_input(rover) == position(1)
+    expect take_input(rover) == numbered(1, kind: :position)
   })
 }
 
 test "a shutdown doesn't reset a rover that has had only its greeting" {
   with_greetings(() => {
-    send_burst([position(1)])
+    send_burst([numbered(1, kind: :position)])
     rover = connect_rover()
     since = checkpoint()
     send_sigterm()
     expect since.was_logged("left: sent=1 lost=0 ")
     var bytes = List<u8>()
-    expect Net.read(rover, edit bytes, 100) is :ok(_) and bytes == position(1)
+    expect Net.read(rover, edit bytes, 100) is :ok(_) and bytes == numbered(1, kind: :position)
     expect Net.read(rover, edit bytes, 100) is :closed
   })
 }
@@ -1863,50 +1841,50 @@ fn greeting() -> List<u8> { take_input(connect_rover()) }
 
 test "a position outlasts its station, however long there's no other" {
   with_greetings(() => {
-    visit(header(each(0, 1023)) + position(1))
+    visit(header(each(0, 1023)) + numbered(1, kind: :position))
     wait(each(10ms, 48h))
     send("other base", "noise")
-    expect greeting() == position(1)
+    expect greeting() == numbered(1, kind: :position)
   })
 }
 
 test "a position that's refused, or is still behind a false start, is no greeting" {
   with_greetings(() => {
-    send_burst([position(1)])
-    expect write_bytes("other base", position(2), 310ms).is_closed()
-    send("base", header(1023) + position(3))
-    expect greeting() == position(1)
+    send_burst([numbered(1, kind: :position)])
+    expect write_bytes("other base", numbered(2, kind: :position), 310ms).is_closed()
+    send("base", header(1023) + numbered(3, kind: :position))
+    expect greeting() == numbered(1, kind: :position)
     wait(1s)
-    expect greeting() == position(3)
+    expect greeting() == numbered(3, kind: :position)
   })
 }
 
 test "a rover isn't greeted with one station's position while another is sending" {
   has_left = each(false, true)
   with_greetings(() => {
-    send("other base", position(1))
+    send("other base", numbered(1, kind: :position))
     if has_left { close("other base") } else { wait(10s) }
-    send_burst([measurement(2)])
+    send_burst([numbered(2)])
     rover = connect_rover()
-    send_burst([measurement(3), position(4)])
-    expect take_input(rover) == measurement(3) + position(4)
-    expect greeting() == position(4)
+    send_burst([numbered(3), numbered(4, kind: :position)])
+    expect take_input(rover) == numbered(3) + numbered(4, kind: :position)
+    expect greeting() == numbered(4, kind: :position)
   })
 }
 
 test "a replaced position is never a greeting again, even if its station gets the seat back" {
   with_greetings(() => {
-    send("base", position(1))
+    send("base", numbered(1, kind: :position))
     wait(10s)
-    send("other base", measurement(2))
+    send("other base", numbered(2))
     wait(9s)
     expect greeting().is_empty()
     close("other base")
     wait(10ms)
     expect greeting().is_empty()
     rover = connect_rover()
-    send_burst([measurement(3)])
-    expect take_input(rover) == measurement(3)
+    send_burst([numbered(3)])
+    expect take_input(rover) == numbered(3)
     expect greeting().is_empty()
   })
 }
@@ -1931,55 +1909,55 @@ fn hang_up(take station: net.Conn) {
 
 test "a replaced station's position is no greeting, even once its successor has left" {
   with_greetings(() => {
-    hang_up(start_station([position(1)]))
-    hang_up(start_station([measurement(3), measurement(4)]))
+    hang_up(start_station([numbered(1, kind: :position)]))
+    hang_up(start_station([numbered(3), numbered(4)]))
     first = connect_rover()
     sleep(500ms)
     expect take_input(first).is_empty()
-    _station = start_station([measurement(5), position(6)])
-    expect take_input(first) == measurement(5) + position(6)
-    expect greeting() == position(6)
+    _station = start_station([numbered(5), numbered(6, kind: :position)])
+    expect take_input(first) == numbered(5) + numbered(6, kind: :position)
+    expect greeting() == numbered(6, kind: :position)
   })
 }
 
 test "nor is it once its successor has been quiet for ten seconds" {
   with_greetings(() => {
-    hang_up(start_station([position(1)]))
-    station = start_station([measurement(3)])
+    hang_up(start_station([numbered(1, kind: :position)]))
+    station = start_station([numbered(3)])
     sleep(10s)
     rover = connect_rover()
-    say(station, [measurement(4)])
-    expect take_input(rover) == measurement(4)
+    say(station, [numbered(4)])
+    expect take_input(rover) == numbered(4)
   })
 }
 
 test "a refused frame doesn't replace a position, so it's a greeting until the next station sends" {
   with_greetings(() => {
-    first = start_station([position(1)])
-    expect read_from(start_station([measurement(2)])) is none
+    first = start_station([numbered(1, kind: :position)])
+    expect read_from(start_station([numbered(2)])) is none
     hang_up(first)
     rover = connect_rover()
-    _next = start_station([measurement(3)])
-    expect take_input(rover) == position(1) + measurement(3)
+    _next = start_station([numbered(3)])
+    expect take_input(rover) == numbered(1, kind: :position) + numbered(3)
   })
 }
 
 test "late bytes on an old connection are refused while a newer base station is connected" {
   with_greetings(() => {
     first = connect_rover()
-    older = start_station([measurement(1)])
+    older = start_station([numbered(1)])
     sleep(10s)
-    newer = start_station([position(3)])
+    newer = start_station([numbered(3, kind: :position)])
     sleep(10s)
     since = checkpoint()
-    say(older, [position(2)])
+    say(older, [numbered(2, kind: :position)])
     expect read_from(older) is none
     expect since.was_logged("refused, since a newer one has overtaken it: frames=1")
 
     second = connect_rover()
-    say(newer, [measurement(4)])
-    expect take_input(first) == measurement(1) + position(3) + measurement(4)
-    expect take_input(second) == position(3) + measurement(4)
+    say(newer, [numbered(4)])
+    expect take_input(first) == numbered(1) + numbered(3, kind: :position) + numbered(4)
+    expect take_input(second) == numbered(3, kind: :position) + numbered(4)
   })
 }
 
@@ -1987,41 +1965,43 @@ test "an old connection may be the base station again once the newer has left, h
   pause = each(500ms, 0s)
   with_greetings(() => {
     rover = connect_rover()
-    older = start_station([measurement(1)])
+    older = start_station([numbered(1)])
     sleep(10s)
-    newer = start_station([position(3)])
+    newer = start_station([numbered(3, kind: :position)])
     sleep(10s)
     Net.close(newer)
     sleep(pause)
-    say(older, [position(2)])
-    expect take_input(rover) == measurement(1) + position(3) + position(2)
+    say(older, [numbered(2, kind: :position)])
+    expect take_input(rover)
+      == numbered(1) + numbered(3, kind: :position) + numbered(2, kind: :position)
   })
 }
 
 test "but not if the newer leaves only after the old one's frame has come" {
   with_greetings(() => {
     rover = connect_rover()
-    older = start_station([measurement(1)])
+    older = start_station([numbered(1)])
     sleep(10s)
-    newer = start_station([position(3)])
+    newer = start_station([numbered(3, kind: :position)])
     sleep(each(0s, 10s))
-    older.add(position(2))
+    older.add(numbered(2, kind: :position))
     sleep(10ms)
     hang_up(newer)
     expect read_from(older) is none
-    expect take_input(rover) == measurement(1) + position(3)
+    expect take_input(rover) == numbered(1) + numbered(3, kind: :position)
   })
 }
 
 test "a quiet base station can still be replaced by a newer connection" {
   with_greetings(() => {
     rover = connect_rover()
-    _older = start_station([measurement(1)])
+    _older = start_station([numbered(1)])
     sleep(10s)
-    _newer = start_station([position(3)])
+    _newer = start_station([numbered(3, kind: :position)])
     sleep(10s)
-    _newest = start_station([position(2)])
-    expect take_input(rover) == measurement(1) + position(3) + position(2)
+    _newest = start_station([numbered(2, kind: :position)])
+    expect take_input(rover)
+      == numbered(1) + numbered(3, kind: :position) + numbered(2, kind: :position)
   })
 }
 
@@ -2057,7 +2037,12 @@ test "whichever connections send and leave, none follows a newer one that's stil
         continue
       }
 
-      bytes = if turn.act is :sends_position { position(number) } else { measurement(number) }
+      bytes = if turn.act is :sends_position {
+        numbered(number, kind: :position)
+      } else {
+        numbered(number)
+      }
+
       say(stations[at], [bytes])
       is_late = forwarded.any(other => other > at and connected.has(other))
       is_second = last is some(other) and other != at and connected.has(other) and not has_had_lull
@@ -2081,7 +2066,7 @@ test "a second station is refused within half a second, though the first sends a
   with_flags("", () => {
     rover = connect_rover()
     first = connect_station()
-    frames = List.filled_by(40, at => measurement(at + 1))
+    frames = List.filled_by(40, at => numbered(at + 1))
     _ = tasks.all(
       () => {
         for bytes in frames {
@@ -2092,7 +2077,7 @@ test "a second station is refused within half a second, though the first sends a
       () => {
         sleep(451ms)
         since = checkpoint()
-        expect read_from(start_station([measurement(99)])) is none
+        expect read_from(start_station([numbered(99)])) is none
         expect since.was_logged("refused, since another is sending")
       },
     )
@@ -2142,8 +2127,8 @@ test "however many rovers there are, all that a station sent before it reconnect
     for number, bytes in frames {
       // This claims more than the one frame behind it.
       if load.has_false_start and number == frames.size - 1 {
-        stream.extend(bytes + header(1023) + frame_of(at))
-        expected.extend(bytes + frame_of(at))
+        stream.extend(bytes + header(1023) + numbered(at))
+        expected.extend(bytes + numbered(at))
       } else {
         stream.extend(bytes + noise_of(if load.is_noisy { 80 } else { 0 }))
         expected.extend(bytes)
@@ -2173,9 +2158,9 @@ test "however many rovers there are and whatever the base station sends, a secon
   // The first sends these bytes over and over. The second is refused within half a second, and so
   // many turns of the crowd.
   (bytes, pause, turns) = each(
-    (frame_of(1), 50ms, 8),
+    (numbered(1), 50ms, 8),
     (noise_of(1000), 0s, 0),
-    (noise_of(1000) + frame_of(1), 0s, 1000),
+    (noise_of(1000) + numbered(1), 0s, 1000),
     (numbered(1, 1000), 0s, 1000),
   )
   with_flags("", () => {
@@ -2186,17 +2171,17 @@ test "however many rovers there are and whatever the base station sends, a secon
         () => {
           sleep(1s)
           second = connect_station()
-          second.add(frame_of(2))
+          second.add(numbered(2))
           expect tasks.limit_waits(500ms + 1ms * crowd * turns, () => Net.wait_for_close(second))
             is :closed
         },
         () => {
-          first.add(frame_of(1))
+          first.add(numbered(1))
           while Net.write(first, bytes) is :sent { sleep(pause) }
         },
       ),
     )
-    expect not got.is_empty() and not got.contains(frame_of(2))
+    expect not got.is_empty() and not got.contains(numbered(2))
   })
 }
 
@@ -2205,27 +2190,27 @@ test "noise costs a reconnecting station no more than 0.3 s, on top of the good 
   with_flags("", () => {
     got = with_crowd(100, () => with_flood(() => {
       visit(frames)
-      visit(frame_of(1))
+      visit(numbered(1))
 
       // There are eleven reads of frames, and a handover.
       sleep(100ms * 11 + 350ms)
     }))
 
-    expect got == frames + frame_of(1)
+    expect got == frames + numbered(1)
   })
 }
 
 test "a base station keeps its seat if the relay is held up just as it has forwarded a frame" {
   with_flags("", () => {
-    first = start_station([frame_of(1)])
+    first = start_station([numbered(1)])
     rover = connect_rover()
-    visit(frame_of(9))
+    visit(numbered(9))
     sleep(290ms)
-    first.add(concat([frame_of(2), noise_of(60_000), frame_of(3)]))
-    expect read_from(rover) == frame_of(2)
+    first.add(concat([numbered(2), noise_of(60_000), numbered(3)]))
+    expect read_from(rover) == numbered(2)
     scenarios.main_host().pause(11s)
     sleep(12s)
-    expect take_input(rover) == frame_of(3)
+    expect take_input(rover) == numbered(3)
   })
 }
 
@@ -2233,7 +2218,7 @@ test "a shutdown doesn't wait for a station that's in line behind a long lag" {
   with_flags("", () => {
     _ = with_crowd(200, () => {
       visit(numbered_kilobytes[..60].join([]))
-      visit(frame_of(1))
+      visit(numbered(1))
       sleep(400ms)
       since = checkpoint()
       send_sigterm()
@@ -2245,7 +2230,12 @@ test "a shutdown doesn't wait for a station that's in line behind a long lag" {
 
 test "rovers that join as frames come get the last position before their first frame, just once" {
   gap = each(250us, 330us, 1ms)
-  frames = List.filled_by(120, at => if at % 3 == 0 { position(at) } else { measurement(at) })
+  frames = List.filled_by(120, at => if at % 3 == 0 {
+    numbered(at, kind: :position)
+  } else {
+    numbered(at)
+  })
+
   with_flags("--greet", () => {
     early = connect_rover()
     station = connect_station()
@@ -2277,14 +2267,14 @@ test "rovers that join as frames come get the last position before their first f
 test "a greeting that can't be written isn't counted, and costs other rovers nothing" {
   with_greetings(() => {
     ann = connect_rover()
-    send_burst([position(1)])
+    send_burst([numbered(1, kind: :position)])
     since = checkpoint()
     Net.write.answer_next(:closed)
     reply = write_bytes("bob", [], 100ms)
     expect reply.is_closed() and reply.bytes().is_empty()
     expect since.was_logged("left: sent=0 lost=0 ")
-    expect greeting() == position(1)
-    send_burst([measurement(2)])
-    expect take_input(ann) == position(1) + measurement(2)
+    expect greeting() == numbered(1, kind: :position)
+    send_burst([numbered(2)])
+    expect take_input(ann) == numbered(1, kind: :position) + numbered(2)
   })
 }

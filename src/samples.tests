@@ -30,18 +30,28 @@ pub fn framed(payload: [u8], reserved: Int = 0) -> List<u8> {
   concat([body, checksum_of(body)])
 }
 
-// A frame of this size in all, whose payload begins with a number.
-pub fn numbered(number: Int, size: Int) -> List<u8> {
+pub table Message      | opening: u16 {
+  measurement          | 0x4350  // 1077
+  position             | 0x3ed0  // 1005
+  position_with_height | 0x3eef  // 1006
+}
+
+// A frame of this size in all, whose payload is two bytes for its kind, two for its number, and
+// zeros.
+pub fn numbered(number: Int, size: Int = 25, kind: Message = :measurement) -> List<u8> {
   var payload = List<u8>()
-  payload.put_be32(u32(number))
+  payload.put_be16(kind.opening)
+  payload.put_be16(u16(number))
   payload.grow_to(size - 6, 0)
   framed(payload)
 }
 
-// The same, as message 1005. The number has the twenty bits after that.
-pub fn numbered_position(number: Int, size: Int) -> List<u8> {
-  numbered((1005 << 20) + number, size)
+// The frames with these numbers, one after another.
+pub fn stream_of(numbers: [Int], size: Int = 25) -> List<u8> {
+  numbers.flat_map(number => numbered(number, size))
 }
+
+pub fn noise_of(size: Int) -> List<u8> { List.filled(size, u8(7)) }
 
 // The good frames in a stream that has ended.
 pub fn good_frames(stream: [u8]) -> List<List<u8>> {
@@ -59,4 +69,9 @@ pub fn good_frames(stream: [u8]) -> List<List<u8>> {
   }
 
   frames
+}
+
+// The numbers of the good frames in a stream.
+pub fn numbers_in(stream: [u8]) -> List<Int> {
+  good_frames(stream).map(got => Int(got.be16(5) else panic("a frame has no number")))
 }
