@@ -46,53 +46,6 @@ fn long_stream() -> List<List<u8>> {
   List.filled_by(400, number => numbered(number, 10 + number * 389 % 1020))
 }
 
-test "every rover gets the good frames, and nothing else" {
-  with_relay(() => {
-    join("ann")
-    join("bob")
-    var damaged = framed("damaged")
-    damaged[5] ^= 1
-    send("base", concat(["noise", station_position(), damaged, framed("")]))
-    expect receive("ann") == station_position() + framed("")
-    expect receive("bob") == station_position() + framed("")
-  })
-}
-
-test "a burst of small frames reaches a rover in order, and each just once" {
-  frames = List.filled_by(each(2, 101, 306, 3000), number => numbered(number, 10))
-  with_relay(() => {
-    outlast_probes()
-    join("ann")
-    send("base", frames.join([]))
-    expect receive("ann") == frames.join([])
-    send("base", framed("next"))
-    expect receive("ann") == framed("next")
-
-    since = checkpoint()
-    send_sigterm()
-    expect since.was_logged("left: sent={frames.size + 1} lost=0 ")
-    expect since.was_logged("left: frames={frames.size + 1} corrupt_bytes=0 ")
-  })
-}
-
-test "a long burst is read at about 3 MB a second, and a fast rover loses none of it" {
-  with_relay(queue_bytes: 4096, () => {
-    join("ann")
-    stream = List.filled_by(900, number => numbered(number, 1000)).join([])
-    since = checkpoint()
-    _ = tasks.all(
-      () => send("base", stream),
-      () => {
-        reply = scenarios.write_bytes_until("ann", [], 5s, got => got.bytes().size >= stream.size)
-        expect reply.bytes() == stream
-
-        // That read returns 100 ms after the last byte.
-        expect 280 <= checkpoint().at - since.at - 100 <= 350
-      },
-    )
-  })
-}
-
 test "a rover that falls behind gets full batches of the smallest frames, and each just once" {
   with_relay(() => {
     join("slow")
@@ -212,26 +165,6 @@ test "a real frame isn't given up just because the relay was slow to read the re
     send("base", outer[16..])
     wait(2s)
     expect receive("ann") == outer
-  })
-}
-
-test "a rover that joins gets no old frames, and starts with a whole one" {
-  with_relay(() => {
-    send("base", framed("old") + station_position()[..10])
-    join("ann")
-    send("base", station_position()[10..])
-    expect receive("ann") == station_position()
-  })
-}
-
-test "rovers outlast the base station, whose half frame is dropped" {
-  with_relay(() => {
-    join("ann")
-    send("base", station_position()[..10])
-    close("base")
-    wait(15m)
-    send("base", station_position()[10..] + framed("next"))
-    expect receive("ann") == framed("next")
   })
 }
 
@@ -890,30 +823,6 @@ test "a stalled rover loses its oldest frames whole, and the others lose none" {
   })
 }
 
-test "rovers that read, join and leave at once don't disturb each other" {
-  with_relay(() => {
-    for rover in ["ann", "bob", "leaver"] { join(rover) }
-    frames = [framed("one"), framed("two"), framed("three")]
-    received = simulate(only: [], () => tasks.map_index(5, actor => match actor {
-      0 => {
-        for piece in frames.join([]).chunks(11) { send("base", piece) }
-        List<u8>()
-      }
-      1 => {
-        close("leaver")
-        List<u8>()
-      }
-      else => receive(["ann", "bob", "joiner"][actor - 2])
-    }))
-
-    wait(1s)
-    expect received[2] + receive("ann") == frames.join([])
-    expect received[3] + receive("bob") == frames.join([])
-    late = received[4] + receive("joiner")
-    expect late == frames.last_items(good_frames(late).size).join([])
-  })
-}
-
 test "a shutdown doesn't wait for idle connections" {
   with_relay(() => {
     join("ann")
@@ -947,17 +856,6 @@ test "a base port that can't be opened ends the relay" {
     second = scenarios.run_command("--base 127.0.0.1:7000 --rovers 127.0.0.1:7001")
     expect second.exit_code == 1
     expect second.stderr.contains("can't listen on port 7000: the address is already in use")
-  })
-}
-
-test "corrupt bytes are logged, and so are the base station's totals when it leaves" {
-  with_relay(() => {
-    since = checkpoint()
-    send("base", concat([framed("one"), "noise", framed("two"), framed("cut")[..4]]))
-    expect since.was_logged("sent corrupt bytes: skipped=5")
-    close("base")
-    wait(1s)
-    expect since.was_logged("left: frames=2 corrupt_bytes=9")
   })
 }
 

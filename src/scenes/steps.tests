@@ -1,0 +1,55 @@
+// The steps that the scenes in this folder share. A scene runs the real main on a simulated network
+// and clock, where work takes no time and a connection holds 64 KB.
+import net
+import tasks
+import server/scenarios { checkpoint, wait }
+import ../main
+
+pub const addresses = "--base 127.0.0.1:7000 --rovers 127.0.0.1:8090"
+
+// Runs a scene while the relay is running with these flags.
+pub fn with_relay(flags: Str = "", scene: fn()) {
+  words = "{addresses} {flags}"
+  scenarios.run(main.main, settings: words.words().list(), () => {
+    outlast_probes()
+    scene()
+  })
+}
+
+// A scene connects to see that the relay has started, and those connections count as rovers. This
+// keeps their lines in the log from being mistaken for the test's own.
+pub fn outlast_probes() { wait(2m) }
+
+// Opens a connection for a base station or a stray. It takes no time.
+pub fn connect_to_base() -> net.Conn { net.connect("127.0.0.1", 7000) }
+
+// Connects a rover, and gives the relay time to accept it.
+pub fn join(pause: Duration = 10ms) -> net.Conn {
+  rover = net.connect("127.0.0.1", 8090)
+  wait(pause)
+  rover
+}
+
+// Sends bytes in one write, and lets time pass. Nothing may come back meanwhile.
+pub fn send(socket: net.Conn, bytes: [u8], pause: Duration = 10ms) {
+  socket.add(bytes)
+  wait(pause)
+  expect take_input(socket).is_empty()
+}
+
+// Returns what a connection has been sent so far. It takes no time.
+pub fn take_input(socket: net.Conn) -> List<u8> {
+  var bytes = List<u8>()
+  while Net.read_some(socket, edit bytes, 65_536) is :ok(count) and count > 0 {}
+  bytes
+}
+
+// Waits a moment for a stream to begin, and reads it until it has paused for `silence`.
+pub fn receive(rover: net.Conn, silence: Duration = 100ms) -> List<u8> {
+  var bytes = List<u8>(), timeout = 10ms
+  while tasks.limit_waits(timeout, () => Net.read(rover, edit bytes, 65_536)) is :ok(_) {
+    timeout = silence
+  }
+
+  bytes
+}
