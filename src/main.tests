@@ -2,7 +2,8 @@
 import tasks
 import server/scenarios { checkpoint, close, connect_to, send_sigterm, wait, write_bytes }
 import ./samples {
-  framed, good_frames, header, noise_of, numbered, numbers_in, stream_of, station_position,
+  binding_request, client_hello, framed, good_frames, header, noise_of, numbered, numbers_in,
+  station_position, stream_of,
 }
 
 with scenarios
@@ -53,16 +54,6 @@ test "a rover that falls behind gets full batches of the smallest frames, and ea
     stream = frames.join([])
     for burst in stream.chunks(30_000) { send("base", burst) }
     expect receive("slow") == stream
-  })
-}
-
-test "a base station that's silent for a minute is disconnected" {
-  with_relay(() => {
-    send("base", station_position())
-    wait(59s)
-    expect not is_closed("base")
-    wait(2s)
-    expect is_closed("base")
   })
 }
 
@@ -524,127 +515,8 @@ test "what a rover sends goes nowhere" {
   })
 }
 
-test "a web page can't post frames to the base port, and a request means nothing from a rover" {
-  with_relay(() => {
-    request = "POST / HTTP/1.1\r\nHost: relay\r\n\r\n"
-    send("ann", request)
-    expect write_bytes("other base", concat([request, framed("forged")]), 10ms).is_closed()
-    wait(2s)
-    send("base", framed("real"))
-    expect receive("ann") == framed("real")
-  })
-}
-
-const client_hello = concat([[0x16, 3, 1, 0, 200, 1, 0, 0, 196, 3, 3], List.filled(32, u8(7))])
-const binding_request = concat([[0, 1, 0, 0, 0x21, 0x12, 0xa4, 0x42], List.filled(12, u8(7))])
-
-test "a connection to the base port that begins as TLS or STUN is closed" {
-  opening = each(client_hello, binding_request)
-  with_relay(() => {
-    join("ann")
-    expect write_bytes("base", opening + framed("forged"), 10ms).is_closed()
-    expect receive("ann").is_empty()
-  })
-}
-
-test "the base port takes 16 connections, and a crowd there doesn't push the base station out" {
-  with_relay(() => {
-    join("ann")
-    send("base", framed("before"))
-    strays = connect_strays(16)
-    for stray in strays { _ = Net.write(stray, "noise") }
-    wait(10s)
-    expect strays.count(stray => read_from(stray) is not none) == 15
-
-    // One leaves to make room for a newcomer, and the rest can stay.
-    chatter(strays, "noise")
-    expect strays.count(stray => read_from(stray) is not none) == 14
-    send("base", framed("after"))
-    expect receive("ann") == framed("before") + framed("after")
-  })
-}
-
 fn connect_strays(count: Int) -> List<net.Conn> {
   List.filled_by(count, _ => net.connect("127.0.0.1", 7000))
-}
-
-// Has each one that's still open send `noise` once a second, for eleven seconds.
-fn chatter(strays: [net.Conn], noise: [u8]) {
-  for _ in 0..11 {
-    for stray in strays { _ = Net.write(stray, noise) }
-    wait(1s)
-  }
-}
-
-test "16 connections that keep sending noise don't keep the base station out" {
-  with_relay(() => {
-    join("ann")
-    strays = connect_strays(16)
-    chatter(strays, "noise")
-    send("base", framed("real"))
-    wait(1s)
-    expect receive("ann") == framed("real")
-    expect strays.count(stray => read_from(stray) is none) == 1
-  })
-}
-
-test "nor do 16 that have sent noise and gone quiet" {
-  with_relay(() => {
-    join("ann")
-    strays = connect_strays(16)
-    for stray in strays { stray.add("noise") }
-    wait(6s)
-    send("base", framed("real"))
-    expect receive("ann") == framed("real")
-    expect strays.count(stray => read_from(stray) is none) == 1
-  })
-}
-
-test "a refused station gives up its place at once, even if it goes on sending" {
-  with_relay(() => {
-    send("base", framed("first"))
-    refused = connect_strays(15)
-    for _ in 0..10 {
-      for station in refused { _ = Net.write(station, framed("second")) }
-      wait(100ms)
-    }
-
-    expect not is_closed("other base")
-    expect refused.all(station => read_from(station) is none)
-  })
-}
-
-data Noise { bytes: List<u8>, zero_kb: Int }
-  where good_frames(bytes + bytes).is_empty() and 0 <= zero_kb <= 8
-
-test "a full base port makes room for the station, and never at its expense" (drawn: Noise) {
-  set_time_limit(120s)
-  noise = drawn.bytes + List.filled(drawn.zero_kb * 1024, u8(0))
-  were_stations = each(false, true)
-  with_relay(() => {
-    var strays = List<net.Conn>()
-    for _ in 0..16 {
-      strays.append(connect_strays(1))
-      if were_stations {
-        strays[strays.size - 1].add(framed("replaced"))
-        for stray in strays { stray.add("x") }
-        wait(11s)
-      }
-    }
-
-    chatter(strays, noise)
-    join("ann")
-    for _ in 0..3 {
-      send("base", framed("real"))
-      wait(1s)
-      expect receive("ann") == framed("real")
-
-      send("base", noise)
-      wait(11s)
-      strays.append(connect_strays(20))
-      wait(1s)
-    }
-  })
 }
 
 test "a full rovers' port turns newcomers away, and its silent rovers keep their places" {

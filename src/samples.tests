@@ -75,3 +75,7 @@ pub fn good_frames(stream: [u8]) -> List<List<u8>> {
 pub fn numbers_in(stream: [u8]) -> List<Int> {
   good_frames(stream).map(got => Int(got.be16(5) else panic("a frame has no number")))
 }
+
+// How TLS and STUN begin.
+pub const client_hello = concat([[0x16, 3, 1, 0, 200, 1, 0, 0, 196, 3, 3], List.filled(32, u8(7))])
+pub const binding_request = concat([[0, 1, 0, 0, 0x21, 0x12, 0xa4, 0x42], List.filled(12, u8(7))])

@@ -53,3 +53,11 @@ pub fn receive(rover: net.Conn, silence: Duration = 100ms) -> List<u8> {
 
   bytes
 }
+
+// Whether the relay closes a connection within this time. It may send nothing first.
+pub fn is_closed(socket: net.Conn, timeout: Duration = 10ms) -> Bool {
+  var bytes = List<u8>()
+  outcome = tasks.limit_waits(timeout, () => Net.read(socket, edit bytes, 65_536))
+  expect bytes.is_empty()
+  outcome is not :timed_out
+}
