@@ -57,68 +57,6 @@ test "a rover that falls behind gets full batches of the smallest frames, and ea
   })
 }
 
-test "a second base station is refused while the first is sending" {
-  with_relay(() => {
-    join("ann")
-    for _ in 0..3 {
-      send("base", framed("first"))
-      wait(9s)
-      expect write_bytes("other base", framed("second"), 310ms).is_closed()
-      close("other base")
-    }
-
-    expect receive("ann") == List.filled(3, framed("first")).join([])
-  })
-}
-
-test "a refused station gets no frame through, however many it sends and however they're found" {
-  frames = List.filled(each(1, 2, 50), framed("second")).join([])
-  is_behind_false_start = each(false, true)
-  leaves_at_once = each(false, true)
-  with_relay(() => {
-    join("ann")
-    send("base", framed("first"))
-    since = checkpoint()
-    send("other base", if is_behind_false_start { header(1023) + frames } else { frames })
-    if leaves_at_once { close("other base") }
-    wait(1s)
-    expect since.was_logged(": frames=0 corrupt_bytes=")
-
-    send("base", framed("first again"))
-    expect receive("ann") == framed("first") + framed("first again")
-  })
-}
-
-test "a base station with no good frame for ten seconds can be replaced" {
-  with_relay(() => {
-    join("ann")
-    send("base", framed("first"))
-    wait(9s)
-    send("base", "noise")
-    wait(1s)
-    send("other base", framed("second"))
-    wait(300ms)
-    expect write_bytes("base", framed("first again"), 310ms).is_closed()
-
-    // The first one's leaving didn't free the seat.
-    close("base")
-    expect write_bytes("base", framed("first again"), 310ms).is_closed()
-    expect receive("ann") == framed("first") + framed("second")
-  })
-}
-
-test "a base station that has left can be replaced at once, and noise holds no seat" {
-  with_relay(() => {
-    join("ann")
-    send("other base", "noise")
-    send("base", framed("first"))
-    close("base")
-    wait(10ms)
-    send("other base", framed("second"))
-    expect receive("ann") == framed("first") + framed("second")
-  })
-}
-
 test "a base station that hangs up and reconnects at once isn't taken for a second one" {
   with_relay(() => {
     join("ann")
@@ -483,20 +421,6 @@ test "a hold-up that begins during the catching up changes nothing" (
 
     successor = if unread.leaves { framed("second") } else { List<u8>() }
     expect receive("ann") == framed("first") + frames + successor
-  })
-}
-
-test "of two base stations that start at once, only one is relayed" {
-  with_relay(() => {
-    join("ann")
-    stations = ["base", "other base"]
-    simulate(only: [], () => tasks.each_index(2, at => {
-      for _ in 0..2 { send(stations[at], framed(stations[at])) }
-    }))
-
-    wait(1s)
-    got = receive("ann")
-    expect stations.any(station => got == framed(station) + framed(station))
   })
 }
 
@@ -1600,69 +1524,6 @@ test "a refused frame doesn't replace a position, so it's a greeting until the n
   })
 }
 
-test "late bytes on an old connection are refused while a newer base station is connected" {
-  with_greetings(() => {
-    first = connect_rover()
-    older = start_station([numbered(1)])
-    sleep(10s)
-    newer = start_station([numbered(3, kind: :position)])
-    sleep(10s)
-    since = checkpoint()
-    say(older, [numbered(2, kind: :position)])
-    expect read_from(older) is none
-    expect since.was_logged("refused, since a newer one has overtaken it: frames=1")
-
-    second = connect_rover()
-    say(newer, [numbered(4)])
-    expect take_input(first) == numbered(1) + numbered(3, kind: :position) + numbered(4)
-    expect take_input(second) == numbered(3, kind: :position) + numbered(4)
-  })
-}
-
-test "an old connection may be the base station again once the newer has left, however lately" {
-  pause = each(500ms, 0s)
-  with_greetings(() => {
-    rover = connect_rover()
-    older = start_station([numbered(1)])
-    sleep(10s)
-    newer = start_station([numbered(3, kind: :position)])
-    sleep(10s)
-    Net.close(newer)
-    sleep(pause)
-    say(older, [numbered(2, kind: :position)])
-    expect take_input(rover)
-      == numbered(1) + numbered(3, kind: :position) + numbered(2, kind: :position)
-  })
-}
-
-test "but not if the newer leaves only after the old one's frame has come" {
-  with_greetings(() => {
-    rover = connect_rover()
-    older = start_station([numbered(1)])
-    sleep(10s)
-    newer = start_station([numbered(3, kind: :position)])
-    sleep(each(0s, 10s))
-    older.add(numbered(2, kind: :position))
-    sleep(10ms)
-    hang_up(newer)
-    expect read_from(older) is none
-    expect take_input(rover) == numbered(1) + numbered(3, kind: :position)
-  })
-}
-
-test "a quiet base station can still be replaced by a newer connection" {
-  with_greetings(() => {
-    rover = connect_rover()
-    _older = start_station([numbered(1)])
-    sleep(10s)
-    _newer = start_station([numbered(3, kind: :position)])
-    sleep(10s)
-    _newest = start_station([numbered(2, kind: :position)])
-    expect take_input(rover)
-      == numbered(1) + numbered(3, kind: :position) + numbered(2, kind: :position)
-  })
-}
-
 // One of four connections, of which 0 is the oldest, sends a frame or leaves.
 data Turn { connection: Int, act: TurnAct, is_after_lull: Bool } where 0 <= connection <= 3
 
@@ -1717,29 +1578,6 @@ test "whichever connections send and leave, none follows a newer one that's stil
 
       expect greeting() == latest
     }
-  })
-}
-
-test "a second station is refused within half a second, though the first sends all that time" {
-  with_flags("", () => {
-    rover = connect_rover()
-    first = connect_station()
-    frames = List.filled_by(40, at => numbered(at + 1))
-    _ = tasks.all(
-      () => {
-        for bytes in frames {
-          first.add(bytes)
-          sleep(50ms)
-        }
-      },
-      () => {
-        sleep(451ms)
-        since = checkpoint()
-        expect read_from(start_station([numbered(99)])) is none
-        expect since.was_logged("refused, since another is sending")
-      },
-    )
-    expect take_input(rover) == frames.join([])
   })
 }
 

@@ -7,6 +7,9 @@ import ../main
 
 pub const addresses = "--base 127.0.0.1:7000 --rovers 127.0.0.1:8090"
 
+// Greetings are tried both without an age limit and with one.
+pub const greeting_flags: List<Text> = ["--greet", "--greet --max-age-ms 1500"]
+
 // Runs a scene while the relay is running with these flags.
 pub fn with_relay(flags: Str = "", scene: fn()) {
   words = "{addresses} {flags}"
@@ -60,4 +63,17 @@ pub fn is_closed(socket: net.Conn, timeout: Duration = 10ms) -> Bool {
   outcome = tasks.limit_waits(timeout, () => Net.read(socket, edit bytes, 65_536))
   expect bytes.is_empty()
   outcome is not :timed_out
+}
+
+// Connects to the base port, sends, and stays connected. It returns once the relay has had time to
+// forward or refuse the frames.
+pub fn start_station(bytes: [u8]) -> net.Conn {
+  station = connect_to_base()
+  send(station, bytes, pause: 500ms)
+  station
+}
+
+pub fn hang_up(take station: net.Conn) {
+  Net.close(station)
+  wait(500ms)
 }
