@@ -4,6 +4,7 @@ import net
 import tasks
 import server/scenarios { checkpoint, wait }
 import ../main
+import ../samples { noise_of }
 
 pub const addresses = "--base 127.0.0.1:7000 --rovers 127.0.0.1:8090"
 
@@ -76,4 +77,27 @@ pub fn start_station(bytes: [u8]) -> net.Conn {
 pub fn hang_up(take station: net.Conn) {
   Net.close(station)
   wait(500ms)
+}
+
+// Connects to the base port, sends, and closes.
+pub fn visit(bytes: [u8]) { _ = Net.write(connect_to_base(), bytes) }
+
+// A real system lets a station close with megabytes unsent, and the simulated one doesn't. So this
+// opens the connections in order, and then sends on all of them at once.
+pub fn visit_with_backlog(streams: [List<u8>]) {
+  sockets = List.filled_by(streams.size, _ => connect_to_base())
+  tasks.each_index(streams.size, at => {
+    // A plain write would give up after 30 s in line.
+    _ = Net.write_counted(sockets[at], streams[at], forever)
+    Net.shutdown(sockets[at])
+  })
+}
+
+// Runs a scene while an older connection sends noise as fast as it can.
+pub fn with_flood(scene: concurrent fn()) {
+  flood = connect_to_base()
+  noise = noise_of(60_000)
+  tasks.cancel_when(scene, () => {
+    while Net.write(flood, noise) is :sent {}
+  })
 }
