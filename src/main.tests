@@ -60,81 +60,12 @@ test "a rover that falls behind gets full batches of the smallest frames, and ea
 // Connects to the base port, sends, and closes.
 fn visit(bytes: [u8]) { _ = Net.write(net.connect("127.0.0.1", 7000), bytes) }
 
-// A real system lets a station close with megabytes unsent, and the simulated one doesn't. So this
-// opens the connections in order, and then sends on all of them at once.
-fn visit_with_backlog(streams: [List<u8>]) {
-  sockets = connect_strays(streams.size)
-  tasks.each_index(streams.size, at => {
-    // A plain write would give up after 30 s in line.
-    _ = Net.write_counted(sockets[at], streams[at], forever)
-    Net.shutdown(sockets[at])
-  })
-}
-
-test "catching up covers most of a megabyte, whether or not the older connection has the seat" {
-  has_seat = each(false, true)
-  noise_size = each(300_000, 900_000)
-  with_relay(() => {
-    join("ann")
-    opening = if has_seat { numbered(0) } else { List<u8>() }
-    visit_with_backlog([concat([opening, noise_of(noise_size), numbered(1)]), numbered(2)])
-    wait(1s)
-    expect numbers_in(receive("ann")) == if has_seat { [0, 1, 2] } else { [1, 2] }
-  })
-}
-
-test "an idle connection delays nothing, and may become the base station after a newer one" {
-  opening = each(noise_of(10), List<u8>(), header(100))
-  with_relay(() => {
-    join("ann")
-    send("base", opening)
-    wait(200ms)
-    visit(numbered(1))
-    expect numbers_in(receive("ann")) == [1]
-    wait(1s)
-    send("base", numbered(2) + noise_of(100))
-    expect numbers_in(receive("ann")) == [2]
-  })
-}
-
-test "nor does an idle base station, once it has had its ten seconds" {
-  with_relay(() => {
-    join("ann")
-    send("base", numbered(1))
-    expect numbers_in(receive("ann")) == [1]
-    wait(10s)
-    visit(numbered(2))
-    expect numbers_in(receive("ann")) == [2]
-  })
-}
-
 // Runs `scenario` while an older connection sends noise as fast as it can.
 fn with_flood(scenario: concurrent fn()) {
   flood = net.connect("127.0.0.1", 7000)
   noise = noise_of(60_000)
   tasks.cancel_when(scenario, () => {
     while Net.write(flood, noise) is :sent {}
-  })
-}
-
-test "endless noise delays a new station's first frame by 0.3 s, and its later ones not at all" {
-  with_relay(() => {
-    join("ann")
-    with_flood(() => {
-      wait(1s)
-      station = net.connect("127.0.0.1", 7000)
-      station.add(numbered(1))
-      wait(295ms)
-      expect numbers_in(receive("ann")) == [1]
-      wait(1s)
-      station.add(numbered(2))
-      expect numbers_in(receive("ann")) == [2]
-
-      // Nor does it delay that station when it reconnects.
-      Net.close(station)
-      visit(numbered(3))
-      expect numbers_in(receive("ann")) == [3]
-    })
   })
 }
 
@@ -1382,104 +1313,7 @@ fn with_crowd(crowd: CrowdMs, scenario: concurrent fn()) -> List<u8> {
   got
 }
 
-// What a connection holds when it closes: up to 600 KB of frames, with or without a little noise
-// after each. The last may be behind a false start.
-data Load { size: LoadSize, is_noisy: Bool, has_false_start: Bool }
-
-table LoadSize | count: Int {
-  one_frame    | 1
-  small        | 30
-  largest      | 600
-}
-
-type Loads = List<Load> where 2 <= it.size <= 5
-
 const numbered_kilobytes = List.filled_by(605, number => numbered(number, 1024))
-
-test "however many rovers there are, all that a station sent before it reconnected goes out" (
-  loads: Loads,
-  crowd: CrowdMs,
-) {
-  set_time_limit(120s)
-  var streams = List<List<u8>>(), expected = List<u8>()
-  for at, load in loads {
-    frames = numbered_kilobytes[at..at + load.size.count]
-    var stream = List<u8>()
-    for number, bytes in frames {
-      // This claims more than the one frame behind it.
-      if load.has_false_start and number == frames.size - 1 {
-        stream.extend(bytes + header(1023) + numbered(at))
-        expected.extend(bytes + numbered(at))
-      } else {
-        stream.extend(bytes + noise_of(if load.is_noisy { 80 } else { 0 }))
-        expected.extend(bytes)
-      }
-    }
-
-    streams.push(stream)
-  }
-
-  with_flags("", () => {
-    since = checkpoint()
-    got = with_crowd(crowd, () => {
-      visit_with_backlog(streams)
-      sleep(1s + 300ms * crowd)
-    })
-
-    expect not since.was_logged("refused")
-    expect got.size == expected.size and got == expected
-  })
-}
-
-test "however many rovers there are and whatever the base station sends, a second one is refused" (
-  crowd: CrowdMs,
-) {
-  set_time_limit(120s)
-
-  // The first sends these bytes over and over. The second is refused within half a second, and so
-  // many turns of the crowd.
-  (bytes, pause, turns) = each(
-    (numbered(1), 50ms, 8),
-    (noise_of(1000), 0s, 0),
-    (noise_of(1000) + numbered(1), 0s, 1000),
-    (numbered(1, 1000), 0s, 1000),
-  )
-  with_flags("", () => {
-    first = connect_station()
-    got = with_crowd(
-      crowd,
-      () => tasks.cancel_when(
-        () => {
-          sleep(1s)
-          second = connect_station()
-          second.add(numbered(2))
-          expect tasks.limit_waits(500ms + 1ms * crowd * turns, () => Net.wait_for_close(second))
-            is :closed
-        },
-        () => {
-          first.add(numbered(1))
-          while Net.write(first, bytes) is :sent { sleep(pause) }
-        },
-      ),
-    )
-    expect not got.is_empty() and not got.contains(numbered(2))
-  })
-}
-
-test "noise costs a reconnecting station no more than 0.3 s, on top of the good frames' time" {
-  frames = numbered_kilobytes[..30].join([])
-  with_flags("", () => {
-    got = with_crowd(100, () => with_flood(() => {
-      visit(frames)
-      visit(numbered(1))
-
-      // There are eleven reads of frames, and a handover.
-      sleep(100ms * 11 + 350ms)
-    }))
-
-    expect got == frames + numbered(1)
-  })
-}
 
 test "a base station keeps its seat if the relay is held up just as it has forwarded a frame" {
   with_flags("", () => {

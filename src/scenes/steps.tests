@@ -2,7 +2,7 @@
 // and clock, where work takes no time and a connection holds 64 KB.
 import net
 import tasks
-import server/scenarios { checkpoint, wait }
+import server/scenarios { checkpoint, main_host, wait }
 import ../main
 import ../samples { noise_of }
 
@@ -100,4 +100,20 @@ pub fn with_flood(scene: concurrent fn()) {
   tasks.cancel_when(scene, () => {
     while Net.write(flood, noise) is :sent {}
   })
+}
+
+// How long it takes to write one read's frames to all the rovers. Ten thousand take 130 ms.
+pub type CrowdMs = Int where 0 <= it <= 500
+
+// This stands in for a crowd by holding the relay up whenever it has sent frames. It returns all
+// that they were.
+pub fn with_crowd(crowd: CrowdMs, scene: concurrent fn()) -> List<u8> {
+  rover = join()
+  var got = List<u8>()
+  tasks.cancel_when_with(edit got, scene, bytes => {
+    while Net.read(rover, edit bytes, 65_536) is :ok(_) { main_host().pause(1ms * crowd) }
+    _ = tasks.sleep(forever)
+  })
+
+  got
 }
