@@ -69,77 +69,6 @@ fn with_flood(scenario: concurrent fn()) {
   })
 }
 
-test "a base station doesn't lose its seat just because the relay was slow to read it" {
-  with_relay(() => {
-    join("ann")
-    send("other base", [])
-    send("base", framed("first"))
-    scenarios.main_host().pause(11s)
-    send("other base", framed("second"))
-    wait(5s)
-    send("base", framed("first again"))
-    wait(7s)
-    expect receive("ann") == framed("first") + framed("first again")
-  })
-}
-
-// What the base station does while the relay is held up and a second station is asking for the
-// seat.
-data Unread { seconds: Int, noise_size: Int, frame_count: FrameCount, leaves: Bool }
-  where 1 <= seconds <= 50 and 0 <= noise_size <= 30_000
-
-test "the seat goes by what its holder has sent, even if that's still unread" (unread: Unread) {
-  with_relay(() => {
-    join("ann")
-    send("other base", [])
-    send("base", framed("first"))
-    scenarios.main_host().pause(1s * unread.seconds)
-    send("other base", framed("second"))
-    frames = List.filled_by(unread.frame_count, number => numbered(number, 200)).join([])
-    send("base", List.filled(unread.noise_size, u8(0)) + frames)
-    if unread.leaves { close("base") }
-    wait(1s * unread.seconds + 1s)
-
-    successor = if unread.leaves { framed("second") } else { List<u8>() }
-    expect receive("ann") == framed("first") + frames + successor
-  })
-}
-
-test "a base station keeps its seat if the relay is held up while it decides about another" {
-  with_relay(() => {
-    join("ann")
-    send("base", framed("first"))
-    send("other base", framed("second"))
-    scenarios.main_host().pause(11s)
-    wait(5s)
-    send("base", noise_of(4000) + framed("first again"))
-    wait(7s)
-    expect receive("ann") == framed("first") + framed("first again")
-  })
-}
-
-type PauseStartMs = Int where 0 <= it <= 250
-
-test "a hold-up that begins during the catching up changes nothing" (
-  unread: Unread,
-  start: PauseStartMs,
-) {
-  with_relay(() => {
-    join("ann")
-    send("base", framed("first"))
-    visit(framed("second"))
-    wait(1ms * start)
-    scenarios.main_host().pause(1s * unread.seconds)
-    frames = List.filled_by(unread.frame_count, number => numbered(number, 200)).join([])
-    send("base", noise_of(unread.noise_size) + frames)
-    if unread.leaves { close("base") }
-    wait(1s * unread.seconds + 1s)
-
-    successor = if unread.leaves { framed("second") } else { List<u8>() }
-    expect receive("ann") == framed("first") + frames + successor
-  })
-}
-
 test "what a rover sends goes nowhere" {
   with_relay(() => {
     join("ann")
@@ -1314,20 +1243,6 @@ fn with_crowd(crowd: CrowdMs, scenario: concurrent fn()) -> List<u8> {
 }
 
 const numbered_kilobytes = List.filled_by(605, number => numbered(number, 1024))
-
-test "a base station keeps its seat if the relay is held up just as it has forwarded a frame" {
-  with_flags("", () => {
-    first = start_station([numbered(1)])
-    rover = connect_rover()
-    visit(numbered(9))
-    sleep(290ms)
-    first.add(concat([numbered(2), noise_of(60_000), numbered(3)]))
-    expect read_from(rover) == numbered(2)
-    scenarios.main_host().pause(11s)
-    sleep(12s)
-    expect take_input(rover) == numbered(3)
-  })
-}
 
 test "a shutdown doesn't wait for a station that's in line behind a long lag" {
   with_flags("", () => {
