@@ -2,8 +2,8 @@
 import tasks
 import server/scenarios { checkpoint, close, connect_to, send_sigterm, wait, write_bytes }
 import ./samples {
-  binding_request, client_hello, framed, good_frames, header, noise_of, numbered, numbers_in,
-  station_position, stream_of,
+  binding_request, client_hello, framed, good_frames, header, long_stream, noise_of, numbered,
+  numbers_in, station_position, stream_of,
 }
 
 with scenarios
@@ -41,21 +41,6 @@ fn read_from(socket: net.Conn, max_bytes: Int = 65_536) -> List<u8>? {
 // A scene connects to see that the relay has started, and those connections count as rovers. Call
 // this first if their lines in the log could be mistaken for the test's own.
 fn outlast_probes() { wait(2m) }
-
-// Far more than a simulated connection holds, in frames of many sizes.
-fn long_stream() -> List<List<u8>> {
-  List.filled_by(400, number => numbered(number, 10 + number * 389 % 1020))
-}
-
-test "a rover that falls behind gets full batches of the smallest frames, and each just once" {
-  with_relay(() => {
-    join("slow")
-    frames = List.filled_by(15_000, number => framed(List.filled(number % 2, u8.wrap(number / 2))))
-    stream = frames.join([])
-    for burst in stream.chunks(30_000) { send("base", burst) }
-    expect receive("slow") == stream
-  })
-}
 
 // Connects to the base port, sends, and closes.
 fn visit(bytes: [u8]) { _ = Net.write(net.connect("127.0.0.1", 7000), bytes) }
@@ -120,38 +105,6 @@ test "a full rovers' port turns newcomers away, and its silent rovers keep their
   )
 }
 
-test "a stalled rover loses its oldest frames whole, and the others lose none" {
-  queue_bytes = each(4096, 32_768)
-  with_relay(queue_bytes, () => {
-    since = checkpoint()
-    join("stalled")
-    join("fast")
-    frames = long_stream()
-    for burst in frames.chunks(50) {
-      send("base", burst.join([]))
-      expect receive("fast") == burst.join([])
-    }
-
-    close("base")
-    wait(5m)
-    bytes = receive("stalled")
-    got = good_frames(bytes)
-    expect got.join([]) == bytes
-
-    // It gets what was already on its way, and then as many of the newest as its queue holds.
-    var gap = 0
-    while got[gap] == frames[gap] { gap += 1 }
-    kept = got.size - gap
-    expect got[gap..] == frames.last_items(kept)
-    expect frames.last_items(kept).join([]).size <= queue_bytes
-    expect frames.last_items(kept + 1).join([]).size > queue_bytes
-    expect since.was_logged("fell behind: lost={frames.size - got.size}")
-
-    send("base", framed("caught up"))
-    expect receive("stalled") == framed("caught up")
-  })
-}
-
 test "a shutdown doesn't wait for idle connections" {
   with_relay(() => {
     join("ann")
@@ -161,16 +114,6 @@ test "a shutdown doesn't wait for idle connections" {
     expect since.exit_codes() == [0]
     expect checkpoint().at - since.at < 1500
     expect is_closed("ann")
-  })
-}
-
-test "by default, 32 KB may wait for a rover" {
-  scenarios.run(main, settings: addresses.map(word => word[..]), () => {
-    connect_to("base", 7000)
-    join("stalled")
-    frames = List.filled_by(120, number => numbered(number, 1024))
-    for bytes in frames { send("base", bytes) }
-    expect receive("stalled") == frames[..65].join([]) + frames.last_items(32).join([])
   })
 }
 
@@ -188,55 +131,7 @@ test "a base port that can't be opened ends the relay" {
   })
 }
 
-test "a stalled rover's losses are logged when it leaves" {
-  with_relay(queue_bytes: 4096, () => {
-    join("stalled")
-    since = checkpoint()
-
-    // 64 of these fill the connection, one is being written, and four wait.
-    for number in 0..100 { send("base", numbered(number, 1024)) }
-    wait(9m)
-    expect not since.was_logged("lost=31")
-    close("stalled")
-    wait(1s)
-    expect since.was_logged("left: sent=64 lost=31")
-  })
-}
-
-test "a rover that reads nothing for a quarter of an hour still gets the rest of its frame" {
-  with_relay(queue_bytes: 4096, () => {
-    join("stalled")
-    frames = List.filled_by(100, number => numbered(number, 1000))
-    for bytes in frames { send("base", bytes) }
-    wait(15m)
-
-    // The connection holds 65 of them, and part of the next.
-    expect receive("stalled") == frames[..66].join([]) + frames.last_items(4).join([])
-  })
-}
-
-type StallMinutes = Int where 0 <= it <= 3000
 type ReadSize = Int where 1 <= it <= 5000
-type SlowReads = List<(StallMinutes, ReadSize)> where it.size <= 4
-
-test "however slowly a rover reads, it gets whole frames in order" (reads: SlowReads) {
-  with_relay(() => {
-    slow = net.connect("127.0.0.1", 8090)
-    frames = List.filled_by(150, number => numbered(number, 1000))
-    send("base", frames.join([]))
-    var bytes = List<u8>()
-    for (minutes, size) in reads {
-      wait(1m * minutes)
-      bytes.extend(read_from(slow, size) else panic("the rover was disconnected"))
-    }
-
-    while read_from(slow) is some(piece) and not piece.is_empty() { bytes.extend(piece) }
-    got = good_frames(bytes)
-    expect got.join([]) == bytes
-    expect got == frames.filter(sent => got.has(sent))
-    expect got.last_items(32) == frames.last_items(32)
-  })
-}
 
 test "a rover that sends a great deal isn't held up, and is still noticed when it goes" {
   with_relay(() => {

@@ -79,3 +79,8 @@ pub fn numbers_in(stream: [u8]) -> List<Int> {
 // How TLS and STUN begin.
 pub const client_hello = concat([[0x16, 3, 1, 0, 200, 1, 0, 0, 196, 3, 3], List.filled(32, u8(7))])
 pub const binding_request = concat([[0, 1, 0, 0, 0x21, 0x12, 0xa4, 0x42], List.filled(12, u8(7))])
+
+// Far more than a simulated connection holds, in frames of many sizes.
+pub fn long_stream() -> List<List<u8>> {
+  List.filled_by(400, number => numbered(number, 10 + number * 389 % 1020))
+}
