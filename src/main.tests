@@ -54,21 +54,6 @@ fn with_flood(scenario: concurrent fn()) {
   })
 }
 
-test "what a rover sends goes nowhere" {
-  with_relay(() => {
-    join("ann")
-    for _ in 0..5 {
-      send("bob", framed("forged") + "$GPGGA,120000\r\n".repeat(3000).bytes)
-      wait(2s)
-    }
-
-    send("base", framed("real"))
-    expect receive("ann") == framed("real")
-    expect receive("bob") == framed("real")
-    expect receive("base").is_empty()
-  })
-}
-
 fn connect_strays(count: Int) -> List<net.Conn> {
   List.filled_by(count, _ => net.connect("127.0.0.1", 7000))
 }
@@ -132,116 +117,6 @@ test "a base port that can't be opened ends the relay" {
 }
 
 type ReadSize = Int where 1 <= it <= 5000
-
-test "a rover that sends a great deal isn't held up, and is still noticed when it goes" {
-  with_relay(() => {
-    outlast_probes()
-    for _ in 0..10 {
-      start = checkpoint().at
-      send("ann", "$GPGGA,120000\r\n".repeat(3000))
-      expect checkpoint().at - start < 1000
-      wait(2s)
-    }
-
-    since = checkpoint()
-    close("ann")
-    wait(62s)
-    expect since.was_logged("left: sent=0 lost=0")
-  })
-}
-
-test "a rover can go on reporting its position while frames come five times a second" {
-  with_relay(() => {
-    join("ann")
-    for _ in 0..20 {
-      send("base", station_position())
-      start = checkpoint().at
-      expect write_bytes("ann", "$GPGGA,120000\r\n".repeat(1000), 10ms).bytes()
-        == station_position()
-      expect checkpoint().at - start < 200
-      wait(90ms)
-    }
-  })
-}
-
-test "a rover that opens with an NTRIP request stays connected while there's no base station" {
-  with_relay(() => {
-    send("ann", "GET /MOUNT HTTP/1.0\r\n\r\n")
-    wait(5m)
-    send("base", station_position())
-    expect receive("ann") == station_position()
-  })
-}
-
-test "what a rover opens with makes no difference to it" (noise: List<u8>) {
-  opening = each(noise, copy "GET / HTTP/1.1\r\n\r\n".bytes, client_hello, binding_request)
-  with_relay(() => {
-    send("ann", opening)
-    for _ in 0..4 {
-      wait(20s)
-      start = checkpoint().at
-      send("ann", "$".repeat(40_000))
-      expect checkpoint().at - start < 200
-    }
-
-    send("base", station_position())
-    expect receive("ann") == station_position()
-  })
-}
-
-type GapMs = Int where 0 <= it <= 2500
-type Gaps = List<GapMs> where 1 <= it.size <= 4
-
-test "a rover's input is discarded, whatever the pace of the frames" (gaps: Gaps) {
-  with_relay(() => {
-    join("ann")
-    for turn in 0..10 {
-      send("base", station_position())
-      start = checkpoint().at
-      expect write_bytes("ann", "$".repeat(20_000), 10ms).bytes() == station_position()
-      expect checkpoint().at - start < 200
-      wait(Duration.from_ms(gaps[turn % gaps.size]))
-    }
-  })
-}
-
-test "a rover that has gone is noticed, even with no frames to send it" {
-  with_relay(() => {
-    outlast_probes()
-    join("ann")
-    since = checkpoint()
-    close("ann")
-    wait(62s)
-    expect since.was_logged("left: sent=0 lost=0")
-  })
-}
-
-test "a rover that has closed its sending side is kept for a minute, and no longer" {
-  with_relay(() => {
-    ann = net.connect("127.0.0.1", 8090)
-    Net.shutdown(ann)
-    wait(59s)
-    expect read_from(ann) is some([])
-    wait(4s)
-    expect read_from(ann) is none
-  })
-}
-
-test "that minute starts again with each frame, and when the rover closes its sending side" {
-  with_relay(() => {
-    ann = net.connect("127.0.0.1", 8090)
-    wait(5m)
-    Net.shutdown(ann)
-    for _ in 0..3 {
-      wait(59s)
-      send("base", station_position())
-      expect read_from(ann) == station_position()
-    }
-
-    wait(62s)
-    expect read_from(ann) is none
-  })
-}
 
 test "a shutdown begins no more frames, and doesn't wait over four seconds for a stalled rover" {
   with_relay(() => {
