@@ -45,15 +45,6 @@ fn outlast_probes() { wait(2m) }
 // Connects to the base port, sends, and closes.
 fn visit(bytes: [u8]) { _ = Net.write(net.connect("127.0.0.1", 7000), bytes) }
 
-// Runs `scenario` while an older connection sends noise as fast as it can.
-fn with_flood(scenario: concurrent fn()) {
-  flood = net.connect("127.0.0.1", 7000)
-  noise = noise_of(60_000)
-  tasks.cancel_when(scenario, () => {
-    while Net.write(flood, noise) is :sent {}
-  })
-}
-
 fn connect_strays(count: Int) -> List<net.Conn> {
   List.filled_by(count, _ => net.connect("127.0.0.1", 7000))
 }
@@ -298,60 +289,6 @@ test "the least and the greatest age limit and gap are accepted" {
   })
 }
 
-test "frames go out at once, and a rover that joins partway through an epoch starts with the next" {
-  (gap, expected) = each(("", [4][..]), ("--epoch-gap-ms 50", [2, 3, 4][..]))
-  with_age_limit("--max-age-ms 1500 {gap}", () => {
-    first = connect_rover()
-    station = connect_station()
-    var joiners = List<net.Conn>()
-    for (number, pause) in [(1, 100ms), (2, 100ms), (3, 500ms), (4, 100ms)] {
-      station.add(numbered(number, 336))
-      sleep(10ms)
-      expect take_input(first) == numbered(number, 336)
-      if number == 1 { joiners.push(connect_rover()) }
-      sleep(pause - 10ms)
-    }
-
-    expect take_input(joiners[0]) == stream_of(expected, 336)
-    since = checkpoint()
-    send_sigterm()
-    expect since.was_logged("left: sent={expected.size} lost=0 ")
-    expect since.was_logged("left: sent=4 lost=0 ")
-  })
-}
-
-test "a stream with no gaps has a new epoch each second" {
-  with_age_limit(() => {
-    station = connect_station()
-    station.add(numbered(1, 336))
-    sleep(10ms)
-    joiner = connect_rover()
-    for number in 2..=10 {
-      sleep(if number == 2 { 130ms } else { 150ms })
-      station.add(numbered(number, 336))
-    }
-
-    sleep(10ms)
-    expect take_input(joiner) == stream_of([8, 9, 10], 336)
-  })
-}
-
-test "an epoch ends at 4,096 bytes, or when the station reconnects" {
-  reconnects = each(false, true)
-  with_age_limit(() => {
-    var station = connect_station()
-    station.add(numbered(1, 1024))
-    sleep(10ms)
-    joiner = connect_rover()
-    if reconnects { station = connect_station() }
-    sleep(80ms)
-    station.add(stream_of([2, 3, 4, 5, 6], 1024))
-    sleep(10ms)
-    expected: List<Int> = if reconnects { [2, 3, 4, 5, 6] } else { [5, 6] }
-    expect take_input(joiner) == stream_of(expected, 1024)
-  })
-}
-
 // Joins, and then reads nothing while frames fill all but `room` bytes of the 64 KB that a
 // simulated connection holds. The next frame begins an epoch.
 fn connect_stalled_rover(station: net.Conn, room: Int) -> net.Conn {
@@ -366,131 +303,6 @@ fn resume(rover: net.Conn, room: Int) -> List<u8> {
   var bytes = List<u8>()
   while read_from(rover) is some(piece) and not piece.is_empty() { bytes.extend(piece) }
   copy bytes[(64 << 10) - room..]
-}
-
-fn epochs_numbered(numbers: [Int]) -> List<u8> {
-  numbers.flat_map(number => stream_of(List.filled_by(4, at => 4 * number + at), 336))
-}
-
-test "a stalled rover finishes its epoch, and goes on with the oldest that's young enough" {
-  (room, begun) = each((0, List<Int>()), (1, [0]), (500, [0]))
-  (delay, young) = each((200ms, [10, 11][..]), (600ms, [11][..]), (2s, [0][..0]))
-  with_age_limit(() => {
-    station = connect_station()
-    slow = connect_stalled_rover(station, room)
-    fast = connect_rover()
-    for number in 0..12 {
-      station.add(epochs_numbered([number]))
-      sleep(10ms)
-      expect take_input(fast) == epochs_numbered([number])
-      sleep(if number < 11 { 990ms } else { delay })
-    }
-
-    since = checkpoint()
-    expect resume(slow, room) == epochs_numbered(begun + young)
-    lost = 48 - 4 * (begun.size + young.size)
-    expect since.was_logged("fell behind: lost={lost}")
-
-    sleep(1s)
-    station.add(epochs_numbered([12]))
-    expect read_from(slow) == epochs_numbered([12])
-    send_sigterm()
-    expect since.was_logged("left: sent={64 + 52 - lost} lost={lost} ")
-  })
-}
-
-test "a begun epoch outlasts the queue, and one whose first frame doesn't fit is skipped whole" {
-  with_age_limit("--max-age-ms 60000 --queue-bytes 5000", () => {
-    station = connect_station()
-    slow = connect_stalled_rover(station, room: 100)
-    for number in 0..48 {
-      station.add(numbered(number, 336))
-      sleep(if number % 4 == 3 { 850ms } else { 50ms })
-    }
-
-    expect resume(slow, room: 100) == epochs_numbered([0, 9, 10, 11])
-  })
-}
-
-test "the later frames of an epoch follow it, whether it was begun or skipped" {
-  room = each(0, 100)
-  with_age_limit("--max-age-ms 100", () => {
-    station = connect_station()
-    slow = connect_stalled_rover(station, room)
-    station.add(numbered(0, 336))
-    sleep(150ms)
-    got = resume(slow, room)
-    station.add(stream_of([1, 2, 3], 336))
-    sleep(1s)
-    station.add(epochs_numbered([1]))
-    sleep(10ms)
-    expect got + take_input(slow) == epochs_numbered(if room == 0 { [1][..] } else { [0, 1][..] })
-
-    since = checkpoint()
-    send_sigterm()
-    expect since.was_logged(if room == 0 { "sent=68 lost=4 " } else { "sent=72 lost=0 " })
-  })
-}
-
-test "when a stalled rover leaves, just the epochs that it could no longer begin count as lost" {
-  with_age_limit(() => {
-    station = connect_station()
-    slow = connect_stalled_rover(station, room: 400)
-    for number in 0..20 {
-      station.add(numbered(number, 336))
-      sleep(if number % 4 == 3 { 700ms } else { 100ms })
-    }
-
-    // It has been sent one frame of epoch 0, and epoch 4 is still young enough.
-    since = checkpoint()
-    net.reset(slow)
-    sleep(10ms)
-    expect since.was_logged("left: sent=65 lost=12 ")
-  })
-}
-
-test "an epoch's age leaves out its wait behind a false start, or for another connection" {
-  with_age_limit("--max-age-ms 100", () => {
-    join("ann")
-    with_flood(() => {
-      wait(10ms)
-      send("base", header(1023) + numbered(1))
-      wait(1s)
-      expect numbers_in(receive("ann")) == [1]
-    })
-  })
-}
-
-test "input that waited unread while the relay was held up counts as new" {
-  with_age_limit(() => {
-    station = connect_station()
-    rover = connect_rover()
-    scenarios.main_host().pause(10s)
-    numbers = List.filled_by(10, number => number)
-    for number in numbers {
-      station.add(epochs_numbered([number]))
-      sleep(1s)
-    }
-
-    sleep(100ms)
-    expect take_input(rover) == epochs_numbered(numbers)
-    expect leaves_with(rover, "sent=40 lost=0")
-  })
-}
-
-test "a rover that's waiting for room is never disconnected, even if it has closed its sending side" {
-  with_age_limit(() => {
-    station = connect_station()
-    slow = connect_stalled_rover(station, room: 0)
-    Net.shutdown(slow)
-    station.add(epochs_numbered([0]))
-    wait(15m)
-    expect resume(slow, room: 0).is_empty()
-    visit(epochs_numbered([1]))
-    expect read_from(slow) == epochs_numbered([1])
-    wait(62s)
-    expect read_from(slow) is none
-  })
 }
 
 test "a shutdown may end an epoch early, but only between frames" {
@@ -512,35 +324,6 @@ test "a shutdown may end an epoch early, but only between frames" {
     expect got == if room == 0 { List<u8>() } else { numbered(0, 336) }
     expect since.exit_codes() == [0]
     expect checkpoint().at - since.at <= 4000
-  })
-}
-
-test "with an age limit too, a fast rover loses none of a long burst, though another has stalled" {
-  with_age_limit("--max-age-ms 100 --queue-bytes 4096", () => {
-    for rover in ["stalled", "ann"] { join(rover) }
-    stream = long_stream().join([])
-    _ = tasks.all(
-      () => send("base", stream),
-      () => {
-        reply = scenarios.write_bytes_until("ann", [], 5s, got => got.bytes().size >= stream.size)
-        expect reply.bytes() == stream
-      },
-    )
-  })
-}
-
-test "an epoch isn't begun while the system takes none of it" {
-  (refusals, expected) = each((3, [0, 1][..]), (12, [1][..]))
-  with_age_limit("--max-age-ms 100", () => {
-    rover = connect_rover()
-    station = connect_station()
-    for _ in 0..refusals { Net.write_some.answer_next(:sent(0)) }
-    for number in 0..2 {
-      station.add(epochs_numbered([number]))
-      sleep(1s)
-    }
-
-    expect take_input(rover) == epochs_numbered(expected)
   })
 }
 

@@ -4,7 +4,7 @@ import net
 import tasks
 import server/scenarios { checkpoint, main_host, wait }
 import ../main
-import ../samples { noise_of }
+import ../samples { noise_of, numbered, stream_of }
 
 pub const addresses = "--base 127.0.0.1:7000 --rovers 127.0.0.1:8090"
 
@@ -116,4 +116,25 @@ pub fn with_crowd(crowd: CrowdMs, scene: concurrent fn()) -> List<u8> {
   })
 
   got
+}
+
+// Joins, and then reads nothing while frames fill all but `room` bytes of the connection. The next
+// frame begins an epoch.
+pub fn join_and_stall(station: net.Conn, room: Int) -> net.Conn {
+  rover = join()
+  send(station, stream_of(List.filled(63, 999), 1024) + numbered(999, 1024 - room), pause: 1s)
+  rover
+}
+
+// Reads as a stalled rover, and returns what followed the frames that filled its connection.
+pub fn resume(rover: net.Conn, room: Int) -> List<u8> {
+  copy receive(rover, silence: 10ms)[(64 << 10) - room..]
+}
+
+// Disconnects a rover, and returns whether it was logged as leaving with these totals.
+pub fn leaves_with(take rover: net.Conn, totals: Str) -> Bool {
+  since = checkpoint()
+  net.reset(rover)
+  wait(2s)
+  since.was_logged("left: {totals} ")
 }
