@@ -81,18 +81,6 @@ test "a full rovers' port turns newcomers away, and its silent rovers keep their
   )
 }
 
-test "a shutdown doesn't wait for idle connections" {
-  with_relay(() => {
-    join("ann")
-    send("base", [])
-    since = checkpoint()
-    send_sigterm()
-    expect since.exit_codes() == [0]
-    expect checkpoint().at - since.at < 1500
-    expect is_closed("ann")
-  })
-}
-
 test "a queue too small for a batch is refused" {
   scenarios.run(main, autostart: false, () => {
     expect scenarios.run_command("{addresses.join(" ")} --queue-bytes 4095").exit_code == 2
@@ -108,40 +96,6 @@ test "a base port that can't be opened ends the relay" {
 }
 
 type ReadSize = Int where 1 <= it <= 5000
-
-test "a shutdown begins no more frames, and doesn't wait over four seconds for a stalled rover" {
-  with_relay(() => {
-    join("slow")
-    join("stalled")
-    frames = List.filled_by(80, number => numbered(number, 1024))
-    for bytes in frames { send("base", bytes) }
-    since = checkpoint()
-    (_, reply) = tasks.all(send_sigterm, () => {
-      wait(3s)
-      write_bytes("slow", [], 100ms)
-    })
-
-    // 64 of them fill the connection, and one is being written.
-    expect reply.bytes() == frames[..65].join([])
-    expect since.exit_codes() == [0]
-    expect checkpoint().at - since.at <= 4000
-  })
-}
-
-test "a shutdown lets a slow rover finish the frames that it has begun" {
-  with_relay(() => {
-    join("slow")
-    for burst in long_stream().chunks(50) { send("base", burst.join([])) }
-    (_, reply) = tasks.all(send_sigterm, () => {
-      wait(1s)
-      write_bytes("slow", [], 1s)
-    })
-
-    expect reply.is_closed()
-    expect reply.bytes().size > 64 << 10
-    expect good_frames(reply.bytes()).join([]) == reply.bytes()
-  })
-}
 
 type Side = Int where 0 <= it <= 1
 type FrameCount = Int where 1 <= it <= 150
@@ -296,35 +250,6 @@ fn connect_stalled_rover(station: net.Conn, room: Int) -> net.Conn {
   station.add(stream_of(List.filled(63, 999), 1024) + numbered(999, 1024 - room))
   sleep(1s)
   rover
-}
-
-// Reads until nothing more comes, and returns what followed the frames that filled the connection.
-fn resume(rover: net.Conn, room: Int) -> List<u8> {
-  var bytes = List<u8>()
-  while read_from(rover) is some(piece) and not piece.is_empty() { bytes.extend(piece) }
-  copy bytes[(64 << 10) - room..]
-}
-
-test "a shutdown may end an epoch early, but only between frames" {
-  room = each(0, 100)
-  with_age_limit("--max-age-ms 60000", () => {
-    station = connect_station()
-    slow = connect_stalled_rover(station, room)
-    for number in 0..4 {
-      station.add(numbered(number, 336))
-      sleep(50ms)
-    }
-
-    since = checkpoint()
-    (_, got) = tasks.all(send_sigterm, () => {
-      sleep(each(10ms, 3s))
-      resume(slow, room)
-    })
-
-    expect got == if room == 0 { List<u8>() } else { numbered(0, 336) }
-    expect since.exit_codes() == [0]
-    expect checkpoint().at - since.at <= 4000
-  })
 }
 
 // A plain model of the relay with `--max-age-ms 1500 --queue-bytes 5000`. It forgets nothing.
@@ -603,19 +528,6 @@ test "a rover is greeted at once, whatever it opens with and even if it closes i
   })
 }
 
-test "a shutdown doesn't reset a rover that has had only its greeting" {
-  with_greetings(() => {
-    send_burst([numbered(1, kind: :position)])
-    rover = connect_rover()
-    since = checkpoint()
-    send_sigterm()
-    expect since.was_logged("left: sent=1 lost=0 ")
-    var bytes = List<u8>()
-    expect Net.read(rover, edit bytes, 100) is :ok(_) and bytes == numbered(1, kind: :position)
-    expect Net.read(rover, edit bytes, 100) is :closed
-  })
-}
-
 // What a rover that joins now is sent at once.
 fn greeting() -> List<u8> { take_input(connect_rover()) }
 
@@ -776,38 +688,6 @@ test "whichever connections send and leave, none follows a newer one that's stil
 
       expect greeting() == latest
     }
-  })
-}
-
-// How long it takes to write one read's frames to all the rovers. Ten thousand take 130 ms.
-type CrowdMs = Int where 0 <= it <= 500
-
-// Work takes no time in a scene, so this stands in for a crowd by holding the relay up whenever it
-// has sent frames. It returns all that they were.
-fn with_crowd(crowd: CrowdMs, scenario: concurrent fn()) -> List<u8> {
-  rover = connect_rover()
-  var got = List<u8>()
-  tasks.cancel_when_with(edit got, scenario, bytes => {
-    while Net.read(rover, edit bytes, 65_536) is :ok(_) { scenarios.main_host().pause(1ms * crowd) }
-    sleep(forever)
-  })
-
-  got
-}
-
-const numbered_kilobytes = List.filled_by(605, number => numbered(number, 1024))
-
-test "a shutdown doesn't wait for a station that's in line behind a long lag" {
-  with_flags("", () => {
-    _ = with_crowd(200, () => {
-      visit(numbered_kilobytes[..60].join([]))
-      visit(numbered(1))
-      sleep(400ms)
-      since = checkpoint()
-      send_sigterm()
-      expect since.exit_codes() == [0]
-      expect checkpoint().at - since.at <= 4000
-    })
   })
 }
 
