@@ -42,9 +42,6 @@ fn read_from(socket: net.Conn, max_bytes: Int = 65_536) -> List<u8>? {
 // this first if their lines in the log could be mistaken for the test's own.
 fn outlast_probes() { wait(2m) }
 
-// Connects to the base port, sends, and closes.
-fn visit(bytes: [u8]) { _ = Net.write(net.connect("127.0.0.1", 7000), bytes) }
-
 fn connect_strays(count: Int) -> List<net.Conn> {
   List.filled_by(count, _ => net.connect("127.0.0.1", 7000))
 }
@@ -397,241 +394,13 @@ test "whatever the pace of the station and the rovers, each gets the epochs that
   })
 }
 
-// Runs a scenario with `--greet`, both without an age limit and with one.
-fn with_greetings(scenario: fn()) {
-  with_flags(each("--greet", "--greet --max-age-ms 1500"), scenario)
-}
-
-// The base station sends these in one write, and then pauses for long enough to end an epoch.
-fn send_burst(frames: [List<u8>]) {
-  send("base", frames.join([]))
-  wait(300ms)
-}
-
-// Disconnects a rover, and returns whether it was logged as leaving with these totals.
-fn leaves_with(take rover: net.Conn, totals: Str) -> Bool {
-  since = checkpoint()
-  net.reset(rover)
-  wait(2s)
-  since.was_logged("left: {totals} ")
-}
-
-test "a rover is greeted at once with the station's position, but only with --greet" {
-  (flags, expected, sent) = each(("--greet", numbered(1, kind: :position), 2), ("", List<u8>(), 1))
-  with_flags(flags, () => {
-    send_burst([numbered(1, kind: :position), numbered(2), numbered(3)])
-    rover = connect_rover()
-    expect take_input(rover) == expected
-    send_burst([numbered(4)])
-    expect take_input(rover) == numbered(4)
-    expect leaves_with(rover, "sent={sent} lost=0")
-  })
-}
-
-test "each rover is greeted with the latest position of either kind, and no other rover is" {
-  with_greetings(() => {
-    join("first")
-    burst = [numbered(1, kind: :position), numbered(2, kind: :position_with_height), numbered(3)]
-    send_burst(burst)
-    second = connect_rover()
-    send_burst([numbered(4, kind: :position)])
-    third = connect_rover()
-    send_burst([numbered(5)])
-    expect receive("first") == burst.join([]) + numbered(4, kind: :position) + numbered(5)
-    expect take_input(second)
-      == numbered(2, kind: :position_with_height) + numbered(4, kind: :position) + numbered(5)
-    expect take_input(third) == numbered(4, kind: :position) + numbered(5)
-  })
-}
-
-test "a rover that joins before any position isn't greeted, then or later" {
-  with_greetings(() => {
-    send_burst([numbered(1)])
-    rover = connect_rover()
-    wait(300ms)
-    expect take_input(rover).is_empty()
-    send_burst([numbered(2), numbered(3, kind: :position), numbered(4)])
-    expect take_input(rover) == numbered(2) + numbered(3, kind: :position) + numbered(4)
-  })
-}
-
-test "only a good frame whose payload has two bytes and begins with 1005 or 1006 is a greeting" {
-  with_greetings(() => {
-    var damaged = numbered(2, kind: :position)
-    damaged[damaged.size - 1] ^= 1
-    send_burst([numbered(1, kind: :position), damaged])
-    one_byte: List<u8> = [0xd3, 0x20, 0x01, 0x3e, 0xdf, 0x41, 0x51]
-    expect good_frames(one_byte) == [one_byte]
-    send_burst([framed([0x3e, 0xcf]), framed([0x3e, 0xf0]), framed([]), one_byte])
-    first = connect_rover()
-    wait(300ms)
-    expect take_input(first) == numbered(1, kind: :position)
-
-    shortest = framed([0x3e, 0xd0])
-    send_burst([shortest])
-    second = connect_rover()
-    wait(300ms)
-    expect take_input(first) == shortest
-    expect take_input(second) == shortest
-  })
-}
-
-test "a position outlasts the queue, and the frames since it don't count as lost" {
-  with_flags("--greet --queue-bytes 4096 {each("", "--max-age-ms 1500")}", () => {
-    send_burst([numbered(1, kind: :position)])
-    send_burst(List.filled_by(249, at => numbered(at + 2)))
-    rover = connect_rover()
-    send_burst([numbered(251)])
-    expect take_input(rover) == numbered(1, kind: :position) + numbered(251)
-    expect leaves_with(rover, "sent=2 lost=0")
-  })
-}
-
-test "a greeting is sent without the rest of its epoch, and whatever its age" {
-  with_age_limit("--greet --max-age-ms 1500", () => {
-    send("base", numbered(1, kind: :position) + numbered(2))
-    wait(each(2s, 300ms))
-    rover = connect_rover()
-    wait(300ms)
-    expect take_input(rover) == numbered(1, kind: :position)
-    send_burst([numbered(3)])
-    expect take_input(rover) == numbered(3)
-  })
-}
-
-test "a rover that's greeted partway through an epoch still starts with the next" {
-  with_age_limit("--greet --max-age-ms 1500", () => {
-    station = connect_station()
-    station.add(numbered(1))
-    sleep(50ms)
-    station.add(numbered(2, kind: :position))
-    sleep(70ms)
-    rover = connect_rover()
-    sleep(70ms)
-    station.add(numbered(3))
-    sleep(500ms)
-    station.add(numbered(4))
-    sleep(10ms)
-    expect take_input(rover) == numbered(2, kind: :position) + numbered(4)
-    expect leaves_with(rover, "sent=2 lost=0")
-  })
-}
-
-test "a rover is greeted at once, whatever it opens with and even if it closes its sending side" {
-  with_greetings(() => {
-    send_burst([numbered(1, kind: :position)])
-    rover = net.connect("127.0.0.1", 8090)
-    rover.add(each("", "GET /MOUNT HTTP/1.0\r\n\r\n"))
-    if each(false, true) { Net.shutdown(rover) }
-    sleep(10ms)
-    expect take_input(rover) == numbered(1, kind: :position)
-  })
-}
-
 // What a rover that joins now is sent at once.
 fn greeting() -> List<u8> { take_input(connect_rover()) }
-
-test "a position outlasts its station, however long there's no other" {
-  with_greetings(() => {
-    visit(header(each(0, 1023)) + numbered(1, kind: :position))
-    wait(each(10ms, 48h))
-    send("other base", "noise")
-    expect greeting() == numbered(1, kind: :position)
-  })
-}
-
-test "a position that's refused, or is still behind a false start, is no greeting" {
-  with_greetings(() => {
-    send_burst([numbered(1, kind: :position)])
-    expect write_bytes("other base", numbered(2, kind: :position), 310ms).is_closed()
-    send("base", header(1023) + numbered(3, kind: :position))
-    expect greeting() == numbered(1, kind: :position)
-    wait(1s)
-    expect greeting() == numbered(3, kind: :position)
-  })
-}
-
-test "a rover isn't greeted with one station's position while another is sending" {
-  has_left = each(false, true)
-  with_greetings(() => {
-    send("other base", numbered(1, kind: :position))
-    if has_left { close("other base") } else { wait(10s) }
-    send_burst([numbered(2)])
-    rover = connect_rover()
-    send_burst([numbered(3), numbered(4, kind: :position)])
-    expect take_input(rover) == numbered(3) + numbered(4, kind: :position)
-    expect greeting() == numbered(4, kind: :position)
-  })
-}
-
-test "a replaced position is never a greeting again, even if its station gets the seat back" {
-  with_greetings(() => {
-    send("base", numbered(1, kind: :position))
-    wait(10s)
-    send("other base", numbered(2))
-    wait(9s)
-    expect greeting().is_empty()
-    close("other base")
-    wait(10ms)
-    expect greeting().is_empty()
-    rover = connect_rover()
-    send_burst([numbered(3)])
-    expect take_input(rover) == numbered(3)
-    expect greeting().is_empty()
-  })
-}
 
 // Sends these in one write, and lets half a second pass.
 fn say(station: net.Conn, frames: [List<u8>]) {
   station.add(frames.join([]))
   sleep(500ms)
-}
-
-// Opens a new connection to the base port, and sends these on it.
-fn start_station(frames: [List<u8>]) -> net.Conn {
-  station = connect_station()
-  say(station, frames)
-  station
-}
-
-fn hang_up(take station: net.Conn) {
-  Net.close(station)
-  sleep(500ms)
-}
-
-test "a replaced station's position is no greeting, even once its successor has left" {
-  with_greetings(() => {
-    hang_up(start_station([numbered(1, kind: :position)]))
-    hang_up(start_station([numbered(3), numbered(4)]))
-    first = connect_rover()
-    sleep(500ms)
-    expect take_input(first).is_empty()
-    _station = start_station([numbered(5), numbered(6, kind: :position)])
-    expect take_input(first) == numbered(5) + numbered(6, kind: :position)
-    expect greeting() == numbered(6, kind: :position)
-  })
-}
-
-test "nor is it once its successor has been quiet for ten seconds" {
-  with_greetings(() => {
-    hang_up(start_station([numbered(1, kind: :position)]))
-    station = start_station([numbered(3)])
-    sleep(10s)
-    rover = connect_rover()
-    say(station, [numbered(4)])
-    expect take_input(rover) == numbered(4)
-  })
-}
-
-test "a refused frame doesn't replace a position, so it's a greeting until the next station sends" {
-  with_greetings(() => {
-    first = start_station([numbered(1, kind: :position)])
-    expect read_from(start_station([numbered(2)])) is none
-    hang_up(first)
-    rover = connect_rover()
-    _next = start_station([numbered(3)])
-    expect take_input(rover) == numbered(1, kind: :position) + numbered(3)
-  })
 }
 
 // One of four connections, of which 0 is the oldest, sends a frame or leaves.
@@ -688,56 +457,5 @@ test "whichever connections send and leave, none follows a newer one that's stil
 
       expect greeting() == latest
     }
-  })
-}
-
-test "rovers that join as frames come get the last position before their first frame, just once" {
-  gap = each(250us, 330us, 1ms)
-  frames = List.filled_by(120, at => if at % 3 == 0 {
-    numbered(at, kind: :position)
-  } else {
-    numbered(at)
-  })
-
-  with_flags("--greet", () => {
-    early = connect_rover()
-    station = connect_station()
-    station.add(frames[0])
-    sleep(10ms)
-    (_, joiners) = tasks.all(
-      () => {
-        for bytes in frames[1..] {
-          station.add(bytes)
-          sleep(1ms)
-        }
-      },
-      () => tasks.map_index(100, at => {
-        sleep(gap * at)
-        connect_rover()
-      }),
-    )
-
-    sleep(10ms)
-    expect take_input(early) == frames.join([])
-    for joiner in joiners {
-      got = take_input(joiner)
-      start = frames.find(good_frames(got)[1]) else panic("that frame was never sent")
-      expect got == frames[(start - 1) / 3 * 3] + frames[start..].join([])
-    }
-  })
-}
-
-test "a greeting that can't be written isn't counted, and costs other rovers nothing" {
-  with_greetings(() => {
-    ann = connect_rover()
-    send_burst([numbered(1, kind: :position)])
-    since = checkpoint()
-    Net.write.answer_next(:closed)
-    reply = write_bytes("bob", [], 100ms)
-    expect reply.is_closed() and reply.bytes().is_empty()
-    expect since.was_logged("left: sent=0 lost=0 ")
-    expect greeting() == numbered(1, kind: :position)
-    send_burst([numbered(2)])
-    expect take_input(ann) == numbered(1, kind: :position) + numbered(2)
   })
 }

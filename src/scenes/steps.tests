@@ -138,3 +138,6 @@ pub fn leaves_with(take rover: net.Conn, totals: Str) -> Bool {
   wait(2s)
   since.was_logged("left: {totals} ")
 }
+
+// What a rover that joins now is sent at once.
+pub fn greeting() -> List<u8> { take_input(join()) }
