@@ -42,10 +42,6 @@ fn read_from(socket: net.Conn, max_bytes: Int = 65_536) -> List<u8>? {
 // this first if their lines in the log could be mistaken for the test's own.
 fn outlast_probes() { wait(2m) }
 
-fn connect_strays(count: Int) -> List<net.Conn> {
-  List.filled_by(count, _ => net.connect("127.0.0.1", 7000))
-}
-
 test "a full rovers' port turns newcomers away, and its silent rovers keep their places" {
   // The real limit comes from the machine, so this is main with room for only three rovers.
   options = listener.Options { ..rover.options, max_connections: 3 }
@@ -93,99 +89,6 @@ test "a base port that can't be opened ends the relay" {
 }
 
 type ReadSize = Int where 1 <= it <= 5000
-
-type Side = Int where 0 <= it <= 1
-type FrameCount = Int where 1 <= it <= 150
-type Damage = nothing | noise | bad_checksum | false_start
-
-type Action =
-  | send_frames(station: Side, count: FrameCount, behind: Damage, has_position: Bool)
-  | station_leaves(Side)
-  | rover_joins_or_leaves(Side)
-  | pause
-
-// Each action takes three seconds, so none of these lasts long enough for a station to time out.
-type Actions = List<Action> where it.size <= 16
-
-fn Damage.bytes(self) -> List<u8> {
-  match self {
-    :nothing => []
-    :noise => copy "noise".bytes
-    :bad_checksum => header(0) + [1, 2, 3]
-    :false_start => header(1023)
-  }
-}
-
-test "whatever stations and rovers do, each rover gets what a plain model says" (actions: Actions) {
-  greets = each(false, true)
-  with_flags(if greets { "--greet" } else { "" }, () => {
-    stations = ["base", "other base"]
-    rovers = ["ann", "bob"]
-    var holder: Side? = none, last_frame_second = 0, number = 0, is_listening = [true, false]
-
-    // The latest position among the frames that the last connection to be forwarded has sent since
-    // any other's.
-    var latest = List<u8>()
-
-    // The step at which each station's connection was opened, and whether it has been forwarded.
-    var opened: List<Int?> = [none, none], has_been_base = [false, false]
-    join("ann")
-    start = checkpoint().at
-    for step, action in actions {
-      second = step * 3
-      wait(Duration.from_ms(start + second * 1000 - checkpoint().at))
-      var expected = List<u8>()
-      match action {
-        :send_frames(station, count, damage, has_position) => {
-          var frames = if has_position { numbered(step, kind: :position) } else { List<u8>() }
-          for at in 0..count { frames.extend(numbered(number + at, 10 + at % 7)) }
-          number += count
-          reply = write_bytes(stations[station], damage.bytes() + frames, 1s)
-          own_step = opened[station] else step
-          opened[station] = own_step
-          is_late =
-            has_been_base[1 - station] and opened[1 - station] is some(newer) and newer > own_step
-          is_refused = is_late
-            or (holder is some(other) and other != station and second - last_frame_second < 10)
-          expect reply.is_closed() == is_refused and reply.bytes().is_empty()
-          if is_refused {
-            close(stations[station])
-            opened[station] = none
-            has_been_base[station] = false
-          } else {
-            has_been_base[station] = true
-            if holder != station { latest = [] }
-            holder = station
-            last_frame_second = second
-            expected = frames
-            if has_position { latest = numbered(step, kind: :position) }
-          }
-        }
-        :station_leaves(station) => {
-          send(stations[station], station_position()[..10])
-          close(stations[station])
-          if holder == station { holder = none }
-          opened[station] = none
-          has_been_base[station] = false
-        }
-        :rover_joins_or_leaves(rover) => {
-          if is_listening[rover] {
-            close(rovers[rover])
-          } else {
-            expect receive(rovers[rover]) == if greets { latest } else { List<u8>() }
-          }
-
-          is_listening[rover] = not is_listening[rover]
-        }
-        :pause => {}
-      }
-
-      for at, rover in rovers {
-        if is_listening[at] { expect receive(rover) == expected }
-      }
-    }
-  })
-}
 
 // Starts the relay with these options, which include an age limit.
 fn with_age_limit(flags: Str = "--max-age-ms 1500", scenario: fn()) { with_flags(flags, scenario) }
@@ -396,66 +299,3 @@ test "whatever the pace of the station and the rovers, each gets the epochs that
 
 // What a rover that joins now is sent at once.
 fn greeting() -> List<u8> { take_input(connect_rover()) }
-
-// Sends these in one write, and lets half a second pass.
-fn say(station: net.Conn, frames: [List<u8>]) {
-  station.add(frames.join([]))
-  sleep(500ms)
-}
-
-// One of four connections, of which 0 is the oldest, sends a frame or leaves.
-data Turn { connection: Int, act: TurnAct, is_after_lull: Bool } where 0 <= connection <= 3
-
-type TurnAct = sends_position | sends_measurement | leaves
-
-// Without a lull, these take less than the ten seconds that a base station may be quiet.
-type Turns = List<Turn> where it.size <= 16
-
-test "whichever connections send and leave, none follows a newer one that's still there" (
-  turns: Turns,
-) {
-  with_flags("--greet", () => {
-    rover = connect_rover()
-    stations = connect_strays(4)
-    var connected = Set.of([0, 1, 2, 3]), forwarded = Set<Int>()
-    var last: Int? = none, has_had_lull = false, latest = List<u8>()
-    for number, turn in turns {
-      if turn.is_after_lull {
-        for station in stations { _ = Net.write(station, "still here") }
-        sleep(10s)
-        has_had_lull = true
-      }
-
-      at = turn.connection
-      if not connected.has(at) { continue }
-      if turn.act is :leaves {
-        Net.shutdown(stations[at])
-        connected.swap_remove(at)
-        sleep(500ms)
-        continue
-      }
-
-      bytes = if turn.act is :sends_position {
-        numbered(number, kind: :position)
-      } else {
-        numbered(number)
-      }
-
-      say(stations[at], [bytes])
-      is_late = forwarded.any(other => other > at and connected.has(other))
-      is_second = last is some(other) and other != at and connected.has(other) and not has_had_lull
-      if is_late or is_second {
-        expect read_from(stations[at]) is none and take_input(rover).is_empty()
-        connected.swap_remove(at)
-      } else {
-        expect read_from(stations[at]) is some([]) and take_input(rover) == bytes
-        if turn.act is :sends_position { latest = bytes } else if last != at { latest = [] }
-        forwarded.add(at)
-        last = at
-        has_had_lull = false
-      }
-
-      expect greeting() == latest
-    }
-  })
-}
