@@ -1,16 +1,26 @@
 // The options, and the opening of the two ports. The scenes on other subjects are in scenes/.
 import tasks
 import server/scenarios { wait }
-import ./samples { station_position }
+import ./samples { numbered, station_position }
 import ./scenes/steps {
   addresses, connect_to_base, is_closed, join, outlast_probes, receive, send, with_relay,
 }
 
 with scenarios
 
-test "a queue too small for a batch is refused" {
+test "a queue too small for a batch is refused, and so is one over 64 MB" {
+  size = each(4095, 67_108_865)
   scenarios.run(main, autostart: false, () => {
-    expect scenarios.run_command("{addresses} --queue-bytes 4095").exit_code == 2
+    expect scenarios.run_command("{addresses} --queue-bytes {size}").exit_code == 2
+  })
+}
+
+test "a queue of 64 MB is accepted" {
+  with_relay("--queue-bytes 67108864", () => {
+    ann = join()
+    base = connect_to_base()
+    send(base, numbered(1))
+    expect receive(ann) == numbered(1)
   })
 }
 
@@ -44,6 +54,14 @@ test "a base port that can't be opened ends the relay" {
     second = scenarios.run_command("--base 127.0.0.1:7000 --rovers 127.0.0.1:7001")
     expect second.exit_code == 1
     expect second.stderr.contains("can't listen on port 7000: the address is already in use")
+  })
+}
+
+test "a rovers' port that can't be opened ends the relay" {
+  with_relay(() => {
+    second = scenarios.run_command("--base 127.0.0.1:7001 --rovers 127.0.0.1:8090")
+    expect second.exit_code == 1
+    expect second.stderr.contains("can't listen on port 8090")
   })
 }
 

@@ -198,3 +198,14 @@ test "an epoch isn't begun while the system takes none of it" {
     expect take_input(rover) == epochs_numbered(expected)
   })
 }
+
+test "by default, a pause of 0.17 s doesn't end an epoch, and one of 0.23 s does" {
+  (pause, expected) = each((170ms, List<u8>()), (230ms, numbered(2)))
+  with_relay("--max-age-ms 1500", () => {
+    station = connect_to_base()
+    send(station, numbered(1), pause: 50ms)
+    rover = join(pause: pause - 50ms)
+    send(station, numbered(2), pause: 2s)
+    expect take_input(rover) == expected
+  })
+}

@@ -1,7 +1,7 @@
 // Good frames get out from behind a false start, and a real frame isn't taken for one.
-import server/scenarios { main_host, wait }
-import ../samples { framed, header, numbered, station_position }
-import ./steps { connect_to_base, join, receive, send, with_relay }
+import server/scenarios { checkpoint, main_host, wait }
+import ../samples { framed, header, numbered, station_position, stream_of }
+import ./steps { connect_to_base, join, receive, send, visit, with_relay }
 
 with scenarios
 
@@ -115,5 +115,16 @@ test "a real frame isn't given up just because the relay was slow to read the re
     main_host().pause(1s)
     send(base, outer[16..], pause: 2s)
     expect receive(ann) == outer
+  })
+}
+
+test "a frame that has lost a last byte of 0xD3 is completed by the next, which is lost instead" {
+  expect numbered(3).ends_with([0x9f, 0x44, 0xd3])
+  with_relay(() => {
+    ann = join()
+    since = checkpoint()
+    visit(numbered(3)[..24] + stream_of([4, 5]))
+    expect receive(ann) == stream_of([3, 5])
+    expect since.was_logged("left: frames=2 corrupt_bytes=24 ")
   })
 }

@@ -1,7 +1,7 @@
 // Which of several connections is the base station, and when another may take over.
 import tasks
 import server/scenarios { checkpoint, wait }
-import ../samples { framed, header, numbered }
+import ../samples { framed, header, numbered, stream_of }
 import ./steps {
   connect_to_base, greeting_flags, hang_up, is_closed, join, receive, send, start_station,
   take_input, with_relay,
@@ -175,5 +175,35 @@ test "an old connection is refused if the newer base station leaves only after i
     hang_up(newer)
     expect is_closed(older)
     expect take_input(rover) == numbered(1) + position
+  })
+}
+
+test "a spare station that's waiting when the base station closes takes over, though that reconnects" {
+  with_relay(() => {
+    rover = join()
+    base = start_station(numbered(1))
+    spare = connect_to_base()
+    send(spare, numbered(2), pause: 100ms)
+    since = checkpoint()
+    Net.close(base)
+    again = start_station(numbered(3))
+    send(spare, numbered(4))
+    expect receive(rover) == stream_of([1, 2, 4])
+    expect is_closed(again)
+    expect since.was_logged("refused, since another is sending")
+  })
+}
+
+test "a station that sends on a new connection, and keeps its old one open past the wait, is refused" {
+  with_relay(() => {
+    rover = join()
+    older = start_station(numbered(1))
+    since = checkpoint()
+    newer = start_station(numbered(2))
+    hang_up(older)
+    _newest = start_station(numbered(3))
+    expect receive(rover) == stream_of([1, 3])
+    expect is_closed(newer)
+    expect since.was_logged("refused, since another is sending")
   })
 }

@@ -3,8 +3,8 @@ import tasks
 import server/scenarios { checkpoint, wait }
 import ../samples { header, noise_of, numbered, numbers_in }
 import ./steps {
-  CrowdMs, connect_to_base, join, receive, send, visit, visit_with_backlog, with_crowd, with_flood,
-  with_relay,
+  CrowdMs, connect_to_base, is_closed, join, receive, send, visit, visit_with_backlog, with_crowd,
+  with_flood, with_relay,
 }
 
 with scenarios
@@ -165,5 +165,23 @@ test "noise costs a reconnecting station no more than 0.3 s, on top of the good 
     }))
 
     expect got == frames + numbered(1)
+  })
+}
+
+test "a second station that waits behind the first and endless noise is refused within 0.45 s" {
+  with_relay(() => {
+    rover = join()
+    with_flood(() => {
+      wait(500ms)
+      first = connect_to_base()
+      send(first, numbered(1))
+      since = checkpoint()
+      second = connect_to_base()
+      second.add(numbered(2))
+      expect is_closed(second, 450ms)
+      expect since.was_logged("refused, since another is sending")
+      expect not is_closed(first, 1s)
+      expect receive(rover) == numbered(1)
+    })
   })
 }
