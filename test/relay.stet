@@ -34,6 +34,19 @@ pub fn stream_of(count: Int, size: Int = 25, first: Int = 0) -> List<u8> {
   List.filled_by(count, at => frame_of(first + at, size)).join([])
 }
 
+// The numbers of the frames in a stream, which all have to be whole and of this size.
+pub fn numbers_in(stream: [u8], size: Int = 25) -> List<Int> {
+  stream.chunks(size).map(got => {
+    number = Int(got.be16(5) else panic("a frame was cut short"))
+    if got != frame_of(number, size) { panic("frame {number} isn't whole") }
+    number
+  })
+}
+
+pub fn is_rising(numbers: [Int]) -> Bool {
+  numbers.is_sorted() and Set.of(numbers).size == numbers.size
+}
+
 pub data Relay {
   process: exec.Child,
   base: net.Port,
@@ -76,6 +89,11 @@ pub fn Relay.check_exit(edit self, timeout: Duration = 10s) {
   if outcome is not :exited(0) { panic("the relay didn't stop cleanly in time") }
 }
 
+pub fn Relay.stop(edit self) {
+  @signal(:term)
+  @check_exit()
+}
+
 fn Relay.log_stream(self) -> net.ConnId {
   Exec.stream(@process, :error) else panic("the relay has no log")
 }
@@ -99,6 +117,9 @@ pub fn Relay.wait_for_log(edit self, part: Str, count: Int = 1, start: Str = "")
 }
 
 pub fn Relay.connect_to_base(self) -> net.Conn { net.connect("127.0.0.1", @base) }
+
+// Connects to the base port, sends, and closes.
+pub fn Relay.visit(self, bytes: [u8]) { _ = Net.write(@connect_to_base(), bytes) }
 
 // What a rover's system takes before the rover reads. None leaves the system's default.
 pub table Link | receive_buffer: Int? | segment_size: Int? {
@@ -167,6 +188,12 @@ pub fn check_next(rover: net.Conn, expected: [u8], what: Str) {
   if got != expected {
     panic("a rover got {got.size} bytes, which aren't just {what}")
   }
+}
+
+// Closes a station's side, and waits until the relay has read all that it sent and hung up.
+pub fn hang_up(station: net.Conn) {
+  Net.shutdown(station)
+  if not read_to_clean_close(station, 60s).is_empty() { panic("a station was sent something") }
 }
 
 pub fn sleep_until(time: MonotonicTime) { _ = tasks.sleep(time - Clock.monotonic()) }
