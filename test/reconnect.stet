@@ -1,81 +1,29 @@
 // Reconnects to the built relay on real sockets, where a connection can close with megabytes still
-// unread. Each check gets a fresh relay. The program's path is in PROGRAM, and a free port in PORT.
-import crc
-import exec
+// unread. Each check gets a fresh relay.
 import net
-import settings
-import streams
 import tasks
-
-const crc24q = crc.HighCrc.of(0x86_4cfb, 24)
-const frame_size = 10
-
-type Relay { process: exec.Child, base: net.Port, rovers: net.Port, rover: net.Conn }
-
-fn frame_of(number: Int) -> List<u8> {
-  var bytes: List<u8> = [0xd3, 0, 4]
-  bytes.put_be32(u32(number))
-  bytes.extend(crc24q.update_raw(0, bytes).be_bytes()[1..])
-  bytes
-}
+import ./relay { Relay, check_next, frame_of, is_rising, numbers_in, read_all, report }
 
 fn noise_of(size: Int) -> List<u8> { List.filled(size, u8(7)) }
 
-// Starts a relay, and joins it as a rover. Relays that run at once need different slots.
-fn start_relay(slot: Int = 0) -> Relay {
-  program = Env.get("PROGRAM") else panic("PROGRAM isn't set")
-  first_port = settings.port("PORT") else panic("PORT isn't set")
-  base = net.Port.of(first_port.number() + 2 * slot) else panic("PORT is too high")
-  rovers = net.Port.of(base.number() + 1) else panic("PORT is too high")
-  command =
-    exec.any_program(program, ["--base", "127.0.0.1:{base}", "--rovers", "127.0.0.1:{rovers}"])
-  :started(process) = exec.start(command, exec.Start { output: :pipe, error: :pipe })
-    else panic("the relay didn't start")
-  output = Exec.stream(process, :output) else panic("the relay has no output")
-  var printed = List<u8>()
-  while printed.count(byte => byte == '\n') < 2 {
-    printed.extend(output.next() else panic("the relay didn't start"))
-  }
-
-  log = Exec.stream(process, :error) else panic("the relay has no log")
-  rover = net.connect("127.0.0.1", rovers)
-  var lines = streams.LineReader.new(4096)
-  while not lines.line().starts_with("rover 1 connected") {
-    if not tasks.limit_waits(30s, () => log.next_line(edit lines)) { panic("the relay ended") }
-  }
-
-  Relay { process, base, rovers, rover }
-}
-
-fn Relay.stop(self) {
-  if exec.stop(@process, :term, 10s) is not :exited(0) { panic("the relay didn't stop cleanly") }
-}
-
-fn Relay.while_paused<E>(self, act: fn() fails E) {
-  if Exec.signal(@process, :stop, false) is not :done { panic("the relay couldn't be paused") }
+fn while_paused<E>(relay: Relay, act: fn() fails E) {
+  relay.signal(:stop)
   _ = tasks.sleep(100ms)
   act()
-  if Exec.signal(@process, :cont, false) is not :done { panic("the relay couldn't be resumed") }
+  relay.signal(:cont)
 }
 
-fn Relay.connect(self) -> net.Conn { net.connect("127.0.0.1", @base) }
-
-fn Relay.visit(self, bytes: [u8]) { _ = Net.write(@connect(), bytes) }
-
-// The numbers of the frames that the rover gets, until none has come for two seconds.
-fn Relay.numbers(self) -> List<Int> {
-  var bytes = List<u8>()
-  while tasks.limit_waits(2s, () => Net.read(@rover, edit bytes, 4096)) is :ok(_) {}
-  bytes.chunks(frame_size).map(got => Int(got.be32(3) else panic("a frame was cut short")))
-}
+// The numbers of the frames that a rover gets, until none has come for two seconds.
+fn numbers_for(rover: net.Conn) -> List<Int> { numbers_in(read_all(rover, 2s)) }
 
 // The second connection comes straight after the first, whose frames may go out only before its
 // own.
 fn check_two_visits(first: [u8], allowed: [List<Int>]) {
-  relay = start_relay()
+  var relay = Relay.start()
+  rover = relay.join()
   relay.visit(first)
   relay.visit(frame_of(2))
-  got = relay.numbers()
+  got = numbers_for(rover)
   if not allowed.has(got) {
     panic("after a visit of {first.size} bytes, the rover got {got}")
   }
@@ -84,24 +32,25 @@ fn check_two_visits(first: [u8], allowed: [List<Int>]) {
 }
 
 // How long it takes for one frame to reach the rover.
-fn Relay.time_frame(self, station: net.Conn, number: Int) -> Duration {
+fn time_frame(station: net.Conn, rover: net.Conn, number: Int) -> Duration {
   start = Clock.monotonic()
   station.add(frame_of(number))
-  if tasks.limit_waits(10s, () => @rover.next()) != frame_of(number) { panic("a frame was lost") }
+  check_next(rover, frame_of(number), "frame {number}")
   Clock.monotonic() - start
 }
 
 fn check_endless_noise() {
-  relay = start_relay()
-  flood = relay.connect()
+  var relay = Relay.start()
+  rover = relay.join()
+  flood = relay.connect_to_base()
   noise = noise_of(60_000)
   tasks.cancel_when(
     () => {
       _ = tasks.sleep(1s)
-      station = relay.connect()
-      first = relay.time_frame(station, 1)
+      station = relay.connect_to_base()
+      first = time_frame(station, rover, 1)
       _ = tasks.sleep(1s)
-      second = relay.time_frame(station, 2)
+      second = time_frame(station, rover, 2)
       if first > 400ms or second > 100ms { panic("noise delayed frames by {first} and {second}") }
     },
     () => {
@@ -114,53 +63,55 @@ fn check_endless_noise() {
 
 // When the relay resumes, the input of a crowd of rovers comes between the two stations'.
 fn check_unread_holder() {
-  relay = start_relay()
-  holder = relay.connect()
-  other = relay.connect()
-  crowd = List.filled_by(800, _ => net.connect("127.0.0.1", relay.rovers))
-  _ = relay.time_frame(holder, 1)
+  var relay = Relay.start()
+  rover = relay.join()
+  holder = relay.connect_to_base()
+  other = relay.connect_to_base()
+  crowd = List.filled_by(800, _ => relay.connect_rover())
+  _ = time_frame(holder, rover, 1)
   _ = tasks.sleep(2s)
-  relay.while_paused(() => {
+  while_paused(relay, () => {
     other.add(frame_of(99))
-    for rover in crowd { rover.add("$GPGGA,120000\r\n") }
+    for talker in crowd { talker.add(report) }
     _ = tasks.sleep(9s)
     holder.add(frame_of(2))
   })
 
-  if relay.numbers() != [2] { panic("a station that was still sending lost its seat") }
+  if numbers_for(rover) != [2] { panic("a station that was still sending lost its seat") }
   relay.stop()
 }
 
 // The rover got the first `kept` frames and maybe some others, in order, and the relay has
 // recovered.
-fn Relay.check_overflow(self, count: Int, kept: Int) {
-  got = @numbers()
-  is_rising = got.is_sorted() and Set.of(got).size == got.size
-  if not is_rising or got.first_items(kept) != List.filled_by(kept, at => at + 1) {
+fn check_overflow(relay: Relay, rover: net.Conn, count: Int, kept: Int) {
+  got = numbers_for(rover)
+  if not is_rising(got) or got.first_items(kept) != List.filled_by(kept, at => at + 1) {
     panic("of {count} visits, the rover got {got}")
   }
 
-  @visit(frame_of(count + 1))
-  if @numbers() != [count + 1] { panic("the relay didn't recover from {count} visits") }
+  relay.visit(frame_of(count + 1))
+  if numbers_for(rover) != [count + 1] { panic("the relay didn't recover from {count} visits") }
 }
 
 fn check_waiting_visits() {
-  relay = start_relay(slot: 1)
-  relay.while_paused(() => {
+  var relay = Relay.start()
+  rover = relay.join()
+  while_paused(relay, () => {
     for number in 1..=20 {
       relay.visit(frame_of(number))
       _ = tasks.sleep(1s)
     }
   })
 
-  relay.check_overflow(20, kept: 16)
+  check_overflow(relay, rover, 20, kept: 16)
   relay.stop()
 }
 
 fn check_quick_visits() {
-  relay = start_relay()
+  var relay = Relay.start()
+  rover = relay.join()
   for number in 1..=300 { relay.visit(frame_of(number)) }
-  relay.check_overflow(300, kept: 1)
+  check_overflow(relay, rover, 300, kept: 1)
   relay.stop()
 }
 
