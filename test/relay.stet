@@ -124,6 +124,7 @@ pub fn Relay.visit(self, bytes: [u8]) { _ = Net.write(@connect_to_base(), bytes)
 // What a rover's system takes before the rover reads. None leaves the system's default.
 pub table Link | receive_buffer: Int? | segment_size: Int? {
   fast         | none                 | none
+  slow         | 2048                 | none
   slowest      | 1024                 | 536  // That's little more than one large frame.
 }
 
