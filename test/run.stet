@@ -66,7 +66,21 @@ fn check_worst_noise(edit relay: Relay) {
   check_next(rover, frame_of(7, frame_size), "the frame behind the noise")
 }
 
+// A scene can't show this, since its own probes take the first numbers.
+fn check_numbering() {
+  var relay = Relay.start()
+  _first = relay.connect_rover()
+  relay.wait_for_log("connected from", start: "rover 1 ")
+  _base = relay.connect_to_base()
+  relay.wait_for_log("connected from", start: "base 2 ")
+  _second = relay.connect_rover()
+  relay.wait_for_log("connected from", start: "rover 3 ")
+  relay.stop()
+}
+
 fn main() {
+  check_numbering()
+
   var relay = Relay.start()
   check_reconnections(edit relay)
   check_stalled_rover(edit relay)

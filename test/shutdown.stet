@@ -33,6 +33,23 @@ fn check_late_reader() {
   relay.check_exit(stopped + 4s - Clock.monotonic())
 }
 
+// With default buffers, a rover's system has all its frames though it hasn't read them.
+fn check_no_wait_for_reading(flags: Str) {
+  var relay = Relay.start(flags)
+  rover = relay.join()
+  stream = stream_of(4, first: 1)
+  station = relay.connect_to_base()
+  station.add(stream)
+  _ = tasks.sleep(500ms)
+  stopped = Clock.monotonic()
+  relay.signal(:term)
+  relay.wait_for_log("left: sent=4 lost=0 ")
+  relay.check_exit(stopped + 1500ms - Clock.monotonic())
+
+  sleep_until(stopped + 2s)
+  if read_to_clean_close(rover) != stream { panic("a rover lost frames that its system had") }
+}
+
 // What a rover sends after the signal, before it reads.
 type Talk = nothing | early | late | constantly | floods | closes_its_side
 
@@ -86,6 +103,7 @@ fn main() {
   // These spend most of their time waiting.
   _ = tasks.all(
     check_late_reader,
+    () => tasks.map(["", "--max-age-ms 1500"], flags => check_no_wait_for_reading(flags)),
     () => tasks.map([4, 30], count => check_every_habit(count, "")),
     () => tasks.map([4, 30], count => check_every_habit(count, "--max-age-ms 1500")),
   )
