@@ -1,10 +1,10 @@
 // How long a new connection waits for the seat, behind noise, good frames or a crowd of rovers.
 import tasks
-import server/scenarios { checkpoint, wait }
+import server/scenarios { checkpoint, main_host, wait }
 import ../samples { header, noise_of, numbered, numbers_in }
 import ./steps {
-  CrowdMs, connect_to_base, is_closed, join, receive, send, visit, visit_with_backlog, with_crowd,
-  with_flood, with_relay,
+  CrowdMs, connect_to_base, is_closed, join, receive, send, start_station, take_input, visit,
+  visit_with_backlog, with_crowd, with_flood, with_relay,
 }
 
 with scenarios
@@ -183,5 +183,28 @@ test "a second station that waits behind the first and endless noise is refused 
       expect not is_closed(first, 1s)
       expect receive(rover) == numbered(1)
     })
+  })
+}
+
+// A frame behind a false start goes out as its station leaves. The hold-up stands in for a crowd
+// that takes longer over that frame than the last visit may wait for the one before it.
+test "the time that a leaving station's last frames take doesn't count toward another's wait" {
+  with_relay(() => {
+    rover = join()
+    leaver = start_station(numbered(1))
+    send(leaver, header(1023) + numbered(2))
+    _ = tasks.all(
+      () => visit_with_backlog([noise_of(300_000) + numbered(3), numbered(4)]),
+      () => {
+        wait(10ms)
+        Net.close(leaver)
+        _ = tasks.sleep(1ms)
+        expect numbers_in(take_input(rover)) == [1, 2]
+        main_host().pause(400ms)
+      },
+    )
+
+    wait(1s)
+    expect numbers_in(receive(rover)) == [3, 4]
   })
 }
