@@ -36,9 +36,12 @@ const trial_time = 5s
 
 pub const options: listener.Options = listener.Options {
   max_connections,
-  queues_new_callers: false,  // That queue would start connections out of order.
   files_per_connection: 0,
   shutdown_timeout: 4s,
+
+  // That queue starts connections out of order, as test/reconnect.stet shows. One that hasn't
+  // started isn't in line yet, so a newer one could overtake it without waiting.
+  queues_new_callers: false,
 }
 
 unique type Station { id: StationId, input: TimedScanner = TimedScanner(), forwarded: Size = 0 }

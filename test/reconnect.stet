@@ -115,9 +115,28 @@ fn check_quick_visits() {
   relay.stop()
 }
 
+// The listener's own queue of new callers would start some of these out of order. Each is logged as
+// it starts.
+fn check_start_order() {
+  var relay = Relay.start()
+  for round in 1..=10 {
+    while_paused(relay, () => {
+      for number in 0..12 { relay.visit(frame_of(number)) }
+    })
+
+    relay.wait_for_log("left: frames=1 ", 12 * round)
+  }
+
+  started = relay.log.utf8_lossy().lines().filter(line => line.contains("connected from"))
+  numbers = started.filter_map(line => (try line.words().get(1)).to_int())
+  if numbers != List.filled_by(120, at => at + 1) { panic("connections started as {numbers}") }
+  relay.stop()
+}
+
 fn main() {
   // These two spend most of their time paused.
   _ = tasks.all(check_waiting_visits, check_unread_holder)
+  check_start_order()
   check_quick_visits()
   check_two_visits(noise_of(8000) + frame_of(1), [[1, 2]])
   check_two_visits(noise_of(2_000_000) + frame_of(1), [[1, 2], [2]])
