@@ -5,11 +5,11 @@ import server/listener { Connection, EndReason }
 import ./backlog
 import ./frame { Frame }
 import ./hub { Hub }
-import ./line { Stage }
 import ./pacer { Pacer }
 import ./scanner { size_of }
-import ./seat { StationId, takeover_time }
+import ./seat { StationId }
 import ./timed_scanner { TimedScanner }
+import ./turn { is_quiet, let_others_run, wait_for_turn }
 
 // The frames that one read completes fit in one batch, and so in the smallest backlog.
 const read_size = backlog.max_batch_size - frame.max_size
@@ -17,14 +17,6 @@ const read_size = backlog.max_batch_size - frame.max_size
 // Without a pause after each read, a burst could push frames out of the backlog before even a fast
 // rover had its turn. This still allows about a thousand times a real base station's rate.
 const read_pause = 1ms
-
-// An older connection may hold frames, and the seat's holder may have left, without the relay
-// having read that far yet. This is long enough to read most of a megabyte, or for a lost packet to
-// be sent again. The time that good frames take to reach the rovers comes on top.
-const catch_up_time = 300ms
-
-// When that's over, a whole line of stations that noise held up can send and leave in this time.
-const handover_time = 50ms
 
 const never_woken = tasks.Notify.new()
 
@@ -92,10 +84,11 @@ pub fn handle_connection(edit connection: Connection) fails EndReason {
   var station = Station { id }
   Log.line("base {station.id} connected from {connection.address()?.text() else "unknown"}")
   station.relay(edit connection) catch reason {
-    // Rovers get their turn at the last frames before it leaves, so that this counts as lag.
+    // Leaving ends a lag. So rovers get these frames first, or the time that they take would count
+    // toward the wait of a station that's in line. scenes/waiting.tests shows that.
     last_frames = station.input.finish()
     has_frames = not last_frames.is_empty()
-    if station.forward(last_frames) and has_frames { _ = tasks.sleep(read_pause) }
+    if station.forward(last_frames) and has_frames { let_others_run() }
     Log.line("base {station.id} left: {station.totals()} reason={reason.text()}")
     fail reason
   }
@@ -140,7 +133,7 @@ fn Station.relay(edit self, edit connection: Connection) fails EndReason {
     }
 
     // A station that the relay keeps up with mustn't make a second one wait any longer.
-    if is_caught_up(connection) { Hub.end_lag(@id, read_size: 0, now: Clock.monotonic()) }
+    if is_caught_up(connection) { Hub.end_lag(@id, Clock.monotonic()) }
     _ = tasks.sleep(read_pause)
   }
 }
@@ -195,16 +188,14 @@ fn Station.next_frames(edit self, edit connection: Connection) -> List<Frame> fa
 
   piece = connection.read_some(read_size)
   Hub.set_stage(@id, :reading)
-  Hub.end_lag(@id, piece.size, Clock.monotonic())
+  Hub.count_read(@id, piece.size)
+  Hub.end_lag(@id, Clock.monotonic())
   @input.feed(piece, Clock.monotonic())
 }
 
 fn is_caught_up(connection: Connection) -> Bool {
   connection.buffered_size() == 0 and is_quiet(connection.socket)
 }
-
-// A socket whose peer has closed it is never quiet.
-fn is_quiet(socket: net.ConnId) -> Bool { Net.peek(socket) is :quiet }
 
 fn has_input_before(edit connection: Connection, deadline: MonotonicTime) -> Bool fails EndReason {
   time_left = deadline - Clock.monotonic()
@@ -245,54 +236,4 @@ fn Station.forward(edit self, take frames: List<Frame>) -> Bool {
   }
 
   is_accepted
-}
-
-// Lets the relay catch up on the other connections, before this one asks for the seat.
-fn wait_for_turn(station: StationId) {
-  holder = Hub.holder()
-  if catch_up(station, :ready, catch_up_time) { return }
-
-  // If one holder has had all that time, the line isn't going to move.
-  if holder is not none and Hub.holder() == holder { return }
-  _ = catch_up(station, :overdue, handover_time)
-}
-
-// If the wait ends very late, the relay was held up and wasn't reading, so it gets its time again.
-// That's only once, or a relay that's just overloaded would never decide.
-fn catch_up(station: StationId, stage: Stage, timeout: Duration) -> Bool {
-  began = Clock.monotonic()
-  due = Hub.progress(began).time + timeout
-  is_done = wait_in_line(station, stage, timeout)
-
-  // A hold-up can pass for lag. That only matters if it could have cost the holder its seat.
-  now = Clock.monotonic()
-  if Hub.progress(now).time - due < catch_up_time and now - began < takeover_time { return is_done }
-  wait_in_line(station, :ready, catch_up_time)
-}
-
-// Returns false if time ran out before there was nothing left to wait for.
-fn wait_in_line(station: StationId, stage: Stage, timeout: Duration) -> Bool {
-  Hub.set_stage(station, stage)
-  notice_input()
-  start = Hub.progress(Clock.monotonic())
-  var pause = timeout
-  while not hub.line_moved.wait_until(pause, () => Hub.is_wait_over(station, Clock.monotonic())) {
-    if tasks.is_canceled() or Hub.progress(Clock.monotonic()).ends_wait(start, timeout) {
-      return false
-    }
-
-    pause = read_pause
-  }
-
-  true
-}
-
-// A connection may be marked idle only because its task hasn't run since its input came. That input
-// is either still in the socket, or has been handed to the task, which runs during the pause.
-fn notice_input() {
-  for (station, socket) in Hub.idle_stations() {
-    if not is_quiet(socket) { Hub.set_stage(station, :reading) }
-  }
-
-  _ = tasks.sleep(read_pause)
 }

@@ -8,7 +8,7 @@ import ./backlog { Backlog, Batch, Capacity, still_has_batch }
 import ./epochs { Epochs, Timing, rest_fits }
 import ./followers { Followers, RoverId }
 import ./frame { Frame, gives_position }
-import ./lag { Lag, Progress }
+import ./lag { Lag, Mark }
 import ./line { Line, Stage }
 import ./seat { Holder, Seat, StationId }
 
@@ -25,8 +25,9 @@ pub shared port Hub = State {
   idle_stations,
   is_kept_out_by_holder,
   is_wait_over,
+  count_read,
   end_lag,
-  progress,
+  mark,
   publish,
   remove_station,
   end,
@@ -223,13 +224,19 @@ pub fn State.is_wait_over(self, station: StationId, now: MonotonicTime) -> Bool 
     and @line.is_next(station, @holder())
 }
 
-pub fn State.end_lag(edit self, station: StationId, read_size: Size, now: MonotonicTime) {
+pub fn State.count_read(edit self, station: StationId, size: Size) {
   claim identical(self, State { ..old self, lag: @lag })
 
-  @lag.end(station, read_size, now)
+  @lag.count_read(station, size)
 }
 
-pub fn State.progress(self, now: MonotonicTime) -> Progress { @lag.progress(now) }
+pub fn State.end_lag(edit self, station: StationId, now: MonotonicTime) {
+  claim identical(self, State { ..old self, lag: @lag })
+
+  @lag.end(station, now)
+}
+
+pub fn State.mark(self, now: MonotonicTime) -> Mark { @lag.mark(now) }
 
 // Hands frames to the rovers. Returns false, and forwards nothing, if another station has the seat,
 // or has overtaken or replaced this one.
@@ -378,7 +385,7 @@ pub fn State.remove_station(edit self, station: StationId, now: MonotonicTime) {
 
   @seat.leave(station)
   @line.leave(station)
-  @lag.end(station, 0, now)
+  @lag.end(station, now)
   @departed = proof_only(@departed + [station])
   line_moved.wake_all()
 }

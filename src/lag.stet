@@ -1,48 +1,56 @@
-// Times a wait for the seat. The more rovers there are, the longer each read's frames take to go
-// out, so the wait leaves out every lag. That's the time from when frames are forwarded until the
-// relay gets to the input that was waiting behind them, or to the end of their connection.
+// Measures what a wait for the seat has cost, for turn.stet to judge. A lag is the time from when a
+// station's frames are forwarded until the relay gets to the input that was waiting behind them, or
+// to the end of their connection. The more rovers there are, the longer it is.
 must only panic explicitly
 
 import ./seat { StationId }
 
-// A base station that has been read this much further hadn't closed when the wait began, or had too
-// much unread. Without a limit, one that sends faster than it's read could keep another waiting
-// forever.
-const max_unread = 800 << 10
-
-// How much has been read from a connection since it became the base station.
-data Input { station: StationId = 0, size: Size = 0 }
-
-// How far the relay had got at some moment. The time is from a clock that stops during a lag.
-pub type Progress { pub readonly time: MonotonicTime, input: Input }
-
-// Whether a wait that began at `start` has had its time, or shouldn't be given any more.
-pub fn Progress.ends_wait(self, start: Progress, timeout: Duration) -> Bool {
-  earlier = if @input.station == start.input.station { start.input.size } else { 0 }
-  @time - start.time >= timeout or @input.size - earlier > max_unread
-}
-
 pub type Lag {
   total: Duration = 0s,          // All the lags that have ended.
   since: MonotonicTime? = none,  // When the present one began.
-  input: Input = Input {},       // That of the last station to have frames forwarded.
+  station: StationId = 0,        // The last to have frames forwarded.
+  bytes_read: Size = 0,          // From that station, since it became the base station.
 }
+
+// A moment to measure from.
+pub type Mark { time: MonotonicTime, lag: Duration, station: StationId, bytes_read: Size }
+
+// What has passed since a mark.
+pub data Elapsed { time: Duration, time_without_lag: Duration, bytes_from_base_station: Int }
 
 pub fn Lag.new() -> Lag { Lag {} }
 
 // Call this when a station's frames are forwarded.
 pub fn Lag.begin(edit self, station: StationId, now: MonotonicTime) {
-  if @input.station != station { @input = Input { station } }
+  if @station != station {
+    @station = station
+    @bytes_read = 0
+  }
+
   @since = @since else now
 }
 
 // Call this when a station reads, has nothing to read, or leaves. Another's lag goes on.
-pub fn Lag.end(edit self, station: StationId, read_size: Size, now: MonotonicTime) {
-  if @input.station != station { return }
-  @input.size = Size.of(@input.size + read_size) else panic("no station sends 2^56 bytes")
-  if @since.take() is some(since) { @total += now - since }
+pub fn Lag.end(edit self, station: StationId, now: MonotonicTime) {
+  if @station == station and @since.take() is some(since) { @total += now - since }
 }
 
-pub fn Lag.progress(self, now: MonotonicTime) -> Progress {
-  Progress { time: (@since else now) - @total, input: @input }
+pub fn Lag.count_read(edit self, station: StationId, size: Size) {
+  if @station != station { return }
+  @bytes_read = Size.of(@bytes_read + size) else panic("no station sends 2^56 bytes")
+}
+
+pub fn Lag.mark(self, now: MonotonicTime) -> Mark {
+  lag = @total + (now - (@since else now))
+  Mark { time: now, lag, station: @station, bytes_read: @bytes_read }
+}
+
+pub fn Mark.since(self, start: Mark) -> Elapsed {
+  time = @time - start.time
+  already_read = if @station == start.station { start.bytes_read } else { 0 }
+  Elapsed {
+    time,
+    time_without_lag: time - (@lag - start.lag),
+    bytes_from_base_station: @bytes_read - already_read,
+  }
 }
