@@ -106,10 +106,11 @@ fn Station.relay(edit self, edit connection: Connection) fails EndReason {
   }
 
   claim before Station.next_frames(_, _) {
-    Station.next_frames.calls.size == Hub.publish.calls.size and Hub.publish never returned false
+    Station.next_frames.calls.size == Hub.publish.calls.size
+      and Hub.publish never returned :refused(_)
   }
 
-  claim if succeeds { last Hub.publish returned false }
+  claim if succeeds { last Hub.publish returned :refused(_) }
   claim never uses TimedScanner.finish
 
   trial_end = Clock.monotonic() + trial_time
@@ -217,7 +218,7 @@ fn has_input_within(edit connection: Connection, timeout: Duration) -> Bool fail
 
 fn Station.forward(edit self, take frames: List<Frame>) -> Bool {
   // Frames are counted as forwarded only if the hub took them.
-  claim Hub.publish returned result
+  claim last Hub.publish returned verdict and result == (verdict is :forwarded)
   claim @forwarded == old @forwarded + if result { frames.size } else { 0 }
   claim result or Log.line called
   claim before Hub.set_stage(_, stage) { stage is not :idle(_) }
@@ -225,15 +226,14 @@ fn Station.forward(edit self, take frames: List<Frame>) -> Bool {
   if not frames.is_empty() and Hub.holder() != @id { wait_for_turn(@id) }
 
   count = frames.size
-  now = Clock.monotonic()
-  is_accepted = Hub.publish(@id, frames, now)
-  if is_accepted {
-    @forwarded += count
-  } else if Hub.is_kept_out_by_holder(@id, now) {
-    Log.line("base {@id} refused, since another is sending: {@totals()}")
-  } else {
-    Log.line("base {@id} refused, since a newer one has overtaken it: {@totals()}")
+  verdict = Hub.publish(@id, frames, Clock.monotonic())
+  match verdict {
+    :forwarded => @forwarded += count
+    :refused(:another_is_sending) =>
+      Log.line("base {@id} refused, since another is sending: {@totals()}")
+    :refused(:overtaken) =>
+      Log.line("base {@id} refused, since a newer one has overtaken it: {@totals()}")
   }
 
-  is_accepted
+  verdict is :forwarded
 }

@@ -23,7 +23,6 @@ pub shared port Hub = State {
   holder,
   set_stage,
   idle_stations,
-  is_kept_out_by_holder,
   is_wait_over,
   count_read,
   end_lag,
@@ -41,6 +40,12 @@ pub shared port Hub = State {
   rover_sockets,
   remove_rover,
 }
+
+pub type Refusal =
+  | another_is_sending  // Another has the seat, and hasn't gone quiet.
+  | overtaken           // Its frames would follow those of a newer connection.
+
+pub type Verdict = forwarded | refused(Refusal)
 
 // Who sent a frame, and when.
 data Origin { station: StationId, time: MonotonicTime }
@@ -211,17 +216,17 @@ pub fn State.idle_stations(self) -> List<(StationId, net.ConnId)> {
   })
 }
 
-// Whether this station is in line, and another that's still sending has the seat.
-pub fn State.is_kept_out_by_holder(self, station: StationId, now: MonotonicTime) -> Bool {
-  @line.may_send(station) and not @seat.would_admit(station, now)
+// Why this station's frames would be refused now, or none if it may send.
+fn State.refusal(self, station: StationId, now: MonotonicTime) -> Refusal? {
+  if not @line.is_in_line(station) { return :overtaken }
+  if @seat.is_another_sending(station, now) { return :another_is_sending }
+  if @line.has_successor(station) { :overtaken } else { none }
 }
 
-// Whether this station can have the seat without overtaking anyone, or is sure to be refused.
+// Whether this station is sure to be refused, or can have the seat without overtaking anyone.
 pub fn State.is_wait_over(self, station: StationId, now: MonotonicTime) -> Bool {
-  if @line.is_shut_out(station) { return true }
-  not @line.is_replaced(station)
-    and @seat.would_admit(station, now)
-    and @line.is_next(station, @holder())
+  if not @line.is_in_line(station) or @line.has_confirmed_successor(station) { return true }
+  @refusal(station, now) is none and @line.is_next(station, @holder())
 }
 
 pub fn State.count_read(edit self, station: StationId, size: Size) {
@@ -238,23 +243,27 @@ pub fn State.end_lag(edit self, station: StationId, now: MonotonicTime) {
 
 pub fn State.mark(self, now: MonotonicTime) -> Mark { @lag.mark(now) }
 
-// Hands frames to the rovers. Returns false, and forwards nothing, if another station has the seat,
-// or has overtaken or replaced this one.
+// Hands frames to the rovers, or refuses them all.
 pub fn State.publish(
   edit self,
   station: StationId,
   take frames: List<Frame>,
   now: MonotonicTime,
-) -> Bool {
-  claim result
+) -> Verdict {
+  claim (result is :forwarded)
     == (frames.is_empty()
-      or ((old @line).may_send(station)
+      or ((old @line).is_in_line(station)
         and (old @seat).is_open_to(station, now)
         and every other in old @line.seated { other <= station }))
-  claim @backlog.history == old @backlog.history + if result { frames } else { [] }
+  claim if result is :refused(reason) {
+    (reason is :another_is_sending)
+      == ((old @line).is_in_line(station) and not (old @seat).is_open_to(station, now))
+  }
+
+  claim @backlog.history == old @backlog.history + if result is :forwarded { frames } else { [] }
   claim @departed == old @departed and @connection_count == old @connection_count
   claim @greets == old @greets
-  claim if result and not frames.is_empty() {
+  claim if result is :forwarded and not frames.is_empty() {
     @seat.holder == Holder { station, last_frame: now }
       and @origins == old @origins + frames.map(_ => Origin { station, time: now })
   } else {
@@ -262,7 +271,7 @@ pub fn State.publish(
   }
 
   // No frame goes out after one from a newer connection that's still there.
-  claim if result and not frames.is_empty() {
+  claim if result is :forwarded and not frames.is_empty() {
     every earlier in old @origins { earlier.station <= station or @departed.has(earlier.station) }
   }
 
@@ -277,11 +286,10 @@ pub fn State.publish(
     keeps_places(old @followers, @followers, epochs, old @backlog.end)
   }
 
-  if frames.is_empty() { return true }
-  is_new_holder = @holder() != station
-  if not @line.may_send(station) or @line.is_replaced(station) { return false }
-  if not @seat.request(station, now) { return false }
-  if is_new_holder { @line.seat(station) }
+  if frames.is_empty() { return :forwarded }
+  if @refusal(station, now) is some(reason) { return :refused(reason) }
+  if @holder() != station { @line.seat(station) }
+  @seat.give(station, now)
   @origins = proof_only(@origins + frames.map(_ => Origin { station, time: now }))
   prove every origin in @origins {
     @departed.has(origin.station) or @line.seated.has(origin.station)
@@ -305,7 +313,7 @@ pub fn State.publish(
 
   @lag.begin(station, now)
   frames_added.wake_all()
-  true
+  :forwarded
 }
 
 // Whether each rover is where it was, unless it had come to `end` and a new epoch begins there.

@@ -42,7 +42,7 @@ pub fn Line.new() -> Line { Line {} }
 
 // A connection that had to wait for a place in the port may have been overtaken already.
 pub fn Line.join(edit self, station: StationId) {
-  claim @may_send(station) == (station >= @newest_seated)
+  claim @is_in_line(station) == (station >= @newest_seated)
   claim every other: StationId {
     if other != station { @stages.get(other) == (old @stages).get(other) }
   }
@@ -55,32 +55,33 @@ pub fn Line.leave(edit self, station: StationId) {
   @seated.swap_remove(station)
 }
 
-pub fn Line.may_send(self, station: StationId) -> Bool {
+// A connection is in line from when it joins until it leaves or is overtaken.
+pub fn Line.is_in_line(self, station: StationId) -> Bool {
   @stages.get(station) is some(stage) and stage is not :overtaken
 }
 
 // Whether a newer connection has had the seat, and hasn't left.
-pub fn Line.is_replaced(self, station: StationId) -> Bool { @seated.any(other => other > station) }
+pub fn Line.has_successor(self, station: StationId) -> Bool {
+  @seated.any(other => other > station)
+}
 
-// Whether waiting can't help this station. If its replacement is still being read, that may yet
-// turn out to have left.
-pub fn Line.is_shut_out(self, station: StationId) -> Bool {
-  not @may_send(station)
-    or @seated.any(other => other > station and @stages.get(other) is not some(:reading))
+// The same, but one that's still being read doesn't count, since it may turn out to have left.
+pub fn Line.has_confirmed_successor(self, station: StationId) -> Bool {
+  @seated.any(other => other > station and @stages.get(other) is not some(:reading))
 }
 
 // An overtaken connection stays so. A gap in its input doesn't show that the rest is any newer.
 pub fn Line.set_stage(edit self, station: StationId, stage: Stage) {
   claim every other: StationId {
     @stages.get(other)
-      == if other == station and (old self).may_send(station) {
+      == if other == station and (old self).is_in_line(station) {
         stage
       } else {
         (old @stages).get(other)
       }
   }
 
-  if @may_send(station) { @stages[station] = stage }
+  if @is_in_line(station) { @stages[station] = stage }
 }
 
 // Whether there's nobody left to wait for, among the older connections and the seat's holder.
@@ -98,7 +99,7 @@ pub fn Line.is_next(self, station: StationId, holder: StationId?) -> Bool {
 
 // Call this when a station takes the seat.
 pub fn Line.seat(edit self, station: StationId) {
-  proved require @may_send(station)
+  proved require @is_in_line(station)
   claim identical(@history, old @history + [Seating { station, stages: old @stages }])
 
   claim every other: StationId {
@@ -107,8 +108,8 @@ pub fn Line.seat(edit self, station: StationId) {
 
   // It overtakes just the older connections that aren't idle.
   claim every other: StationId {
-    @may_send(other)
-      == ((old self).may_send(other)
+    @is_in_line(other)
+      == ((old self).is_in_line(other)
         and (other >= station or (old @stages).get(other) is some(:idle(_))))
   }
 

@@ -15,27 +15,23 @@ pub type Seat { pub readonly holder: Holder? = none }
 
 pub fn Seat.new() -> Seat { Seat {} }
 
-// Whether this station may send: nobody else has the seat, or its holder has gone quiet.
+// Whether nobody else has the seat, or its holder has gone quiet.
 pub spec fn Seat.is_open_to(self, station: StationId, now: MonotonicTime) -> Bool {
   @holder is not some(holder) or holder.station == station or now - holder.last_frame >= 10s
 }
 
-pub fn Seat.would_admit(self, station: StationId, now: MonotonicTime) -> Bool {
-  claim result == @is_open_to(station, now)
+pub fn Seat.is_another_sending(self, station: StationId, now: MonotonicTime) -> Bool {
+  claim result == not @is_open_to(station, now)
 
-  @holder is not some(holder)
-    or holder.station == station
-    or now - holder.last_frame >= takeover_time
+  @holder is some(holder) and holder.station != station and now - holder.last_frame < takeover_time
 }
 
-// Call this when a station has good frames. It returns whether they may be forwarded.
-pub fn Seat.request(edit self, station: StationId, now: MonotonicTime) -> Bool {
-  claim result == (old self).is_open_to(station, now)
-  claim @holder == if result { Holder { station, last_frame: now } } else { old @holder }
+// Call this when a station's frames are forwarded.
+pub fn Seat.give(edit self, station: StationId, now: MonotonicTime) {
+  proved require @is_open_to(station, now)
+  claim @holder == Holder { station, last_frame: now }
 
-  if not @would_admit(station, now) { return false }
   @holder = Holder { station, last_frame: now }
-  true
 }
 
 pub fn Seat.leave(edit self, station: StationId) {
