@@ -8,9 +8,10 @@ import ./backlog { Backlog, Batch, Capacity, still_has_batch }
 import ./epochs { Epochs, Timing, rest_fits }
 import ./followers { Followers, RoverId }
 import ./frame { Frame, gives_position }
+import ./gate { Gate, Origin, Refusal }
 import ./lag { Lag, Mark }
-import ./line { Line, Stage }
-import ./seat { Holder, Seat, StationId }
+import ./line { Stage }
+import ./seat { Holder, StationId }
 
 pub const frames_added = tasks.Notify.new()
 pub const line_moved = tasks.Notify.new()
@@ -41,14 +42,7 @@ pub shared port Hub = State {
   remove_rover,
 }
 
-pub type Refusal =
-  | another_is_sending  // Another has the seat, and hasn't gone quiet.
-  | overtaken           // Its frames would follow those of a newer connection.
-
 pub type Verdict = forwarded | refused(Refusal)
-
-// Who sent a frame, and when.
-data Origin { station: StationId, time: MonotonicTime }
 
 // A position frame, who sent it, and its number in the stream.
 data Position { frame: Frame, station: StationId, number: ProofOnly<Int> }
@@ -63,51 +57,20 @@ pub type State {
   position: Position? = none,  // What a rover that joins now is greeted with.
   followers: Followers = Followers(),
   rovers: Map<RoverId, net.ConnId> = Map(),
-  seat: Seat = Seat(),
-  line: Line = Line(),
+  gate: Gate = Gate(),
   lag: Lag = Lag(),
   connection_count: Size = 0,
 
   // The connections that the base port has accepted, and whose handlers haven't started.
   arrivals: Map<net.ConnId, StationId> = Map(),
-
-  // The origin of each frame in the backlog's history, and the stations that have left.
-  origins: ProofOnly<List<Origin>> = proof_only([]),
-  departed: ProofOnly<List<StationId>> = proof_only([]),
 }
-  claim @origins.size == @backlog.history.size
-
-  // Stations are never mixed. The stream only passes from one to another if the first has left, or
-  // after a gap of ten seconds.
-  claim every at in 1..@origins.size {
-    earlier = @origins[at - 1]
-    @origins[at].station == earlier.station
-      or @departed.has(earlier.station)
-      or @origins[at].time - earlier.time >= 10s
-  }
-
-  // Whoever sent the newest frame has the seat until it leaves.
-  claim if @origins.last() is some(newest) and not @departed.has(newest.station) {
-    @seat.holder == Holder { station: newest.station, last_frame: newest.time }
-  }
-
-  // Only the station that the line last seated can hold the seat.
-  claim if @seat.holder is some(holder) {
-    @line.history.last() is some(seating) and seating.station == holder.station
-  }
-
-  // The line remembers each connection that has had a frame forwarded, until it leaves.
-  claim every origin in @origins {
-    @departed.has(origin.station) or @line.seated.has(origin.station)
-  }
-
-  claim if @seat.holder is some(holder) { @line.seated.has(holder.station) }
+  claim @gate.origins.size == @backlog.history.size
 
   // No two connections to the base port have the same number.
-  claim every station, _ in @line.stages { station <= @connection_count }
+  claim every station, _ in @gate.line.stages { station <= @connection_count }
   claim every socket, station in @arrivals {
     station <= @connection_count
-      and not @line.stages.has(station)
+      and not @gate.line.stages.has(station)
       and every other, number in @arrivals { other == socket or number != station }
   }
 
@@ -117,7 +80,7 @@ pub type State {
   // If rovers are greeted, it has the latest position frame that was forwarded, unless another
   // connection's frames have followed that.
   claim if @greets {
-    is_up_to_date(@position, @backlog.history, @origins)
+    is_up_to_date(@position, @backlog.history, @gate.origins)
   } else {
     @position is none
   }
@@ -187,46 +150,39 @@ pub fn State.add_arrival(edit self, socket: net.ConnId) {
 pub fn State.add_station(edit self, socket: net.ConnId) -> StationId? {
   claim result == (old @arrivals).get(socket) and not @arrivals.has(socket)
   claim if result is some(station) {
-    not (old @line).stages.has(station) and @line.stages.has(station)
+    not (old @gate.line).stages.has(station) and @gate.line.stages.has(station)
   }
 
-  claim identical(self, State { ..old self, arrivals: @arrivals, line: @line })
+  claim identical(self, State { ..old self, arrivals: @arrivals, gate: @gate })
+  claim @gate.differs_only_in_line(old @gate)
 
   station = try @arrivals.swap_remove(socket)
-  @line.join(station)
+  @gate.join(station)
   station
 }
 
-pub fn State.station_count(self) -> Size { @line.stages.size }
+pub fn State.station_count(self) -> Size { @gate.line.stages.size }
 
-pub fn State.holder(self) -> StationId? { @seat.holder?.station }
+pub fn State.holder(self) -> StationId? { @gate.holder() }
 
 pub fn State.set_stage(edit self, station: StationId, stage: Stage) {
-  claim identical(self, State { ..old self, line: @line })
+  claim identical(self, State { ..old self, gate: @gate })
+  claim @gate.differs_only_in_line(old @gate)
 
-  @line.set_stage(station, stage)
+  @gate.set_stage(station, stage)
   line_moved.wake_all()
 }
 
 pub fn State.idle_stations(self) -> List<(StationId, net.ConnId)> {
-  @line.stages.filter_map((station, stage) => if stage is :idle(socket) {
+  @gate.line.stages.filter_map((station, stage) => if stage is :idle(socket) {
     (station, socket)
   } else {
     none
   })
 }
 
-// Why this station's frames would be refused now, or none if it may send.
-fn State.refusal(self, station: StationId, now: MonotonicTime) -> Refusal? {
-  if not @line.is_in_line(station) { return :overtaken }
-  if @seat.is_another_sending(station, now) { return :another_is_sending }
-  if @line.has_successor(station) { :overtaken } else { none }
-}
-
-// Whether this station is sure to be refused, or can have the seat without overtaking anyone.
 pub fn State.is_wait_over(self, station: StationId, now: MonotonicTime) -> Bool {
-  if not @line.is_in_line(station) or @line.has_confirmed_successor(station) { return true }
-  @refusal(station, now) is none and @line.is_next(station, @holder())
+  @gate.is_wait_over(station, now)
 }
 
 pub fn State.count_read(edit self, station: StationId, size: Size) {
@@ -252,31 +208,33 @@ pub fn State.publish(
 ) -> Verdict {
   claim (result is :forwarded)
     == (frames.is_empty()
-      or ((old @line).is_in_line(station)
-        and (old @seat).is_open_to(station, now)
-        and every other in old @line.seated { other <= station }))
+      or ((old @gate.line).is_in_line(station)
+        and (old @gate.seat).is_open_to(station, now)
+        and every other in old @gate.line.seated { other <= station }))
   claim if result is :refused(reason) {
     (reason is :another_is_sending)
-      == ((old @line).is_in_line(station) and not (old @seat).is_open_to(station, now))
+      == ((old @gate.line).is_in_line(station) and not (old @gate.seat).is_open_to(station, now))
   }
 
   claim @backlog.history == old @backlog.history + if result is :forwarded { frames } else { [] }
-  claim @departed == old @departed and @connection_count == old @connection_count
+  claim @gate.departed == old @gate.departed and @connection_count == old @connection_count
   claim @greets == old @greets
   claim if result is :forwarded and not frames.is_empty() {
-    @seat.holder == Holder { station, last_frame: now }
-      and @origins == old @origins + frames.map(_ => Origin { station, time: now })
+    @gate.seat.holder == Holder { station, last_frame: now }
+      and @gate.origins == old @gate.origins + frames.map(_ => Origin { station, time: now })
   } else {
     identical(self, old self)
   }
 
   // No frame goes out after one from a newer connection that's still there.
   claim if result is :forwarded and not frames.is_empty() {
-    every earlier in old @origins { earlier.station <= station or @departed.has(earlier.station) }
+    every earlier in old @gate.origins {
+      earlier.station <= station or @gate.departed.has(earlier.station)
+    }
   }
 
   // Only taking the seat overtakes anyone, so an idle connection isn't hurt by its later noise.
-  claim if (old self).holder() == station { identical(@line, old @line) }
+  claim if (old self).holder() == station { identical(@gate.line, old @gate.line) }
 
   // Epochs go by when the hub accepts each frame, and from whom.
   claim before Epochs.add(_, _, _, sender, time) { sender == station and time == now }
@@ -287,13 +245,8 @@ pub fn State.publish(
   }
 
   if frames.is_empty() { return :forwarded }
-  if @refusal(station, now) is some(reason) { return :refused(reason) }
-  if @holder() != station { @line.seat(station) }
-  @seat.give(station, now)
-  @origins = proof_only(@origins + frames.map(_ => Origin { station, time: now }))
-  prove every origin in @origins {
-    @departed.has(origin.station) or @line.seated.has(origin.station)
-  }
+  if @gate.refusal(station, now) is some(reason) { return :refused(reason) }
+  @gate.admit(station, frames, now)
 
   // One station's position mustn't go out with another's corrections.
   if @position?.station != station { @position = none }
@@ -302,7 +255,7 @@ pub fn State.publish(
   }
 
   prove if @greets {
-    is_up_to_date(@position, @backlog.history + frames, @origins)
+    is_up_to_date(@position, @backlog.history + frames, @gate.origins)
   }
 
   if edit @epochs is some(epochs) {
@@ -381,20 +334,14 @@ fn add_frame(
 }
 
 pub fn State.remove_station(edit self, station: StationId, now: MonotonicTime) {
-  claim @seat.holder == if old @seat.holder?.station == station { none } else { old @seat.holder }
-  claim @departed == old @departed + [station] and not @line.seated.has(station)
-  claim identical(self, State {
-    ..old self,
-    seat: @seat,
-    line: @line,
-    lag: @lag,
-    departed: @departed,
-  })
+  claim @gate.seat.holder
+    == if old @gate.seat.holder?.station == station { none } else { old @gate.seat.holder }
+  claim @gate.departed == old @gate.departed + [station] and not @gate.line.seated.has(station)
+  claim @gate.origins == old @gate.origins
+  claim identical(self, State { ..old self, gate: @gate, lag: @lag })
 
-  @seat.leave(station)
-  @line.leave(station)
+  @gate.leave(station)
   @lag.end(station, now)
-  @departed = proof_only(@departed + [station])
   line_moved.wake_all()
 }
 
@@ -414,7 +361,7 @@ pub fn State.opening(self) -> Opening {
 
   claim every at in 0..result.start {
     if is_latest_position(@backlog.history, at) {
-      is_due = @greets and is_one_station_from(@origins, at)
+      is_due = @greets and is_one_station_from(@gate.origins, at)
       result.greeting == if is_due { @backlog.history[at] } else { none }
     }
   }
@@ -422,7 +369,7 @@ pub fn State.opening(self) -> Opening {
   // Nobody is greeted with a frame once another connection's have been forwarded after it.
   claim if result.greeting is some(given) {
     any at in 0..result.start {
-      @backlog.history[at] == given and is_one_station_from(@origins, at)
+      @backlog.history[at] == given and is_one_station_from(@gate.origins, at)
     }
   }
 
