@@ -7,8 +7,9 @@ import tasks
 import ./backlog { Backlog, Batch, Capacity, still_has_batch }
 import ./epochs { Epochs, Timing, rest_fits }
 import ./followers { Followers, RoverId }
-import ./frame { Frame, gives_position }
+import ./frame { Frame }
 import ./gate { Gate, Origin, Refusal }
+import ./greeter { Greeter, is_latest_position, is_one_station_from }
 import ./lag { Lag, Mark }
 import ./line { Stage }
 import ./seat { Holder, StationId }
@@ -44,17 +45,13 @@ pub shared port Hub = State {
 
 pub type Verdict = forwarded | refused(Refusal)
 
-// A position frame, who sent it, and its number in the stream.
-data Position { frame: Frame, station: StationId, number: ProofOnly<Int> }
-
 // What a joining rover is sent first, and the number of the frame that its stream starts with.
 pub data Opening { greeting: Frame?, start: Size }
 
 pub type State {
   backlog: Backlog,
   epochs: Epochs?,  // None if there's no age limit.
-  greets: Bool,
-  position: Position? = none,  // What a rover that joins now is greeted with.
+  greeter: Greeter,
   followers: Followers = Followers(),
   rovers: Map<RoverId, net.ConnId> = Map(),
   gate: Gate = Gate(),
@@ -64,7 +61,8 @@ pub type State {
   // The connections that the base port has accepted, and whose handlers haven't started.
   arrivals: Map<net.ConnId, StationId> = Map(),
 }
-  claim @gate.origins.size == @backlog.history.size
+  // The parts have all seen the same frames.
+  claim @greeter.frames == @backlog.history and @greeter.origins == @gate.origins
 
   // No two connections to the base port have the same number.
   claim every station, _ in @gate.line.stages { station <= @connection_count }
@@ -77,40 +75,6 @@ pub type State {
   // Each rover that's partway through an epoch can still get all the rest of it, and nothing more.
   claim if @epochs is some(epochs) { has_every_rest(@backlog, epochs, @followers) }
 
-  // If rovers are greeted, it has the latest position frame that was forwarded, unless another
-  // connection's frames have followed that.
-  claim if @greets {
-    is_up_to_date(@position, @backlog.history, @gate.origins)
-  } else {
-    @position is none
-  }
-
-spec fn is_up_to_date(position: Position?, frames: [Frame], origins: [Origin]) -> Bool {
-  kept = position else return every at in 0..frames.size {
-    not (is_latest_position(frames, at) and is_one_station_from(origins, at))
-  }
-
-  is_latest_position(frames, kept.number)
-    and is_one_station_from(origins, kept.number)
-    and kept.frame == frames[kept.number]
-    and origins.get(kept.number)?.station == kept.station
-}
-
-spec fn has_no_position_from(frames: [Frame], start: Int) -> Bool {
-  every at in 0..frames.size { at < start or not gives_position(frames[at].bytes) }
-}
-
-spec fn is_latest_position(frames: [Frame], at: Int) -> Bool {
-  0 <= at < frames.size
-    and gives_position(frames[at].bytes)
-    and has_no_position_from(frames, at + 1)
-}
-
-// Whether this frame and all the later ones came on the same connection.
-spec fn is_one_station_from(origins: [Origin], start: Int) -> Bool {
-  0 <= start and every at in start..origins.size { origins[at].station == origins[start].station }
-}
-
 spec fn has_every_rest(backlog: Backlog, epochs: Epochs, followers: Followers) -> Bool {
   epochs.describes(backlog)
     and (every _, wanted in followers.places { epochs.is_rest(wanted, backlog.end) })
@@ -120,7 +84,7 @@ spec fn has_every_rest(backlog: Backlog, epochs: Epochs, followers: Followers) -
 }
 
 pub fn State.new(capacity: Capacity, timing: Timing? = none, greets: Bool = false) -> State {
-  State { backlog: Backlog(capacity), epochs: timing.map(Epochs.new), greets }
+  State { backlog: Backlog(capacity), epochs: timing.map(Epochs.new), greeter: Greeter(greets) }
 }
 
 pub fn State.new_connection_number(edit self) -> Size {
@@ -218,7 +182,7 @@ pub fn State.publish(
 
   claim @backlog.history == old @backlog.history + if result is :forwarded { frames } else { [] }
   claim @gate.departed == old @gate.departed and @connection_count == old @connection_count
-  claim @greets == old @greets
+  claim @greeter.is_on == old @greeter.is_on
   claim if result is :forwarded and not frames.is_empty() {
     @gate.seat.holder == Holder { station, last_frame: now }
       and @gate.origins == old @gate.origins + frames.map(_ => Origin { station, time: now })
@@ -247,17 +211,7 @@ pub fn State.publish(
   if frames.is_empty() { return :forwarded }
   if @gate.refusal(station, now) is some(reason) { return :refused(reason) }
   @gate.admit(station, frames, now)
-
-  // One station's position mustn't go out with another's corrections.
-  if @position?.station != station { @position = none }
-  if @greets and frames.find_last_where(found => found.is_position()) is some(at) {
-    @position = Position { frame: frames[at], station, number: proof_only(@backlog.end + at) }
-  }
-
-  prove if @greets {
-    is_up_to_date(@position, @backlog.history + frames, @gate.origins)
-  }
-
+  @greeter.add(frames, Origin { station, time: now })
   if edit @epochs is some(epochs) {
     add_in_epochs(edit @backlog, edit epochs, edit @followers, frames, station, now)
   } else {
@@ -361,19 +315,12 @@ pub fn State.opening(self) -> Opening {
 
   claim every at in 0..result.start {
     if is_latest_position(@backlog.history, at) {
-      is_due = @greets and is_one_station_from(@gate.origins, at)
+      is_due = @greeter.is_on and is_one_station_from(@gate.origins, at)
       result.greeting == if is_due { @backlog.history[at] } else { none }
     }
   }
 
-  // Nobody is greeted with a frame once another connection's have been forwarded after it.
-  claim if result.greeting is some(given) {
-    any at in 0..result.start {
-      @backlog.history[at] == given and is_one_station_from(@gate.origins, at)
-    }
-  }
-
-  Opening { greeting: @position?.frame, start: @backlog.end }
+  Opening { greeting: @greeter.greeting(), start: @backlog.end }
 }
 
 pub fn State.batch_from(self, wanted: Size) -> Batch {
