@@ -4,14 +4,15 @@ must only panic explicitly
 
 import net
 import tasks
-import ./backlog { Backlog, Batch, Capacity, still_has_batch }
-import ./epochs { Epochs, Timing, rest_fits }
-import ./followers { Followers, RoverId }
+import ./backlog { Batch, Capacity }
+import ./epochs { Epochs, Timing }
+import ./followers { RoverId }
 import ./frame { Frame }
 import ./gate { Gate, Origin, Refusal }
 import ./greeter { Greeter, is_latest_position, is_one_station_from }
 import ./lag { Lag, Mark }
 import ./line { Stage }
+import ./queue { Queue, keeps_places }
 import ./seat { Holder, StationId }
 
 pub const frames_added = tasks.Notify.new()
@@ -49,10 +50,8 @@ pub type Verdict = forwarded | refused(Refusal)
 pub data Opening { greeting: Frame?, start: Size }
 
 pub type State {
-  backlog: Backlog,
-  epochs: Epochs?,  // None if there's no age limit.
   greeter: Greeter,
-  followers: Followers = Followers(),
+  queue: Queue,
   rovers: Map<RoverId, net.ConnId> = Map(),
   gate: Gate = Gate(),
   lag: Lag = Lag(),
@@ -62,7 +61,7 @@ pub type State {
   arrivals: Map<net.ConnId, StationId> = Map(),
 }
   // The parts have all seen the same frames.
-  claim @greeter.frames == @backlog.history and @greeter.origins == @gate.origins
+  claim @greeter.frames == @queue.backlog.history and @greeter.origins == @gate.origins
 
   // No two connections to the base port have the same number.
   claim every station, _ in @gate.line.stages { station <= @connection_count }
@@ -72,19 +71,8 @@ pub type State {
       and every other, number in @arrivals { other == socket or number != station }
   }
 
-  // Each rover that's partway through an epoch can still get all the rest of it, and nothing more.
-  claim if @epochs is some(epochs) { has_every_rest(@backlog, epochs, @followers) }
-
-spec fn has_every_rest(backlog: Backlog, epochs: Epochs, followers: Followers) -> Bool {
-  epochs.describes(backlog)
-    and (every _, wanted in followers.places { epochs.is_rest(wanted, backlog.end) })
-    and every _, rest in followers.rests {
-      backlog.has_batch(rest) and rest.end < backlog.end and epochs.is_rest(rest.start, rest.end)
-    }
-}
-
 pub fn State.new(capacity: Capacity, timing: Timing? = none, greets: Bool = false) -> State {
-  State { backlog: Backlog(capacity), epochs: timing.map(Epochs.new), greeter: Greeter(greets) }
+  State { greeter: Greeter(greets), queue: Queue(capacity, timing) }
 }
 
 pub fn State.new_connection_number(edit self) -> Size {
@@ -180,7 +168,8 @@ pub fn State.publish(
       == ((old @gate.line).is_in_line(station) and not (old @gate.seat).is_open_to(station, now))
   }
 
-  claim @backlog.history == old @backlog.history + if result is :forwarded { frames } else { [] }
+  claim @queue.backlog.history
+    == old @queue.backlog.history + if result is :forwarded { frames } else { [] }
   claim @gate.departed == old @gate.departed and @connection_count == old @connection_count
   claim @greeter.is_on == old @greeter.is_on
   claim if result is :forwarded and not frames.is_empty() {
@@ -204,87 +193,18 @@ pub fn State.publish(
   claim before Epochs.add(_, _, _, sender, time) { sender == station and time == now }
 
   // A rover keeps its place in an epoch, unless it has had the last frame of it.
-  claim if @epochs is some(epochs) {
-    keeps_places(old @followers, @followers, epochs, old @backlog.end)
+  claim if @queue.epochs is some(epochs) {
+    keeps_places(old @queue.followers, @queue.followers, epochs, old @queue.backlog.end)
   }
 
   if frames.is_empty() { return :forwarded }
   if @gate.refusal(station, now) is some(reason) { return :refused(reason) }
   @gate.admit(station, frames, now)
   @greeter.add(frames, Origin { station, time: now })
-  if edit @epochs is some(epochs) {
-    add_in_epochs(edit @backlog, edit epochs, edit @followers, frames, station, now)
-  } else {
-    for found in take frames { @backlog.add(found) }
-  }
-
+  @queue.add(frames, station, now)
   @lag.begin(station, now)
   frames_added.wake_all()
   :forwarded
-}
-
-// Whether each rover is where it was, unless it had come to `end` and a new epoch begins there.
-spec fn keeps_places(before: Followers, after: Followers, epochs: Epochs, end: Int) -> Bool {
-  every rover: RoverId {
-    after.place_of(rover) == before.place_of(rover)
-      or (before.place_of(rover) == end
-        and after.place_of(rover) is none
-        and epochs.is_first.get(end) == true)
-  }
-}
-
-fn add_in_epochs(
-  edit backlog: Backlog,
-  edit epochs: Epochs,
-  edit followers: Followers,
-  take frames: List<Frame>,
-  station: StationId,
-  now: MonotonicTime,
-) {
-  proved require has_every_rest(backlog, epochs, followers)
-  claim has_every_rest(backlog, epochs, followers)
-  claim backlog.history == old backlog.history + frames
-  claim keeps_places(old followers, followers, epochs, old backlog.end)
-
-  for at, found in take frames {
-    invariant has_every_rest(backlog, epochs, followers)
-    invariant backlog.history == old backlog.history + (old frames)[..at]
-    invariant keeps_places(old followers, followers, epochs, old backlog.end)
-    invariant every rover: RoverId {
-      (old followers).place_of(rover) is not some(place) or place <= old backlog.end
-    }
-
-    add_frame(edit backlog, edit epochs, edit followers, found, station, now)
-  }
-
-  epochs.trim(backlog)
-}
-
-fn add_frame(
-  edit backlog: Backlog,
-  edit epochs: Epochs,
-  edit followers: Followers,
-  take found: Frame,
-  station: StationId,
-  now: MonotonicTime,
-) {
-  proved require has_every_rest(backlog, epochs, followers)
-  claim has_every_rest(backlog, epochs, followers)
-  claim backlog.history == old backlog.history + [found]
-  claim (old epochs.is_first).is_prefix_of(epochs.is_first)
-  claim keeps_places(old followers, followers, epochs, old backlog.end)
-
-  prove every _, wanted in followers.places { backlog.has_in_one_batch(wanted) } by {
-    rest_fits(epochs, backlog, wanted)
-  }
-
-  if epochs.add(backlog, found, station, now) { followers.end_epoch(backlog) }
-  spec before = backlog
-  prove every _, rest in followers.rests { before.has_batch(rest) }
-  backlog.add(found)
-  prove every _, rest in followers.rests { backlog.has_batch(rest) } by {
-    still_has_batch(before, backlog, rest)
-  }
 }
 
 pub fn State.remove_station(edit self, station: StationId, now: MonotonicTime) {
@@ -300,72 +220,67 @@ pub fn State.remove_station(edit self, station: StationId, now: MonotonicTime) {
 }
 
 pub fn State.end(self) -> Size {
-  claim result == @backlog.history.size
+  claim result == @queue.backlog.history.size
 
-  @backlog.end
+  @queue.backlog.end
 }
 
 pub fn State.opening(self) -> Opening {
-  claim result.start == @backlog.history.size
+  claim result.start == @queue.backlog.history.size
 
   // The greeting is the latest position from before the start, unless it has been replaced.
   claim if result.greeting is not none {
-    any at in 0..result.start { is_latest_position(@backlog.history, at) }
+    any at in 0..result.start { is_latest_position(@queue.backlog.history, at) }
   }
 
   claim every at in 0..result.start {
-    if is_latest_position(@backlog.history, at) {
+    if is_latest_position(@queue.backlog.history, at) {
       is_due = @greeter.is_on and is_one_station_from(@gate.origins, at)
-      result.greeting == if is_due { @backlog.history[at] } else { none }
+      result.greeting == if is_due { @queue.backlog.history[at] } else { none }
     }
   }
 
-  Opening { greeting: @greeter.greeting(), start: @backlog.end }
+  Opening { greeting: @greeter.greeting(), start: @queue.backlog.end }
 }
 
 pub fn State.batch_from(self, wanted: Size) -> Batch {
-  claim result.start == max(wanted, @backlog.oldest())
-  claim if wanted <= @backlog.end { @backlog.has_batch(result) }
-  claim if wanted < @backlog.end { result.start < result.end }
+  claim result.start == max(wanted, @queue.backlog.oldest())
+  claim if wanted <= @queue.backlog.end { @queue.backlog.has_batch(result) }
+  claim if wanted < @queue.backlog.end { result.start < result.end }
 
-  @backlog.batch_from(wanted)
+  @queue.backlog.batch_from(wanted)
 }
 
-pub fn State.has_age_limit(self) -> Bool { @epochs is not none }
+pub fn State.has_age_limit(self) -> Bool { @queue.epochs is not none }
 
 pub fn State.next_epoch(self, wanted: Size, now: MonotonicTime) -> Batch {
-  claim @backlog.has_batch(result)
-  claim @epochs is some(known) and known.is_choice(result, @backlog, wanted, now)
+  claim @queue.backlog.has_batch(result)
+  claim @queue.epochs is some(known) and known.is_choice(result, @queue.backlog, wanted, now)
 
-  epochs = @epochs else panic("there are no epochs without an age limit")
-  epochs.next(@backlog, wanted, now)
+  @queue.next_epoch(wanted, now)
 }
 
 pub fn State.rest_of_epoch(self, rover: RoverId) -> Batch? {
-  claim if @epochs is some(known) {
-    result?.start == @followers.place_of(rover)
+  claim if @queue.epochs is some(known) {
+    result?.start == @queue.followers.place_of(rover)
       and if result is some(rest) {
-        @backlog.has_batch(rest) and known.is_rest(rest.start, rest.end)
+        @queue.backlog.has_batch(rest) and known.is_rest(rest.start, rest.end)
       }
   }
 
-  epochs = try @epochs
-  prove every _, wanted in @followers.places { @backlog.has_in_one_batch(wanted) } by {
-    rest_fits(epochs, @backlog, wanted)
-  }
-
-  @followers.rest(@backlog, rover)
+  @queue.rest_of_epoch(rover)
 }
 
 pub fn State.follow(edit self, rover: RoverId, wanted: Size) {
-  claim @followers.place_of(rover) == if wanted == @backlog.end { wanted } else { none }
+  claim @queue.followers.place_of(rover) == if wanted == @queue.backlog.end { wanted } else { none }
   claim every other: RoverId {
-    other == rover or @followers.place_of(other) == (old @followers).place_of(other)
+    other == rover or @queue.followers.place_of(other) == (old @queue.followers).place_of(other)
   }
 
-  claim identical(self, State { ..old self, followers: @followers })
+  claim identical(self, State { ..old self, queue: @queue })
+  claim @queue.differs_only_in_followers(old @queue)
 
-  @followers.follow(@backlog, rover, wanted)
+  @queue.follow(rover, wanted)
 }
 
 pub fn State.add_rover(edit self, rover: RoverId, socket: net.ConnId) {
@@ -378,12 +293,13 @@ pub fn State.rover_sockets(self) -> List<net.ConnId> { @rovers.values() }
 
 pub fn State.remove_rover(edit self, rover: RoverId) {
   claim every other: RoverId {
-    @followers.place_of(other)
-      == if other == rover { none } else { (old @followers).place_of(other) }
+    @queue.followers.place_of(other)
+      == if other == rover { none } else { (old @queue.followers).place_of(other) }
   }
 
-  claim identical(self, State { ..old self, followers: @followers, rovers: @rovers })
+  claim identical(self, State { ..old self, queue: @queue, rovers: @rovers })
+  claim @queue.differs_only_in_followers(old @queue)
 
-  @followers.leave(rover)
+  @queue.leave(rover)
   @rovers.swap_remove(rover)
 }
