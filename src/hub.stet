@@ -1,5 +1,6 @@
-// The state that all the connections share. A panic in one of these methods would end the whole
-// relay, so their guards are proved, and so are those of its parts.
+// The state that all the connections share. Its parts do the work, and the claims here say what a
+// connection can rely on. A panic in one of these methods would end the whole relay, so their
+// guards are proved, and so are those of the parts.
 must only panic explicitly
 
 import net
@@ -13,25 +14,32 @@ import ./greeter { Greeter, is_latest_position, is_one_station_from }
 import ./lag { Lag, Mark }
 import ./line { Stage }
 import ./queue { Queue, keeps_places }
+import ./roster { Roster }
 import ./seat { Holder, StationId }
 
 pub const frames_added = tasks.Notify.new()
 pub const line_moved = tasks.Notify.new()
 
 pub shared port Hub = State {
-  new_connection_number,
+  // For base.stet.
   add_arrival,
   add_station,
   station_count,
   holder,
   set_stage,
-  idle_stations,
-  is_wait_over,
   count_read,
   end_lag,
-  mark,
   publish,
   remove_station,
+
+  // For turn.stet, with `holder` and `set_stage`.
+  idle_stations,
+  is_wait_over,
+  mark,
+
+  // For rover.stet.
+  add_rover,
+  rover_sockets,
   end,
   opening,
   batch_from,
@@ -39,8 +47,6 @@ pub shared port Hub = State {
   next_epoch,
   rest_of_epoch,
   follow,
-  add_rover,
-  rover_sockets,
   remove_rover,
 }
 
@@ -50,65 +56,41 @@ pub type Verdict = forwarded | refused(Refusal)
 pub data Opening { greeting: Frame?, start: Size }
 
 pub type State {
-  greeter: Greeter,
-  queue: Queue,
-  rovers: Map<RoverId, net.ConnId> = Map(),
-  gate: Gate = Gate(),
-  lag: Lag = Lag(),
-  connection_count: Size = 0,
-
-  // The connections that the base port has accepted, and whose handlers haven't started.
-  arrivals: Map<net.ConnId, StationId> = Map(),
+  roster: Roster = Roster(),  // Who is connected.
+  gate: Gate = Gate(),        // Who may send.
+  lag: Lag = Lag(),           // How far behind the base station the relay has been.
+  greeter: Greeter,           // What a joining rover is sent first.
+  queue: Queue,               // What waits for rovers.
 }
   // The parts have all seen the same frames.
   claim @greeter.frames == @queue.backlog.history and @greeter.origins == @gate.origins
 
   // No two connections to the base port have the same number.
-  claim every station, _ in @gate.line.stages { station <= @connection_count }
-  claim every socket, station in @arrivals {
-    station <= @connection_count
-      and not @gate.line.stages.has(station)
-      and every other, number in @arrivals { other == socket or number != station }
-  }
+  claim every station, _ in @gate.line.stages { station <= @roster.count }
+  claim every _, station in @roster.arrivals { not @gate.line.stages.has(station) }
 
 pub fn State.new(capacity: Capacity, timing: Timing? = none, greets: Bool = false) -> State {
   State { greeter: Greeter(greets), queue: Queue(capacity, timing) }
 }
 
-pub fn State.new_connection_number(edit self) -> Size {
-  // No two connections get the same number, so no station can pass for another.
-  claim result == old @connection_count + 1
-  claim identical(self, State { ..old self, connection_count: result })
-
-  @connection_count += 1
-  @connection_count
-}
-
-// Numbers a connection as it's accepted, since a full listener starts handlers in any order.
 pub fn State.add_arrival(edit self, socket: net.ConnId) {
-  claim @arrivals.get(socket) == old @connection_count + 1
-  claim identical(self, State {
-    ..old self,
-    arrivals: @arrivals,
-    connection_count: old @connection_count + 1,
-  })
+  claim @roster.arrivals.get(socket) == old @roster.count + 1
+  claim identical(self, State { ..old self, roster: @roster })
 
-  // The listener doesn't tell of every connection that it turns away.
-  @arrivals.retain((waiting, _) => Net.is_open(waiting))
-  @arrivals[socket] = @new_connection_number()
+  @roster.add_arrival(socket)
 }
 
 // Puts an arrival in line, and returns its number.
 pub fn State.add_station(edit self, socket: net.ConnId) -> StationId? {
-  claim result == (old @arrivals).get(socket) and not @arrivals.has(socket)
+  claim result == (old @roster.arrivals).get(socket) and not @roster.arrivals.has(socket)
   claim if result is some(station) {
     not (old @gate.line).stages.has(station) and @gate.line.stages.has(station)
   }
 
-  claim identical(self, State { ..old self, arrivals: @arrivals, gate: @gate })
+  claim identical(self, State { ..old self, roster: @roster, gate: @gate })
   claim @gate.differs_only_in_line(old @gate)
 
-  station = try @arrivals.swap_remove(socket)
+  station = try @roster.take_arrival(socket)
   @gate.join(station)
   station
 }
@@ -170,7 +152,7 @@ pub fn State.publish(
 
   claim @queue.backlog.history
     == old @queue.backlog.history + if result is :forwarded { frames } else { [] }
-  claim @gate.departed == old @gate.departed and @connection_count == old @connection_count
+  claim @gate.departed == old @gate.departed and @roster.count == old @roster.count
   claim @greeter.is_on == old @greeter.is_on
   claim if result is :forwarded and not frames.is_empty() {
     @gate.seat.holder == Holder { station, last_frame: now }
@@ -283,13 +265,15 @@ pub fn State.follow(edit self, rover: RoverId, wanted: Size) {
   @queue.follow(rover, wanted)
 }
 
-pub fn State.add_rover(edit self, rover: RoverId, socket: net.ConnId) {
-  claim identical(self, State { ..old self, rovers: @rovers })
+// Lists a rover, and returns its number.
+pub fn State.add_rover(edit self, socket: net.ConnId) -> RoverId {
+  claim result == old @roster.count + 1 and @roster.rovers.get(result) == socket
+  claim identical(self, State { ..old self, roster: @roster })
 
-  @rovers[rover] = socket
+  @roster.add_rover(socket)
 }
 
-pub fn State.rover_sockets(self) -> List<net.ConnId> { @rovers.values() }
+pub fn State.rover_sockets(self) -> List<net.ConnId> { @roster.rovers.values() }
 
 pub fn State.remove_rover(edit self, rover: RoverId) {
   claim every other: RoverId {
@@ -297,9 +281,10 @@ pub fn State.remove_rover(edit self, rover: RoverId) {
       == if other == rover { none } else { (old @queue.followers).place_of(other) }
   }
 
-  claim identical(self, State { ..old self, queue: @queue, rovers: @rovers })
+  claim not @roster.rovers.has(rover)
+  claim identical(self, State { ..old self, queue: @queue, roster: @roster })
   claim @queue.differs_only_in_followers(old @queue)
 
   @queue.leave(rover)
-  @rovers.swap_remove(rover)
+  @roster.remove_rover(rover)
 }

@@ -105,12 +105,10 @@ pub fn handle_connection(edit connection: Connection) fails EndReason {
 
   opening = Hub.opening()
   var rover = Rover {
-    id: Hub.new_connection_number(),
+    id: Hub.add_rover(connection.socket),
     has_age_limit: Hub.has_age_limit(),
     wanted: opening.start,
   }
-
-  Hub.add_rover(rover.id, connection.socket)
 
   // It follows the present epoch only to learn where that ends.
   if rover.has_age_limit { Hub.follow(rover.id, rover.wanted) }
