@@ -74,7 +74,8 @@ pub fn State.new(capacity: Capacity, timing: Timing? = none, greets: Bool = fals
 }
 
 pub fn State.add_arrival(edit self, socket: net.ConnId) {
-  claim @roster.arrivals.get(socket) == old @roster.count + 1
+  claim @roster.arrivals.get(socket) == @roster.count and @roster.count == old @roster.count + 1
+  claim identical(@roster.rovers, old @roster.rovers)
   claim identical(self, State { ..old self, roster: @roster })
 
   @roster.add_arrival(socket)
@@ -88,6 +89,7 @@ pub fn State.add_station(edit self, socket: net.ConnId) -> StationId? {
   }
 
   claim identical(self, State { ..old self, roster: @roster, gate: @gate })
+  claim @roster.count == old @roster.count and identical(@roster.rovers, old @roster.rovers)
   claim @gate.differs_only_in_line(old @gate)
 
   station = try @roster.take_arrival(socket)
@@ -267,7 +269,8 @@ pub fn State.follow(edit self, rover: RoverId, wanted: Size) {
 
 // Lists a rover, and returns its number.
 pub fn State.add_rover(edit self, socket: net.ConnId) -> RoverId {
-  claim result == old @roster.count + 1 and @roster.rovers.get(result) == socket
+  claim result == old @roster.count + 1 and @roster.count == result
+  claim @roster.rovers.get(result) == socket and identical(@roster.arrivals, old @roster.arrivals)
   claim identical(self, State { ..old self, roster: @roster })
 
   @roster.add_rover(socket)
@@ -282,6 +285,7 @@ pub fn State.remove_rover(edit self, rover: RoverId) {
   }
 
   claim not @roster.rovers.has(rover)
+  claim @roster.count == old @roster.count and identical(@roster.arrivals, old @roster.arrivals)
   claim identical(self, State { ..old self, queue: @queue, roster: @roster })
   claim @queue.differs_only_in_followers(old @queue)
 
