@@ -21,7 +21,6 @@ These are the ones that neither SPEC.md nor README.md gives.
 - Good frames wait behind a false start for half a second, plus a millisecond for each byte that comes meanwhile, and then go out as soon as there's no input left to read. A start that only came to cover a good frame during that wait gets its own wait afterward, so a frame waits about three seconds at worst. There's no wait once the base station has left. So a real frame that holds a whole good frame, and then stalls for half a second or comes at well under 9600 baud, is lost, and the inner one is forwarded.
 
 ### The base port
-- A connection becomes the base station with its first good frame. Any other that sends a good frame is then disconnected, unless the first has left or has sent no good frame for ten seconds, in which case it takes over, as far as the rules on reconnecting allow.
 - A base station is read at up to about 3 MB a second, so that rovers can keep up with a burst. Nothing is ever sent to it, and it's disconnected if it sends nothing for a minute.
 - A connection that begins as HTTP, TLS or STUN is closed, so that a web page can't post frames.
 - The port takes 16 connections at a time. When it's full, one that isn't the base station is dropped to make room, normally once it has had five seconds. That happens with exactly 16 too, even if it costs frames that the connection had still to send.
@@ -51,5 +50,5 @@ These apply only with `--greet`.
 - A greeting counts in `sent` only once it has been written. The frames between it and the rover's start don't count as lost.
 
 ### Stopping
-- On SIGTERM, no more frames are begun, so an epoch may end early, between frames. A rover has a little over three seconds to take every frame that was begun or counted as sent, whatever it sends meanwhile. One that can't may be reset. The relay has stopped within four.
+- On SIGTERM, no more frames are begun, so an epoch may end early, between frames. A rover has a little over three seconds to take every frame that was begun or counted as sent, whatever it sends meanwhile. One that can't may be reset.
 - A shutdown doesn't wait for a rover whose system has acknowledged its frames, even if the rover hasn't read them. On Linux it still reads every frame and then a clean close, though its later writes fail. Another system may drop the unread frames if the rover sends.

@@ -1,37 +1,64 @@
 # Survey correction stream relay
 
-A TCP relay that passes RTCM 3 corrections from one base station to every connected rover. It forwards only frames with a good checksum, and finds its way back after corrupt bytes. A slow rover loses its oldest waiting frames whole, and delays nobody. With an age limit, it gets fresh, whole epochs instead.
+A surveyor's satellite receiver, called a rover, gains accuracy from corrections that a fixed base station sends. This relay takes one base station's RTCM 3 stream over TCP, and passes it to every rover that's connected.
 
-## Running it
+The stream is made of frames, each with a checksum. The relay forwards only those whose checksum is good, and finds the next real frame after corrupt bytes. A slow rover loses its oldest waiting frames whole, and delays nobody. The relay doesn't speak NTRIP.
 
-    stet build
+## Trying it
+Run this in bash, from the top of the project. The shell plays both a rover and the base station.
+
+```bash
+# Build the relay and start it.
+stet build
+tmp/main --base 127.0.0.1:2102 --rovers 127.0.0.1:2101 &
+relay=$!
+sleep 1
+
+# Join as a rover.
+exec 3</dev/tcp/127.0.0.1/2101
+sleep 1
+
+# As the base station, send three corrupt bytes that look like the start of a frame, and then a
+# good frame with nothing in it.
+printf '\xd3\x03\xff\xd3\x00\x00\x47\xea\x4b' >/dev/tcp/127.0.0.1/2102
+
+# Show what the rover got, and stop the relay.
+head -c 6 <&3 | od -An -tx1
+exec 3<&-
+kill $relay
+wait $relay
+```
+
+Among the lines of the relay's log, it prints `d3 00 00 47 ea 4b`, which is the good frame alone.
+
+## Running it for a survey
+
     tmp/main --base 127.0.0.1:2102 --rovers 0.0.0.0:2101
 
-The base station connects to `--base` and sends its stream. Rovers connect to `--rovers` and listen. **There's no sign-in, so put `--base` on an address that only your base station can reach.**
+Have your base station connect to the `--base` address and send its stream, and have your rovers connect to `--rovers`. **There's no sign-in, so put `--base` on an address that only your base station can reach.** SIGTERM stops the relay within four seconds. It exits with 2 if an option is wrong, and with 1 if it can't open a port.
 
-To try it, run this in bash. It joins as a rover, sends a false start and an empty frame as the base station, and prints `d3 00 00 47 ea 4b`.
+`--queue-bytes`, from 4096 to 67108864, is how much may wait for a rover before it loses frames. The default is 32768, or about half a minute of corrections. Up to 4 KB that's being written, and what's already in the network's buffers, comes on top of that and is never dropped.
 
-    exec 3</dev/tcp/127.0.0.1/2101; sleep 1
-    printf '\xd3\x03\xff\xd3\x00\x00\x47\xea\x4b' >/dev/tcp/127.0.0.1/2102
-    head -c 6 <&3 | od -An -tx1
-
-`--queue-bytes` is how much may wait for a rover before it loses frames. The default is 32768, or about half a minute of corrections. Up to 4 KB that's being written, and what's already in the network's buffers, comes on top of that and is never dropped.
-
-Losses go to standard error, at most every ten seconds for each connection, with totals when it ends. A stalled rover's are reported once it reads again or leaves. `lost` and `sent` count frames.
+The relay logs losses to standard error, at most every ten seconds for each connection, and gives totals when a connection ends. A stalled rover's losses are reported once it reads again or leaves. `skipped` counts bytes, and `lost` and `sent` count frames.
 
     base 2 sent corrupt bytes: skipped=3
     rover 1 fell behind: lost=5959
     rover 1 left: sent=41 lost=5959 reason="the server is stopping"
 
-Frames stay in order when the base station reconnects. The new connection waits while the relay forwards up to 600 KB that the old one left unread, however long the rovers make that take. It waits only about 0.3 s for noise, or for bytes that the network is holding back. Any frames that can't go out in order are left out, and their connection is logged as refused.
+### When the station reconnects, or there's a second one
+A connection becomes the base station with its first good frame. Any other that sends a good frame is refused and disconnected, unless the first has left or has sent no good frame for ten seconds. An older connection is also refused for as long as a newer one that has been the base station is still connected, however quiet that is.
 
+Frames stay in order when your station reconnects. The new connection waits while the relay forwards up to 600 KB that the old one left unread, however long the rovers make that take. It waits only about 0.3 s for noise, or for bytes that the network is holding back. Any frames that can't go out in order are left out, and their connection is logged as refused.
+
+    base 3 refused, since another is sending: frames=0 corrupt_bytes=0
     base 2 refused, since a newer one has overtaken it: frames=0 corrupt_bytes=2000000
 
-An older connection is refused for as long as a newer one that has been the base station is still connected, however quiet that is.
+This has three limits.
+- A spare station that's waiting when the base station closes takes over, even if the base station reconnects at once. Rovers then go straight from one station's corrections to the other's.
+- A station that sends on a new connection, and keeps its old one open past the wait, is refused as if it were a second station. So have it close the old one first.
+- An older connection that was idle may still become the base station once the newer has left. The relay can't tell its new bytes from ones that the network held back, so they count as new. In the same way, connections count as opened in the order that they reach the relay.
 
-**There's one limit to that.** An older connection that was idle may still become the base station once the newer has left. The relay can't tell its new bytes from ones that the network held back, so they count as new. In the same way, connections count as opened in the order that they reach the relay.
-
-### Fresh, whole epochs
+### Fresh, whole epochs on a slow link
 A base station sends a burst of frames for each measurement, called an epoch. A rover needs all of one, and soon. So on a link that can't carry the whole stream, set an age limit.
 
     tmp/main --base 127.0.0.1:2102 --rovers 0.0.0.0:2101 --max-age-ms 1500
@@ -41,8 +68,8 @@ A base station sends a burst of frames for each measurement, called an epoch. A 
 
 No frame is held back until its epoch is complete. A rover that joins partway through an epoch starts with the next.
 
-**This has three limits.**
-- Epochs are a guess from timing, since payloads aren't decoded. A pause inside a measurement can split it, and measurements that arrive close together can be joined, or cut in the wrong place.
+This has three limits.
+- Epochs are a guess from timing, since the relay doesn't decode the frames. A pause inside a measurement can split it, and measurements that arrive close together can be joined, or cut in the wrong place.
 - The age is counted from when the relay accepts an epoch's first frame for forwarding. It leaves out time spent before that, in the network and in the rover's own buffer. **So input that waited unread, or that a station sends late, counts as new.** If the relay is paused for ten seconds, rovers then get all ten seconds' epochs, and no loss is logged. Even a rover that connected after they were sent may get some.
 - When the relay is too late for an epoch that it has already accepted, even a rover that keeps up skips it. That happens if it has more rovers than it can write to within the age limit, or is held up between accepting an epoch and beginning it. With a limit of 100 ms, it was seen with 10,000 rovers, and when the largest queue paused to grow past eight million tiny frames.
 
@@ -51,73 +78,57 @@ A rover can't use corrections until it has the base station's position, which ma
 
     tmp/main --base 127.0.0.1:2102 --rovers 0.0.0.0:2101 --greet
 
-As soon as a rover is accepted, it's sent the latest position frame (message 1005 or 1006) that the relay has forwarded, however old that is. If there's none, it gets no greeting. Its stream then starts as usual. A greeting counts as one frame in `sent`, and with an age limit it belongs to no epoch.
+As soon as a rover is accepted, it's sent the latest position frame (message 1005 or 1006) that the relay has forwarded, however old that is. If there's none, it gets no greeting, then or later. Its stream then starts as usual. A greeting counts as one frame in `sent`, and with an age limit it belongs to no epoch.
 
 Once a frame from any other connection has been forwarded, that position is never a greeting again, since the other may be a different station in a different place. So after your station reconnects, rovers that join go ungreeted from its first frame until it next sends its position.
 
-**This has one limit.** A rover that joins before the next station's first frame still gets the last one's position, and then the new one's corrections.
+This has one limit. A rover that joins before the next station's first frame still gets the last one's position, and then the new one's corrections.
 
-NOTES.md has the remaining rules, such as when a second base station may take over.
+## What's proved, and what's only tested
+A proof holds for every input, and a test only for the inputs that were tried. The numbers below are those of the ten rules in NOTES.md, which also has the finer rules that this page leaves out.
 
-## What's proved
-The numbers are those of the rules in NOTES.md. Each proof is about one of three parts:
-- The *scanner* finds the frames in a station's bytes.
-- The *hub* decides which connection is the base station, and keeps the queue that rovers share.
-- A *handler* serves one connection. A rover's takes frames from the hub in *batches* of up to 4 KB.
+The proofs say what your rover may be sent. That it's sent anything at all, and how soon, is only tested. Each proof covers one part of the relay, and none runs all the way from your station's connection to your rover's. They trust Stet's checksum and server libraries, and the operating system.
 
-**Where the proofs stop.** None runs all the way from the base station's socket to a rover's. They say what may be sent to a rover. That it's sent at all, and how soon, is only tested. They rely on the claims of std's `crc.Crc`, and on the server library and the system to deliver the bytes that they're given.
+1. **Your rover gets only good frames.** It's proved that the relay hands it nothing but whole frames with a good checksum, and that one damaged byte in a frame's contents or checksum is always noticed. That a frame is finished however slow the rover is, is only tested.
+2. **Corrupt bytes cost you only the frames that they damaged.** It's proved that the relay finds every good frame, however the stream is cut into pieces, unless that frame starts inside another good one. The proof stops where the relay gives up on an unfinished frame that has good ones waiting behind it. While the station is connected, it's proved to give up only when the wait in NOTES.md is over and there's nothing left to read, and then to release the frames that began the wait, apart from any that start inside another. Each byte that's read is proved to end up in a good frame, be counted as corrupt or still be waiting. It's only tested that the relay acts when the wait is over, that it carries an unfinished frame over from one read to the next, and that a real frame with another inside it survives a 9600 baud link.
+3. **Frames come in order, and once.** It's proved that one connection's frames are queued in order and once, and that without an age limit your rover is sent them in that order and none twice. That the last frames of a closing connection go just once is only tested. When your station reconnects, it's proved that an older connection's frames never follow a newer one's, unless the older was taken to be idle when the newer took over, and the newer has left. One is taken to be idle only if it holds no good frame and has just had nothing to read. It's only tested that the relay knows which connection is older, and notices in time when an idle one sends. So the order from your station to your rover is only tested across a reconnection, including when the base port overflows or the relay is paused. So are how long a new connection waits, how much that covers with and without a crowd of rovers, and that no more frames are left out than NOTES.md allows.
+4. **A slow rover loses only its oldest frames.** It's proved that the queue holds as many of the newest frames as fit. Without an age limit, it's proved that your rover goes on with the oldest of its frames that's left, and that the frames that it skips count as lost and those written to it as sent. That the operating system doesn't hold many stale frames for it is only tested.
+5. **Another rover costs yours nothing.** Without an age limit, it's proved that your rover loses no frame while those waiting for it fit in the queue, whatever other rovers do, and that no single read from the station can overfill the queue. That a slow rover never delays yours is only tested.
+6. **Stations aren't mixed.** It's proved that the stream passes from one connection's frames to another's only if the first has left, or after a gap of ten seconds. It's also proved that frames are refused only to keep stations apart or frames in order, that they're then logged and reach no rover, and that no connection can pass for another. The proof goes by the frames that the relay has read. That your station keeps its place when the relay is slow to read it is only tested.
+7. **With an age limit, epochs are whole and fresh.** It's proved that the stream is cut into epochs just as described here and in NOTES.md, and that the epoch that's chosen for your rover is whole and young enough. It's the oldest such epoch, so long as the clock hasn't gone back. It's proved that the rest of an epoch that your rover has begun is kept for it, that it's offered no other until it has had that, and that while it's connected each frame that it skips is counted once, apart from the epoch that it joined during. That these steps together put whole epochs on its connection, in order, is only tested, since that relies on no time passing between choosing an epoch and beginning it. It's also only tested that one epoch has left the machine before the next is chosen.
+8. **An age limit costs a rover that keeps up no frames and no time.** This is only tested.
+9. **Your rover gets at most one greeting, and gets it first.** It's proved that the greeting is the latest position from before your rover's stream starts, and that there's none without greetings turned on, or once another connection's frames have followed it. It's proved to be written in full before anything else, counted as one frame sent, and not begun once the relay has seen a shutdown. That it goes out at once, and is chosen by when your rover joined, is only tested.
+10. **Greeting one rover changes nothing for another.** It's proved that a greeting changes nothing that rovers share. That other rovers' connections see no difference is only tested.
 
-1. **Only good frames.** Only a whole frame with a matching CRC-24Q can enter the queue. One damaged byte in a payload or a checksum always makes that check fail. A rover is sent nothing but its greeting and batches of whole, consecutive frames from the queue.
-2. **Recovery.**
-   - Until it gives up on an unfinished frame, the scanner finds exactly the good frames, in order, however the stream is cut into pieces. It passes over a good frame only if that starts inside another good one.
-   - While the connection lasts, it gives up only when there's no input left to read, and good frames have waited behind the unfinished one for half a second, plus a millisecond for each byte since. More input doesn't restart that wait while a frame that began it is still held.
-   - Giving up releases every frame that began the wait, except one that starts inside another. Any other unfinished frame is kept, unless it covers one of those or starts inside a good frame.
-   - Each byte that the scanner takes goes out in a frame, is still waiting, or is counted as corrupt.
-3. **In order, and once.**
-   - Each piece that's read is scanned once, and its frames go to the hub once, unchanged, before the next is read. That a connection's last frames go exactly once when it ends is only tested.
-   - The queue keeps frames in order. After any greeting, a rover starts with the next frame to be queued. Without an age limit, it asks for each batch from where its last one ended, and is sent none twice. With one, see 7.
-   - Connections are numbered. One never becomes the base station after one with a higher number, unless it was marked idle when that one took over. All the other lower numbers are *overtaken*, and can send no more frames.
-   - No frame is queued after one from a higher number, unless that connection has left.
-   - A handler marks its connection idle only when it holds no good frame and has just found no input, and takes the mark off after each read. That numbers follow the order of connecting, and that the mark comes off in time when input arrives, are only tested.
-4. **Falling behind.** The queue holds the newest frames, as many as fit its limit. Without an age limit, a rover goes on with the oldest of its waiting frames that's left. Each batch is written in full before the next, and adds the frames that it skipped to `lost` and those that it wrote to `sent`.
-5. **Other rovers.** Without an age limit, a rover whose waiting frames fit the queue has lost none, whatever the others do. No single read brings more frames than the smallest queue holds.
-6. **One station.**
-   - The hub refuses a connection's frames exactly when it has been overtaken, or a higher number is on its list of base stations, or another is the base station and has had a frame forwarded in the last ten seconds. A connection is on that list once it has had a frame forwarded, and comes off when it leaves. So the queue passes from one connection's frames to another's only if the first has left, or after a gap of ten seconds.
-   - Refused frames change nothing in the hub, aren't counted as forwarded, and are logged. No connection can send frames, or leave, in another's name.
-7. **Whole, fresh epochs.**
-   - A frame begins an epoch exactly when the rules in NOTES.md say so, and an epoch's age is counted from its first frame.
-   - The hub chooses for a rover only an epoch that's young enough, still has its first frame in the queue, and starts no earlier than the rover asked. It gives all that has come of the oldest such epoch, so long as the clock hasn't gone back.
-   - The hub keeps a rover's place in its epoch, whatever frames come and whatever other rovers do. It can always give all the rest from there, and nothing of the next epoch.
-   - A rover's handler asks for another epoch only when the hub has no more of the last, and from where it left off. It writes just what the hub gave. Once a byte has gone, it has the hub keep its place, finishes the write, and waits for the socket.
-   - While a rover is connected, each frame that it skips is added once to `lost`, apart from the rest of the epoch that it joined during.
-8. **Keeping up** is only tested.
-9. **One greeting, first.**
-   - With greetings on, the hub gives exactly the latest position frame from before the rover's start, unless another connection's frames have been forwarded after it. Otherwise it gives none.
-   - A rover's handler asks for its greeting once. It writes all of it before anything else, and counts it as one frame sent and none lost. With an age limit, it then waits for the socket. It begins no greeting once it has seen a shutdown.
-10. **Other rovers' greetings.** Choosing and writing a greeting changes nothing in the hub.
+These are only tested too:
+- The options take effect, and the queue has its default size.
+- The station is read at the right pace, and the right connections get a place when either port is full.
+- The timeouts and the shutdown work as NOTES.md says.
+- The log has the right lines, no more often than it should. That includes the totals of `sent` and `lost`, and what a rover lost during its last write or wait.
+- A rover's input is discarded, and HTTP, TLS and STUN are turned away from the base port.
 
-## What's only tested
-- That a rover is woken for new frames, and that a slow one delays no other. That's the first half of rule 5.
-- Rule 8, that an age limit costs a rover that keeps up no frames and no time.
-- That the handler and the hub together give a rover whole epochs, in order. That relies on the handler not waiting between choosing an epoch, writing its first byte and having its place kept.
-- That the system has sent one epoch before the next is chosen, and that the options reach the hub.
-- That a greeting goes out at once, is chosen by the time when the rover joins, and changes nothing on another rover's socket.
-- That a station's handler keeps one scanner for its whole connection, and wakes when the wait is over.
-- That a frame that holds another survives a 9600 baud link.
-- That the relay catches up on the base station and on older connections before it decides about a new one, how much that covers with and without a crowd of rovers, and how long it takes. So it's only tested that frames are left out no more often than NOTES.md allows.
-- That frames stay in order from socket to socket when a station reconnects, even if the base port overflows or the relay is paused.
-- That a write that has begun is finished however slow the rover is, and that the system doesn't buffer many stale frames.
-- The pace of reading, the default size of the queue, and who gets a place when either port is full.
-- The timeouts, including a half-closed rover's minute, and shutdown.
-- What's logged and how often. That includes the totals of `sent` and `lost`, and what a rover lost during its last write or wait.
-- That a rover's input is discarded, and that HTTP, TLS and STUN are turned away from the base port.
+Nothing tests that TCP drops a rover that has vanished without closing its connection. The ranges of the options are checked at startup, and counters are checked for overflow as the relay runs, but none of the ten rules rests on such a check.
 
-src/main.tests runs the real program on a simulated network, where it's also compared with a plain model. test/run.stet runs it on real sockets with 800 rovers, half of them stalled, test/reconnect.stet with a station that reconnects, test/crowd.stet with one that does so among 800 rovers, test/epochs.stet with an age limit and slow rovers, test/shutdown.stet with slow rovers in a shutdown, and test/greeting.stet with 800 rovers that are greeted. Nothing tests that TCP drops a rover that has vanished without closing its connection.
+## How much it can carry
+These figures were measured by hand, with everything on one machine. One second's corrections (1,200 bytes) reached 10,000 rovers in 0.13 s, or 0.15 s with an age limit, and the relay used 110 MB. When they all connected at once, it took seven seconds for the last to join. When they joined one after another, each had its greeting within 0.03 s, even with the largest queue full.
 
-Measured by hand over loopback, one second's corrections (1,200 bytes) reached 10,000 rovers in 0.13 s, and the relay used 110 MB. With an age limit it took 0.15 s. When they all connected at once, it took seven seconds for the last to join. Joining one after another, each had its greeting within 0.03 s, even with the largest queue full. A station that closed with 600 KB unread and reconnected lost nothing with 14,000 stalled rovers. It was refused only when the rovers' own buffers, on the same machine, left TCP so short of memory that the station's bytes stalled for more than 0.3 s.
-
-## What's checked at run time
-The ranges of the options are checked at startup, and counters are checked for overflow. None of the ten rules rests on such a check.
+A station that closed with 600 KB unread and reconnected lost nothing with 14,000 stalled rovers. It was refused only when the rovers' own buffers, on the same machine, left TCP so short of memory that the station's bytes stalled for more than 0.3 s.
 
 ## The code
-A frame passes through `base` (its connection), `timed_scanner`, `scanner`, `frame` and `checksum` (finding it), `hub`, `line` and `seat` (who may send, and the latest position), `lag` (how long a new station waits), `backlog` (the queue that rovers share), with an age limit `epochs` (which to begin) and `followers` (the rest of those begun), and `rover` (writing it), all in src/.
+`stet prove --thorough` checks the proofs, and `stet test --thorough --scripts` runs the tests. The modules in src/ are listed here in the order that a frame meets them.
+
+| Job | Modules |
+|-|-|
+| Reading the options and opening the ports | `main` |
+| Reading a station's connection | `base` |
+| Finding its frames | `timed_scanner`, `scanner`, `frame`, `checksum` |
+| Timing a new connection's wait | `turn`, with `lag` to measure it |
+| Holding what connections share, in the parts below | `hub` |
+| Numbering and listing connections | `roster` |
+| Deciding who may send | `gate`, with `seat` (who is the base station) and `line` (who is next) |
+| Keeping the latest position | `greeter` |
+| Queueing frames | `queue`, with `backlog`, and for an age limit `epochs` and `followers` |
+| Writing to a rover | `rover`, with `rover_frames` for no age limit and `rover_epochs` for one |
+| Keeping losses from flooding the log | `pacer` |
+
+The tests in src/scenes/ run the real program on a simulated network, and compare it with plain models. They have a file for each subject, and share the helpers in steps.tests. Those on the options and the ports are in src/main.tests. The scripts in test/ run the built relay on real sockets, with as many as 800 rovers, and share the helpers in relay.stet.
