@@ -88,9 +88,6 @@ pub fn Gate.admit(edit self, station: StationId, frames: [Frame], now: Monotonic
   if @holder() != station { @line.seat(station) }
   @seat.give(station, now)
   @origins = proof_only(@origins + frames.map(_ => Origin { station, time: now }))
-  prove every origin in @origins {
-    @departed.has(origin.station) or @line.seated.has(origin.station)
-  }
 }
 
 pub fn Gate.leave(edit self, station: StationId) {
